@@ -1,0 +1,63 @@
+// An amount that varies over the dish, such as food or signal, kept in a grid of unit squares.
+import shading { Vec2, vec2 }
+
+// The grid is a little wider than the dish, so every square in the dish has all of its neighbors.
+pub const side = 200
+const half: F32 = 100
+
+// The squares come in rows from the top. `before` is how they were until the last `spread`.
+pub type Field { pub readonly amounts: List<F32>, pub readonly before: List<F32> }
+  where amounts.size == side * side and before.size == side * side
+
+// The position of a square that isn't in the grid's top or bottom row.
+pub type Square = Int where side < it < side * side - side
+
+pub fn Field.new() -> Field {
+  Field { amounts: List.filled(side * side, 0.0), before: List.filled(side * side, 0.0) }
+}
+
+pub fn square_at(at: Vec2) -> Square { line_of(at.y) * side + line_of(at.x) }
+
+fn line_of(coordinate: F32) -> Int { (coordinate + half).to_int_clamped(1, side - 2) }
+
+pub fn Field.at(self, square: Square) -> F32 { @amounts[square] }
+
+pub fn Field.add(edit self, square: Square, amount: F32) { @amounts[square] += amount }
+
+// Points the way that the amount rises.
+pub fn Field.slope(self, square: Square) -> Vec2 {
+  vec2(
+    (@amounts[square + 1] - @amounts[square - 1]) / 2,
+    (@amounts[square + side] - @amounts[square - side]) / 2,
+  )
+}
+
+// Each square shares its amount evenly with its four neighbors, and the fraction `kept` is left.
+pub fn Field.spread(edit self, kept: F32) {
+  swap(edit @amounts, edit @before)
+  share_out(@before, edit @amounts, kept / 5)
+}
+
+fn share_out(from: [F32], edit to: [F32], share: F32) {
+  for row in 1..side - 1 {
+    for k in row * side + 1..row * side + side - 1 {
+      sum = from[k] + from[k - 1] + from[k + 1] + from[k - side] + from[k + side]
+
+      // Processors are very slow with the tiniest floats, so a mere trace is dropped.
+      to[k] = if sum < 1e-5 { 0 } else { sum * share }
+    }
+  }
+}
+
+// Changes each square within `reach` of a place. `change` is given the square's amount, and its
+// nearness, which falls from 1 at that place to 0 at the edge of the circle.
+pub fn Field.brush(edit self, center: Vec2, reach: F32, change: fn(F32, F32) -> F32) {
+  for row in line_of(center.y - reach)..=line_of(center.y + reach) {
+    for column in line_of(center.x - reach)..=line_of(center.x + reach) {
+      middle = vec2(F32(column), F32(row)) + (0.5 - half)
+      nearness = 1 - (middle - center).length() / reach
+      square = row * side + column
+      if nearness > 0 { @amounts[square] = change(@amounts[square], nearness) }
+    }
+  }
+}
