@@ -22,6 +22,8 @@ fn line_of(coordinate: F32) -> Int { (coordinate + half).to_int_clamped(1, side 
 
 pub fn Field.at(self, square: Square) -> F32 { @amounts[square] }
 
+pub fn Field.is_rising(self, square: Square) -> Bool { @amounts[square] > @before[square] }
+
 pub fn Field.add(edit self, square: Square, amount: F32) { @amounts[square] += amount }
 
 // Points the way that the amount rises.

@@ -4,8 +4,10 @@
 // The least signal that a cell can hear.
 pub const threshold: F32 = 1.0
 
-// A cell's rest begins with its pulse, and it pours out signal for the first few ticks of it.
+// A cell's rest begins as it starts a pulse. It takes a few ticks to make the signal, and then
+// pours it out for a few more.
 pub const rest_ticks = 40
+pub const delay_ticks = 5
 pub const pulse_ticks = 4
 
 pub type Rest = Int where 0 <= it <= rest_ticks
@@ -14,15 +16,17 @@ pub type Relay { pub readonly rest_left: Rest }
 
 pub fn Relay.new(rest_left: Rest = 0) -> Relay { Relay { rest_left } }
 
-pub fn Relay.is_pulsing(self) -> Bool { @rest_left > rest_ticks - pulse_ticks }
+pub fn Relay.ticks_rested(self) -> Rest { rest_ticks - @rest_left }
+
+pub fn Relay.is_pulsing(self) -> Bool { delay_ticks <= @ticks_rested() < delay_ticks + pulse_ticks }
 
 // Lets one tick pass, in which the cell hears this much signal. Returns whether it relays a pulse.
 pub fn Relay.hear(edit self, signal: F32) -> Bool {
   claim result == (signal >= threshold and old @rest_left == 0)
   claim @rest_left == (if result { rest_ticks } else { max(old @rest_left - 1, 0) })
 
-  // A cell that was quiet never starts to pour out signal unless it relays.
-  claim if @is_pulsing() { result or (old self).is_pulsing() }
+  // Signal is only ever poured out for a pulse that was started just before.
+  claim if @is_pulsing() { (old self).ticks_rested() < delay_ticks + pulse_ticks }
 
   if @rest_left > 0 {
     @rest_left -= 1

@@ -1,0 +1,35 @@
+fn hungry_at(x: F32, hunger: Int) -> Amoeba {
+  at = shading.vec2(x, 0.5)
+  Amoeba { strain: :fair, at, was: at, heading: shading.vec2(0, 1), hunger }
+}
+
+// Sends one pulse from the center of the dish, and returns whether the cell relayed it.
+fn relays_pulse(edit cell: Amoeba) -> Bool {
+  var ground = Agar {}, rng = random.new(1), has_pulsed = false
+  for tick in 0..30 {
+    if tick < relay.pulse_ticks {
+      ground.signal.add(field.square_at(Vec2.zero()), pulse_strength)
+    }
+
+    ground.tick()
+    cell.tick(edit ground, edit rng)
+    if cell.relay.is_pulsing() { has_pulsed = true }
+  }
+
+  has_pulsed
+}
+
+test "a starving cell relays a nearby pulse, and crawls toward its source" {
+  var cell = hungry_at(each(-2.5, 3.5), 500)
+  expect relays_pulse(edit cell)
+  expect (cell.at.x - 0.5).abs() < 1.5
+}
+
+test "a cell ignores a pulse if it's far away, well fed or resting" {
+  var cell = each(hungry_at(12, 500), hungry_at(3, 0), Amoeba {
+    ..hungry_at(3, 500),
+    relay: Relay(rest_left: 25),
+  })
+
+  expect not relays_pulse(edit cell)
+}
