@@ -25,6 +25,7 @@ const call_chance = 0.00005
 const packed: F32 = 1.0
 
 // `was` is where it stood a tick ago, and `hunger` is the number of ticks since it last ate.
+// `quirk` is a random fraction that gives it a shape of its own.
 pub data Amoeba {
   strain: Strain,
   at: Vec2,
@@ -32,10 +33,11 @@ pub data Amoeba {
   heading: Vec2,
   relay: Relay = Relay(),
   hunger: Int = 0,
+  quirk: F32 = 0,
 }
 
 pub fn Amoeba.new(strain: Strain, at: Vec2, edit rng: Rng) -> Amoeba {
-  Amoeba { strain, at, was: at, heading: dish.random_heading(edit rng) }
+  Amoeba { strain, at, was: at, heading: dish.random_heading(edit rng), quirk: F32(rng.float()) }
 }
 
 pub fn Amoeba.is_starving(self) -> Bool { @hunger >= starves_after }

@@ -1,0 +1,28 @@
+import shading { vec2 }
+import test_tabs { open_tab }
+import ./life/field
+import ./looking { color_at, open_dish, strain_of }
+import ./rules/strains { Strain }
+
+with test_tabs
+
+test "a browser with no GPU is told so" {
+  expect open_tab("/").is_visible("This page needs a browser that has WebGPU.")
+}
+
+test "the dish shows its wall, its waves, and each amoeba in its strain's color" {
+  set_time_limit(120s)
+  (tab, world) = (open_dish(), opening.new(1))
+  expect color_at(tab, vec2(97.4, 0)).b > color_at(tab, vec2(102, 0)).b + 15
+
+  for strain in Strain.all {
+    resting = world.amoebas.filter(cell => cell.strain == strain and cell.relay.rest_left == 10)
+    expect resting[..10].count(cell => strain_of(color_at(tab, cell.at)) == strain) >= 8
+  }
+
+  places = List.filled_by(900, k => vec2(F32(k % 30), F32(k / 30)) * 4 - 59.5)
+  crests = places.filter(at => world.agar.signal.at(field.square_at(at)) > 30)
+  troughs = places.filter(at => world.agar.signal.at(field.square_at(at)) < 0.5)
+  expect crests[..10].all(at => color_at(tab, at).b > 110)
+  expect troughs[..10].count(at => color_at(tab, at).b < 90) >= 8
+}

@@ -1,0 +1,35 @@
+// Helpers for tests that look at the picture. The first dish is always the same, so a test can make
+// its own copy of the world, and look on the screen for what's in that.
+import shading { Vec2 }
+import test_tabs { BrowserTab, TestColor, css, open_blank_tab, wait }
+import ./rules/strains { Strain }
+
+// Opens the page and lets it draw, which takes less than a tick.
+pub fn open_dish() -> BrowserTab {
+  tab = open_blank_tab()
+  tab.add_gpu()
+  tab.resize(1100, 735)
+  tab.visit("/")
+  wait(40ms)
+  tab
+}
+
+// Where a place in the dish is drawn. The canvas's shorter side shows 210 of the dish's units.
+pub fn on_screen(tab: BrowserTab, at: Vec2) -> (F64, F64) {
+  box = tab.bounding_box(css("canvas"))
+  scale = min(box.width, box.height) / 210.0
+  (box.width / 2.0 + F64(at.x) * scale, box.height / 2.0 + F64(at.y) * scale)
+}
+
+pub fn color_at(tab: BrowserTab, at: Vec2) -> TestColor {
+  (x, y) = on_screen(tab, at)
+  tab.color_at(css("canvas"), x, y)
+}
+
+// The strain that a color looks like: green, yellow or pink.
+pub fn strain_of(color: TestColor) -> Strain? {
+  if color.g > color.r + 20 and color.g > color.b - 15 { return :generous }
+  if color.r > color.b + 15 and color.g > color.b + 5 { return :fair }
+  if color.r > color.g + 20 and color.b > color.g { return :cheat }
+  none
+}

@@ -1,0 +1,11 @@
+test "a second is twenty ticks at any frame rate" {
+  frames = each(10, 30, 60, 144)
+  var pace = Pace(), ticks = 0
+  for _ in 0..frames { ticks += pace.advance(1001.0 / F64(frames)) }
+  expect ticks == 20
+}
+
+test "a tab that was hidden doesn't rush to catch up" {
+  var pace = Pace()
+  expect pace.advance(3_600_000.0) == 2
+}

@@ -1,0 +1,66 @@
+// Draws the glass dish, and the agar with all that's spread on it.
+import gpu
+import graphics { Fragment, Frame, Texture }
+import shading {
+  Rgb, Vec2, abs, exp, mix, noise, rgb, rgba, saturate, smoothstep, transparent, vec2,
+}
+import ../life/agar { Agar }
+import ../life/dish
+import ../life/field
+import ./lens { Lens }
+
+// The GPU's copy of the agar. It keeps the last signal too, so that waves glide between ticks.
+pub type Ground { signal: gpu.Buffer<F32>, last_signal: gpu.Buffer<F32> }
+
+pub fn Ground.new(source: Agar) -> Ground {
+  Ground {
+    signal: gpu.Buffer.of(source.signal.amounts),
+    last_signal: gpu.Buffer.of(source.signal.amounts),
+  }
+}
+
+pub fn Ground.follow(edit self, source: Agar) {
+  @last_signal = replace(edit @signal, gpu.Buffer.of(source.signal.amounts))
+}
+
+// A texture of the agar, which blends its squares. The signal is in the red channel.
+pub fn Ground.texture(self, edit frame: Frame, view: Lens) -> Texture {
+  frame.render_to_texture(field.side, field.side, transparent, (edit pass) => {
+    pass.fill_with_alpha(:replace, pixel => {
+      square = pixel.row() * field.side + pixel.column()
+      signal = mix(@last_signal.items()[square], @signal.items()[square], view.progress)
+      rgba((signal / (signal + 25)).sqrt(), 0, 0, 1)
+    })
+  })
+}
+
+pub fn color_at(pixel: Fragment, amounts: Texture, view: Lens) -> Rgb {
+  at = pixel.position_2d()
+  here = pixel.sample(amounts, at / field.side + 0.5)
+  inside = view.coverage(at.length() - dish.radius)
+  bench(at).mix(jelly(at) + wave(here.r), inside) + glass(at, view)
+}
+
+fn bench(at: Vec2) -> Rgb {
+  spill = exp(min(dish.radius - at.length(), 0) / 14)
+  rgb(0.0022, 0.003, 0.006) + rgb(0.003, 0.006, 0.014) * spill
+}
+
+// The agar catches more light where it curves up the wall.
+fn jelly(at: Vec2) -> Rgb {
+  meniscus = smoothstep(dish.radius - 12, dish.radius, at.length()).powi(3)
+  rgb(0.004, 0.009, 0.02) * (0.8 + noise(at / 22) * 0.4 + meniscus * 2)
+}
+
+fn wave(signal: F32) -> Rgb {
+  rgb(0.014, 0.025, 0.2) * signal + rgb(0, 0.2, 0.55) * signal.powi(4)
+}
+
+// The wall has a bright line along each of its faces, and gleams on two opposite sides.
+fn glass(at: Vec2, view: Lens) -> Rgb {
+  depth = at.length() - dish.radius
+  wall = view.coverage(abs(depth - 1.4) - 1.4)
+  faces = view.coverage(abs(depth) - 0.1) * 0.5 + view.coverage(abs(depth - 2.8) - 0.14)
+  gleam = abs(at.normalize_or_zero().dot(vec2(0.6, 0.8))).powi(14)
+  rgb(0.45, 0.62, 0.85) * (wall * (0.025 + gleam * 0.08) + faces * (0.12 + gleam * 0.8))
+}
