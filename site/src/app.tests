@@ -10,10 +10,12 @@ test "a browser with no GPU is told so" {
   expect open_tab("/").is_visible("This page needs a browser that has WebGPU.")
 }
 
-test "the dish shows its wall, its waves, and each amoeba in its strain's color" {
+test "the dish shows its wall, food and waves, and each amoeba in its strain's color" {
   set_time_limit(120s)
   (tab, world) = (open_dish(), opening.new(1))
   expect color_at(tab, vec2(97.4, 0)).b > color_at(tab, vec2(102, 0)).b + 15
+  lawn = color_at(tab, vec2(62, -60))
+  expect lawn.g > lawn.b + 5 and lawn.g > lawn.r + 5
 
   for strain in Strain.all {
     resting = world.amoebas.filter(cell => cell.strain == strain and cell.relay.rest_left == 10)

@@ -1,8 +1,10 @@
 // The jelly in the dish, and all that's on it which a cell can sense.
+import shading { Vec2, smoothstep }
 import ./field { Field }
 
-// `crowd` is about how many loose amoebas there are in each square.
-pub data Agar { signal: Field = Field(), crowd: Field = Field() }
+// `food` is the lawn of bacteria, which is 1 at its thickest. `crowd` is about how many loose
+// amoebas there are in each square.
+pub data Agar { food: Field = Field(), signal: Field = Field(), crowd: Field = Field() }
 
 // The signal spreads several times a tick, so that a pulse can cross the gap between two streams.
 const signal_spreads = 3
@@ -15,4 +17,15 @@ pub const presence: F32 = 1 - crowd_kept
 pub fn Agar.tick(edit self) {
   for _ in 0..signal_spreads { @signal.spread(signal_kept) }
   @crowd.spread(crowd_kept)
+}
+
+// Thickens the lawn in a circle. It takes a few calls to fill the middle, and more for the rim.
+pub fn Agar.feed(edit self, at: Vec2, reach: F32) {
+  @food.brush(at, reach, (amount, nearness) => min(amount + smoothstep(0, 0.5, nearness) * 0.3, 1))
+}
+
+// Swabs a circle clean of food and signal.
+pub fn Agar.wipe(edit self, at: Vec2, reach: F32) {
+  @food.brush(at, reach, (amount, nearness) => amount * smoothstep(0.2, 0, nearness))
+  @signal.brush(at, reach, (_, _) => 0)
 }

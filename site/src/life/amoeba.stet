@@ -1,17 +1,24 @@
-// One loose amoeba. When it starves, it relays the pulses it hears and crawls toward their source.
+// One loose amoeba. It grazes and divides while there's food. When it starves, it relays the pulses
+// that it hears and crawls toward their source.
 import random { Rng }
-import shading { Vec2, smoothstep }
+import shading { Vec2, direction, smoothstep }
 import ../rules/relay { Relay }
 import ../rules/strains { Strain }
 import ./agar { Agar }
 import ./dish
 import ./field { Square }
 
-// How many ticks a cell goes without food before it listens for pulses, starts its own, and crawls
-// toward them.
+// How many ticks a cell goes without food before it listens for pulses, starts its own, crawls
+// toward them, and dies.
 pub const starves_after = 50
 pub const calls_after = 90
 pub const streams_after = 200
+pub const dies_after = 1150
+
+// Food is measured in full squares of lawn.
+const bite: F32 = 0.1
+const food_to_divide: F32 = 1.7
+const grazing_speed: F32 = 0.2
 
 // A cell crawls for only the first part of its rest, so the back of a wave doesn't turn it around.
 const surge_ticks = 16
@@ -25,7 +32,7 @@ const call_chance = 0.00005
 const packed: F32 = 1.0
 
 // `was` is where it stood a tick ago, and `hunger` is the number of ticks since it last ate.
-// `quirk` is a random fraction that gives it a shape of its own.
+// `quirk` is a random fraction that gives it a shape and a lifespan of its own.
 pub data Amoeba {
   strain: Strain,
   at: Vec2,
@@ -33,6 +40,7 @@ pub data Amoeba {
   heading: Vec2,
   relay: Relay = Relay(),
   hunger: Int = 0,
+  eaten: F32 = 0,
   quirk: F32 = 0,
 }
 
@@ -42,39 +50,65 @@ pub fn Amoeba.new(strain: Strain, at: Vec2, edit rng: Rng) -> Amoeba {
 
 pub fn Amoeba.is_starving(self) -> Bool { @hunger >= starves_after }
 
+// How many more ticks it can go without food.
+pub fn Amoeba.reserves(self) -> F32 { F32(dies_after - @hunger) - @quirk * 80 }
+
 pub fn Amoeba.tick(edit self, edit ground: Agar, edit rng: Rng) {
   square = field.square_at(@at)
   @was = @at
   @hunger += 1
   ground.crowd.add(square, agar.presence)
-  if @is_starving() { @listen(edit ground, square, edit rng) }
-  @at = dish.keep_inside(@at + @stream(ground, square))
+  @eat(edit ground, square)
+  @listen(edit ground, square, edit rng)
+  if not @is_starving() { @forage(ground, square, edit rng) }
+
+  pressure = (ground.crowd.at(square) - packed).clamp(0, 4) * 0.02
+  @at = dish.keep_inside(@at + @heading * @speed() - ground.crowd.slope(square) * pressure)
+}
+
+// A crumb only puts off hunger a little, so it takes a real meal to call a cell out of a stream.
+fn Amoeba.eat(edit self, edit ground: Agar, square: Square) {
+  if ground.food.at(square) < bite { return }
+  ground.food.add(square, -bite)
+  @eaten += bite
+  @hunger = @hunger * 3 / 4
+}
+
+// Splits off a daughter, if the cell has eaten enough.
+pub fn Amoeba.divide(edit self, edit rng: Rng) -> Amoeba? {
+  if @eaten < food_to_divide { return none }
+  @eaten = 0
+  Amoeba(@strain, @at, edit rng)
+}
+
+fn Amoeba.forage(edit self, ground: Agar, square: Square, edit rng: Rng) {
+  wandering = @heading.rotate(direction(F32(rng.float()) - 0.5))
+  lure = ground.food.slope(square) - ground.crowd.slope(square)
+  @heading = (wandering + lure).normalize() else wandering
 }
 
 fn Amoeba.listen(edit self, edit ground: Agar, square: Square, edit rng: Rng) {
   // Like a nose, a cell gets used to what's around it, so it doesn't hear a signal that's fading.
-  heard = if ground.signal.is_rising(square) { ground.signal.at(square) } else { 0 }
+  heard = if @is_starving() and ground.signal.is_rising(square) {
+    ground.signal.at(square)
+  } else {
+    0
+  }
+
   has_relayed = @relay.hear(heard)
   if not has_relayed and @hunger >= calls_after and rng.chance(call_chance) { _ = @relay.call() }
 
   // It takes its bearing while the wave is at its steepest, just before its own pulse hides it.
   if @relay.ticks_rested() == relay.delay_ticks - 1 {
     source = ground.signal.slope(square).normalize_or_zero()
-    @heading = (source + @heading * 0.6).normalize_or_zero()
+    @heading = (source + @heading * 0.6).normalize() else @heading
   }
 
   if @relay.is_pulsing() { ground.signal.add(square, pulse_strength) }
 }
 
-pub fn Amoeba.is_surging(self) -> Bool { @relay.ticks_rested() < surge_ticks }
-
-fn Amoeba.stream(self, ground: Agar, square: Square) -> Vec2 {
-  pressure = (ground.crowd.at(square) - packed).clamp(0, 4) * 0.02
-  surge = if @is_surging() {
-    surge_speed * smoothstep(streams_after, streams_after + 200, F32(@hunger))
-  } else {
-    0
-  }
-
-  @heading * surge - ground.crowd.slope(square) * pressure
+fn Amoeba.speed(self) -> F32 {
+  if not @is_starving() { return grazing_speed }
+  if @relay.ticks_rested() >= surge_ticks { return 0 }
+  surge_speed * smoothstep(streams_after, streams_after + 150, F32(@hunger))
 }

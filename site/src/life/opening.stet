@@ -1,4 +1,4 @@
-// The dish as the viewer first finds it: the food has just run out, and spirals are turning.
+// The dish as the viewer first finds it: the food has nearly run out, and spirals are turning.
 import math { tau }
 import random { Rng }
 import shading { Vec2, fract, noise, vec2 }
@@ -9,6 +9,8 @@ import ./dish
 import ./world { World }
 
 const population = 11_000
+const last_food = vec2(70, -66)
+const last_food_reach: F32 = 36
 const wavelength: F32 = 24
 
 // `winding` is 1 or -1, for the way that it turns.
@@ -16,14 +18,17 @@ data Spiral { core: Vec2, winding: F32 }
 
 const spirals: List<Spiral> = [
   Spiral { core: vec2(-28, -24), winding: 1 },
-  Spiral { core: vec2(56, -14), winding: -1 },
+  Spiral { core: vec2(54, 2), winding: -1 },
   Spiral { core: vec2(2, 58), winding: -1 },
 ]
 
 pub fn new(seed: Int) -> World {
   var start = World(seed), rng = random.stream(seed, 1)
+  for _ in 0..30 { start.agar.feed(last_food, last_food_reach) }
   for _ in 0..population {
     at = dish.random_within(edit rng, dish.radius - 1)
+    from_food = (at - last_food).length() - last_food_reach
+    if from_food < -3 { continue }
     cell = Amoeba(strain_at(at, edit rng), at, edit rng)
     start.add(Amoeba { ..cell, hunger: amoeba.calls_after, relay: Relay(rest_left: rest_at(at)) })
   }

@@ -4,8 +4,11 @@ import ../rules/relay { Relay }
 import ./agar { Agar }
 import ./amoeba { Amoeba }
 
+// Beyond this the dish is too crowded for a cell to divide.
+pub const most_amoebas = 14_000
+
 pub type World {
-  pub readonly agar: Agar = Agar {},
+  pub agar: Agar = Agar {},
   pub readonly amoebas: List<Amoeba> = [],
   pub readonly ticks: Int = 0,
   rng: Rng,
@@ -17,6 +20,18 @@ pub fn World.add(edit self, take cell: Amoeba) { @amoebas.push(cell) }
 
 pub fn World.tick(edit self) {
   @ticks += 1
-  for edit cell in @amoebas { cell.tick(edit @agar, edit @rng) }
+  @tick_amoebas()
   @agar.tick()
+}
+
+fn World.tick_amoebas(edit self) {
+  room = most_amoebas - @amoebas.size
+  var born = List<Amoeba>()
+  for edit cell in @amoebas {
+    cell.tick(edit @agar, edit @rng)
+    if born.size < room and cell.divide(edit @rng) is some(daughter) { born.push(daughter) }
+  }
+
+  @amoebas.retain(cell => cell.reserves() > 0)
+  @amoebas.append(born)
 }

@@ -17,3 +17,31 @@ test "a wave runs down a line of cells in order, and doesn't come back" {
 
   expect pulsed == [0, 1, 2, 3, 4, 5, 6, 7, 8, 9]
 }
+
+fn run(edit world: World, ticks: Int) {
+  for _ in 0..ticks { world.tick() }
+}
+
+fn lone_cheat_on_food() -> World {
+  var world = World(1)
+  world.add(Amoeba(:cheat, vec2(40, 0), edit world.rng))
+  for _ in 0..10 { world.agar.feed(vec2(40, 0), 12) }
+  world
+}
+
+test "a cell breeds true until the food runs out, and its daughters then starve" {
+  var world = lone_cheat_on_food()
+  run(edit world, 400)
+  expect 100 < world.amoebas.size < 250
+  expect world.amoebas.all(cell => cell.strain == :cheat)
+  expect world.amoebas.count(cell => cell.is_starving()) * 10 > world.amoebas.size * 9
+}
+
+test "a cell whose food is wiped away never divides, and dies alone" {
+  var world = lone_cheat_on_food()
+  world.agar.wipe(vec2(40, 0), 16)
+  run(edit world, 1000)
+  expect world.amoebas.size == 1
+  run(edit world, amoeba.dies_after - 1000)
+  expect world.amoebas.is_empty()
+}

@@ -2,7 +2,7 @@
 import gpu
 import graphics { Fragment, Frame, Texture }
 import shading {
-  Rgb, Vec2, abs, exp, mix, noise, rgb, rgba, saturate, smoothstep, transparent, vec2,
+  Rgb, Vec2, abs, black, exp, mix, noise, rgb, rgba, saturate, smoothstep, transparent, vec2,
 }
 import ../life/agar { Agar }
 import ../life/dish
@@ -10,26 +10,28 @@ import ../life/field
 import ./lens { Lens }
 
 // The GPU's copy of the agar. It keeps the last signal too, so that waves glide between ticks.
-pub type Ground { signal: gpu.Buffer<F32>, last_signal: gpu.Buffer<F32> }
+pub type Ground { food: gpu.Buffer<F32>, signal: gpu.Buffer<F32>, last_signal: gpu.Buffer<F32> }
 
 pub fn Ground.new(source: Agar) -> Ground {
   Ground {
+    food: gpu.Buffer.of(source.food.amounts),
     signal: gpu.Buffer.of(source.signal.amounts),
     last_signal: gpu.Buffer.of(source.signal.amounts),
   }
 }
 
 pub fn Ground.follow(edit self, source: Agar) {
+  @food = gpu.Buffer.of(source.food.amounts)
   @last_signal = replace(edit @signal, gpu.Buffer.of(source.signal.amounts))
 }
 
-// A texture of the agar, which blends its squares. The signal is in the red channel.
+// A texture of the agar, which blends its squares. Its red is signal, and its green is food.
 pub fn Ground.texture(self, edit frame: Frame, view: Lens) -> Texture {
   frame.render_to_texture(field.side, field.side, transparent, (edit pass) => {
     pass.fill_with_alpha(:replace, pixel => {
       square = pixel.row() * field.side + pixel.column()
       signal = mix(@last_signal.items()[square], @signal.items()[square], view.progress)
-      rgba((signal / (signal + 25)).sqrt(), 0, 0, 1)
+      rgba((signal / (signal + 25)).sqrt(), @food.items()[square], 0, 1)
     })
   })
 }
@@ -38,7 +40,7 @@ pub fn color_at(pixel: Fragment, amounts: Texture, view: Lens) -> Rgb {
   at = pixel.position_2d()
   here = pixel.sample(amounts, at / field.side + 0.5)
   inside = view.coverage(at.length() - dish.radius)
-  bench(at).mix(jelly(at) + wave(here.r), inside) + glass(at, view)
+  bench(at).mix(jelly(at) + lawn(at, here.g, view) + wave(here.r), inside) + glass(at, view)
 }
 
 fn bench(at: Vec2) -> Rgb {
@@ -50,6 +52,17 @@ fn bench(at: Vec2) -> Rgb {
 fn jelly(at: Vec2) -> Rgb {
   meniscus = smoothstep(dish.radius - 12, dish.radius, at.length()).powi(3)
   rgb(0.004, 0.009, 0.02) * (0.8 + noise(at / 22) * 0.4 + meniscus * 2)
+}
+
+// The lawn has a ragged, bright edge, and close up it breaks into single bacteria.
+fn lawn(at: Vec2, food: F32, view: Lens) -> Rgb {
+  if food < 0.1 { return black }
+  clumps = noise(at.rotate(vec2(0.5, 0.4))) * 0.5 + noise(at / 9) * 0.5
+  grain = noise(at.rotate(vec2(1.7, 2.3)) + view.seconds * 0.15)
+  bacteria = mix(0.3, smoothstep(0.55, 0.8, grain), smoothstep(0.5, 0.1, view.pixel))
+  thickness = smoothstep(0.1, 0.6, food * (0.6 + grain * 0.8))
+  edge = thickness * (1 - thickness) * 4
+  rgb(0.03, 0.06, 0.012) * (thickness * (0.3 + clumps * 0.7 + bacteria) + edge * 0.3)
 }
 
 fn wave(signal: F32) -> Rgb {

@@ -20,19 +20,21 @@ pub data Mote {
   opacity: F32 = 1,
 }
 
-// An amoeba lights up and reaches forward as it pulses, and fades while it rests.
+// An amoeba is plump while it feeds. A starving one lights up and reaches forward as it pulses.
 pub fn of_amoeba(cell: Amoeba) -> Mote {
   rested = F32(cell.relay.ticks_rested())
   flash = smoothstep(1, 6, rested) * smoothstep(20, 8, rested)
+  plumpness = smoothstep(amoeba.starves_after, 0, F32(cell.hunger))
   Mote {
     was: cell.was,
     at: cell.at,
-    color: palette.color(cell.strain) * (0.24 + flash * 1.2) + flash * 0.1,
-    radius: 0.36,
+    color: palette.color(cell.strain) * (0.24 + plumpness * 0.5 + flash * 1.2) + flash * 0.1,
+    radius: 0.36 + plumpness * 0.17,
     heading: cell.heading,
     stretch: 1.1 + flash * 0.5,
     lobes: 0.16,
     quirk: cell.quirk,
+    opacity: smoothstep(0, 60, cell.reserves()),
   }
 }
 
