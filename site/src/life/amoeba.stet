@@ -49,6 +49,7 @@ pub fn Amoeba.new(strain: Strain, at: Vec2, edit rng: Rng) -> Amoeba {
 }
 
 pub fn Amoeba.is_starving(self) -> Bool { @hunger >= starves_after }
+pub fn Amoeba.is_streaming(self) -> Bool { @hunger >= streams_after }
 
 // How many more ticks it can go without food.
 pub fn Amoeba.reserves(self) -> F32 { F32(dies_after - @hunger) - @quirk * 80 }

@@ -1,15 +1,24 @@
 // Everything in the dish, and how it moves on by a tick.
 import random { Rng }
+import shading { mix, smoothstep }
 import ../rules/relay { Relay }
+import ../rules/strains { ByStrain, Percent, by_strain }
 import ./agar { Agar }
 import ./amoeba { Amoeba }
+import ./field
+import ./mound { Mound }
 
 // Beyond this the dish is too crowded for a cell to divide.
 pub const most_amoebas = 14_000
 
+// No mound starts this near to another.
+const mound_spacing: F32 = 20
+
 pub type World {
   pub agar: Agar = Agar {},
+  pub willingness: ByStrain<Percent> = by_strain(strain => strain.willingness),
   pub readonly amoebas: List<Amoeba> = [],
+  pub readonly mounds: List<Mound> = [],
   pub readonly ticks: Int = 0,
   rng: Rng,
 }
@@ -21,6 +30,8 @@ pub fn World.add(edit self, take cell: Amoeba) { @amoebas.push(cell) }
 pub fn World.tick(edit self) {
   @ticks += 1
   @tick_amoebas()
+  @start_mound()
+  @tick_mounds()
   @agar.tick()
 }
 
@@ -34,4 +45,24 @@ fn World.tick_amoebas(edit self) {
 
   @amoebas.retain(cell => cell.reserves() > 0)
   @amoebas.append(born)
+}
+
+// A mound starts where streaming cells are packed tightest. The hungrier they are, the less they
+// wait for, so that even the scraps of a broken stream get their chance.
+fn World.start_mound(edit self) {
+  for _ in 0..20 {
+    cell = @rng.choice(@amoebas) else return
+    needed = mix(4.2, 1.6, smoothstep(500, 850, F32(cell.hunger)))
+    is_packed = cell.is_streaming() and @agar.crowd.at(field.square_at(cell.at)) > needed
+    if is_packed and @mounds.all(heap => (heap.at - cell.at).length() > mound_spacing) {
+      @mounds.push(Mound(cell.at, edit @rng))
+    }
+  }
+}
+
+fn World.tick_mounds(edit self) {
+  for edit heap in @mounds {
+    heap.gather(edit @amoebas, @willingness, edit @rng)
+    heap.tick(edit @agar, edit @rng)
+  }
 }

@@ -8,3 +8,12 @@ pub table Strain | label: Str | willingness: Percent {
   fair           | "Fair"     | 30
   cheat          | "Cheat"    | 2
 }
+
+// One value for each strain.
+pub data ByStrain<T> { values: [T; 3] }
+
+pub fn ByStrain.of<T>(self, strain: Strain) -> edit T { @values[Int(strain)] }
+
+pub fn by_strain<T>(value: fn(Strain) -> T) -> ByStrain<T> {
+  ByStrain { values: [value(:generous), value(:fair), value(:cheat)] }
+}

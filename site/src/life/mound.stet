@@ -1,0 +1,65 @@
+// A heap of cells where streams meet. It calls more of them in, until it's ready to be a slug.
+import random { Rng }
+import shading { Vec2 }
+import ../rules/fates { Crew }
+import ../rules/relay { Relay }
+import ../rules/strains { ByStrain, Percent }
+import ./agar { Agar }
+import ./amoeba { Amoeba }
+import ./field
+import ./seat { Seat }
+
+const shortest_ticks = 70
+const longest_ticks = 220
+const pulse_strength: F32 = 900
+
+// `seats` has one for each cell that has joined, by its number.
+pub type Mound {
+  pub readonly at: Vec2,
+  pub readonly crew: Crew = Crew(),
+  pub readonly seats: List<Seat> = [],
+  pub readonly relay: Relay = Relay(),
+  capacity: Int,
+  age: Int = 0,
+}
+
+pub fn Mound.new(at: Vec2, edit rng: Rng) -> Mound { Mound { at, capacity: rng.between(350, 750) } }
+
+// Takes in the streaming cells that touch it, as long as it has room.
+pub fn Mound.gather(
+  edit self,
+  edit loose: List<Amoeba>,
+  willingness: ByStrain<Percent>,
+  edit rng: Rng,
+) {
+  // Each amoeba that leaves the agar joins the crew, and joins it once.
+  claim loose.size + @crew.joined.size == old loose.size + old @crew.joined.size
+
+  reach = seat.heap_radius(@seats.size) + 1.2
+  for k in reverse 0..loose.size {
+    if (loose[k].at - @at).length_squared() > reach * reach { continue }
+    if not loose[k].is_streaming() or @seats.size >= @capacity { continue }
+    cell = loose.swap_remove(k)
+    @crew.join(cell.strain, willingness.of(cell.strain), rng.below(100))
+    @seats.push(Seat(cell.at, edit rng))
+  }
+}
+
+pub fn Mound.is_ready(self) -> Bool {
+  @age >= (if @seats.size < @capacity { longest_ticks } else { shortest_ticks })
+}
+
+pub fn Mound.tick(edit self, edit ground: Agar, edit rng: Rng) {
+  @age += 1
+
+  // Its cells pulse as one, soon after each rest, which keeps the streams coming.
+  _ = @relay.hear(0)
+  if rng.chance(0.3) { _ = @relay.call() }
+  if @relay.is_pulsing() { ground.signal.add(field.square_at(@at), pulse_strength) }
+
+  // The heap swirls, and fastest in the middle.
+  radius = seat.heap_radius(@seats.size)
+  for edit place in @seats {
+    place.slide(@at + place.in_disk(angle: F32(@age) * (0.07 - place.rank * 0.04)) * radius, 0.12)
+  }
+}
