@@ -4,7 +4,12 @@ import ./field { Field }
 
 // `food` is the lawn of bacteria, which is 1 at its thickest. `crowd` is about how many loose
 // amoebas there are in each square.
-pub data Agar { food: Field = Field(), signal: Field = Field(), crowd: Field = Field() }
+pub data Agar {
+  food: Field = Field(),
+  signal: Field = Field(),
+  crowd: Field = Field(),
+  slime: Field = Field(),
+}
 
 // The signal spreads several times a tick, so that a pulse can cross the gap between two streams.
 const signal_spreads = 3
@@ -17,11 +22,16 @@ pub const presence: F32 = 1 - crowd_kept
 pub fn Agar.tick(edit self) {
   for _ in 0..signal_spreads { @signal.spread(signal_kept) }
   @crowd.spread(crowd_kept)
+  @slime.fade(0.0013)
 }
 
 // Thickens the lawn in a circle. It takes a few calls to fill the middle, and more for the rim.
 pub fn Agar.feed(edit self, at: Vec2, reach: F32) {
   @food.brush(at, reach, (amount, nearness) => min(amount + smoothstep(0, 0.5, nearness) * 0.3, 1))
+}
+
+pub fn Agar.smear(edit self, at: Vec2, reach: F32) {
+  @slime.brush(at, reach, (amount, nearness) => max(amount, nearness))
 }
 
 // Swabs a circle clean of food and signal.

@@ -51,6 +51,13 @@ fn share_out(from: [F32], edit to: [F32], share: F32) {
   }
 }
 
+// Takes the same amount from every square, as long as it has any.
+pub fn Field.fade(edit self, loss: F32) {
+  for edit amount in @amounts {
+    if amount > 0 { amount = max(amount - loss, 0) }
+  }
+}
+
 // Changes each square within `reach` of a place. `change` is given the square's amount, and its
 // nearness, which falls from 1 at that place to 0 at the edge of the circle.
 pub fn Field.brush(edit self, center: Vec2, reach: F32, change: fn(F32, F32) -> F32) {

@@ -6,7 +6,9 @@ import ../rules/strains { ByStrain, Percent, by_strain }
 import ./agar { Agar }
 import ./amoeba { Amoeba }
 import ./field
+import ./lamp { Lamp }
 import ./mound { Mound }
+import ./slug { Slug }
 
 // Beyond this the dish is too crowded for a cell to divide.
 pub const most_amoebas = 14_000
@@ -16,9 +18,11 @@ const mound_spacing: F32 = 20
 
 pub type World {
   pub agar: Agar = Agar {},
+  pub lamp: Lamp = Lamp {},
   pub willingness: ByStrain<Percent> = by_strain(strain => strain.willingness),
   pub readonly amoebas: List<Amoeba> = [],
   pub readonly mounds: List<Mound> = [],
+  pub readonly slugs: List<Slug> = [],
   pub readonly ticks: Int = 0,
   rng: Rng,
 }
@@ -32,6 +36,8 @@ pub fn World.tick(edit self) {
   @tick_amoebas()
   @start_mound()
   @tick_mounds()
+  @tick_slugs()
+  @lamp.tick()
   @agar.tick()
 }
 
@@ -64,5 +70,17 @@ fn World.tick_mounds(edit self) {
   for edit heap in @mounds {
     heap.gather(edit @amoebas, @willingness, edit @rng)
     heap.tick(edit @agar, edit @rng)
+  }
+
+  if @mounds.find_where(heap => heap.is_ready()) is some(k) {
+    @slugs.push(Slug(@mounds.remove(k), edit @rng))
+  }
+}
+
+fn World.tick_slugs(edit self) {
+  obstacles = @slugs.map(crawler => crawler.middle()) + @mounds.map(heap => heap.at)
+  for edit crawler in @slugs {
+    crawler.tick(edit @agar, @lamp, obstacles)
+    if crawler.shed(edit @rng) is some(straggler) { @amoebas.push(straggler) }
   }
 }

@@ -1,0 +1,46 @@
+import ../rules/strains
+import ./field
+
+// A slug of 300 cells at the center of the dish, of which about this percent will serve.
+pub fn slug_with(willingness: strains.Percent, edit rng: Rng) -> Slug {
+  cell = Amoeba { ..Amoeba(:fair, Vec2.zero(), edit rng), hunger: 500 }
+  var heap = Mound(Vec2.zero(), edit rng), loose = List.filled(300, cell)
+  heap.gather(edit loose, strains.by_strain(_ => willingness), edit rng)
+  Slug(heap, edit rng)
+}
+
+test "a slug crawls to the lamp whichever way it sets out, and is ready to fruit there" {
+  var rng = random.new(each(1..5)), crawler = slug_with(30, edit rng), ground = Agar {}
+  light = Lamp { at: each(vec2(60, 20), vec2(-30, -55)), brightness: 1 }
+  while not crawler.is_ready() { crawler.tick(edit ground, light, []) }
+  expect (crawler.tip() - light.at).length() < 15
+}
+
+test "no lamp can lead a slug over the wall" {
+  var rng = random.new(1), crawler = slug_with(30, edit rng), ground = Agar {}
+  while not crawler.is_ready() {
+    crawler.tick(edit ground, Lamp { at: vec2(300, 0), brightness: 1 }, [])
+    expect crawler.seats.all(place => place.at.length() < dish.radius)
+  }
+}
+
+test "the cells that will serve ride in front, and slime is left behind" {
+  var rng = random.new(1), crawler = slug_with(30, edit rng), ground = Agar {}
+  for _ in 0..170 { crawler.tick(edit ground, Lamp {}, []) }
+
+  by_lead =
+    crawler.crew.aboard.sorted_by(cell => (crawler.seats[cell.number].at - crawler.tip()).length())
+  expect by_lead[..60].all(cell => cell.will_serve)
+  expect not by_lead[130..].any(cell => cell.will_serve)
+  expect ground.slime.at(field.square_at(Vec2.zero())) > 0.5
+  expect ground.slime.at(field.square_at(crawler.tip())) == 0
+}
+
+test "each cell that a slug loses turns up on its trail" {
+  var rng = random.new(1), crawler = slug_with(30, edit rng), stragglers = 0
+  for _ in 0..200 {
+    if crawler.shed(edit rng) is some(cell) and cell.strain == :fair { stragglers += 1 }
+  }
+
+  expect stragglers > 0 and crawler.crew.aboard.size == 300 - stragglers
+}
