@@ -1,13 +1,5 @@
-import ../rules/strains
 import ./field
-
-// A slug of 300 cells at the center of the dish, of which about this percent will serve.
-pub fn slug_with(willingness: strains.Percent, edit rng: Rng) -> Slug {
-  cell = Amoeba { ..Amoeba(:fair, Vec2.zero(), edit rng), hunger: 500 }
-  var heap = Mound(Vec2.zero(), edit rng), loose = List.filled(300, cell)
-  heap.gather(edit loose, strains.by_strain(_ => willingness), edit rng)
-  Slug(heap, edit rng)
-}
+import ./specimens { slug_with }
 
 test "a slug crawls to the lamp whichever way it sets out, and is ready to fruit there" {
   var rng = random.new(each(1..5)), crawler = slug_with(30, edit rng), ground = Agar {}

@@ -9,6 +9,8 @@ import ./field
 import ./lamp { Lamp }
 import ./mound { Mound }
 import ./slug { Slug }
+import ./spore { Spore }
+import ./stalk { Stalk }
 
 // Beyond this the dish is too crowded for a cell to divide.
 pub const most_amoebas = 14_000
@@ -23,6 +25,8 @@ pub type World {
   pub readonly amoebas: List<Amoeba> = [],
   pub readonly mounds: List<Mound> = [],
   pub readonly slugs: List<Slug> = [],
+  pub readonly stalks: List<Stalk> = [],
+  pub readonly spores: List<Spore> = [],
   pub readonly ticks: Int = 0,
   rng: Rng,
 }
@@ -37,6 +41,8 @@ pub fn World.tick(edit self) {
   @start_mound()
   @tick_mounds()
   @tick_slugs()
+  @tick_stalks()
+  @tick_spores()
   @lamp.tick()
   @agar.tick()
 }
@@ -78,9 +84,42 @@ fn World.tick_mounds(edit self) {
 }
 
 fn World.tick_slugs(edit self) {
-  obstacles = @slugs.map(crawler => crawler.middle()) + @mounds.map(heap => heap.at)
+  obstacles = @slugs.map(crawler => crawler.middle())
+    + @mounds.map(heap => heap.at)
+    + @stalks.map(body => body.foot)
   for edit crawler in @slugs {
     crawler.tick(edit @agar, @lamp, obstacles)
     if crawler.shed(edit @rng) is some(straggler) { @amoebas.push(straggler) }
+  }
+
+  if @slugs.find_where(crawler => crawler.is_ready()) is some(k) {
+    @stalks.push(Stalk(@slugs.remove(k), edit @rng))
+
+    // Those lower in the picture are nearer to the viewer, and are drawn last.
+    @stalks.sort_by(body => body.foot.y)
+  }
+}
+
+fn World.tick_stalks(edit self) {
+  for edit body in @stalks {
+    body.tick()
+
+    // The air under the lid circles the dish, and drifts toward its middle.
+    wind = (body.foot.perpendicular() - body.foot) / 220
+    while body.release(wind, edit @rng) is some(flier) { @spores.push(flier) }
+  }
+
+  @stalks.retain(body => not body.is_gone())
+}
+
+fn World.tick_spores(edit self) {
+  for k in reverse 0..@spores.size {
+    @spores[k].tick()
+    if @spores[k].is_lost() {
+      _ = @spores.swap_remove(k)
+    } else if @spores[k].hatches(@agar, edit @rng) {
+      hatched = @spores.swap_remove(k)
+      @amoebas.push(Amoeba(hatched.strain, hatched.at, edit @rng))
+    }
   }
 }

@@ -46,3 +46,15 @@ test "a cell whose food is wiped away never divides, and dies alone" {
   run(edit world, amoeba.dies_after - 1000)
   expect world.amoebas.is_empty()
 }
+
+test "a spore sleeps until it's fed, and then hatches as its own strain" {
+  var world = World(1)
+  world.spores.push(Spore { strain: :generous, at: vec2(5, 5), was: vec2(5, 5) })
+  run(edit world, 200)
+  expect world.amoebas.is_empty() and world.spores.size == 1
+
+  for _ in 0..10 { world.agar.feed(vec2(5, 5), 12) }
+  run(edit world, 200)
+  expect world.spores.is_empty()
+  expect world.amoebas.count(cell => cell.strain == :generous) == world.amoebas.size > 0
+}

@@ -1,0 +1,41 @@
+// A spore, which rides the air, lands, and sleeps until there's food under it.
+import random { Rng }
+import shading { Vec2, direction, noise }
+import ../rules/strains { Strain }
+import ./agar { Agar }
+import ./dish
+import ./field
+
+const longest_sleep = 5 * 60 * dish.ticks_per_second
+const hatching_chance = 0.06
+
+// Most spores dry out in the air. `flight_left` is in ticks, and goes on falling while it sleeps.
+pub data Spore {
+  strain: Strain,
+  at: Vec2,
+  was: Vec2,
+  velocity: Vec2 = Vec2.zero(),
+  flight_left: Int = 0,
+  will_survive: Bool = true,
+}
+
+pub fn Spore.is_flying(self) -> Bool { @flight_left > 0 }
+
+pub fn Spore.tick(edit self) {
+  @was = @at
+  @flight_left -= 1
+  if not @is_flying() { return }
+
+  // Neighbors meet the same eddies, so a cloud of spores curls into wisps.
+  @velocity = @velocity.rotate(direction((noise(@at / 20) - 0.5) * 0.16))
+  @at += @velocity * min(F32(@flight_left) / 20, 1)
+}
+
+pub fn Spore.is_lost(self) -> Bool {
+  if @is_flying() { return false }
+  not @will_survive or @at.length() > dish.radius - 1 or @flight_left < -longest_sleep
+}
+
+pub fn Spore.hatches(self, ground: Agar, edit rng: Rng) -> Bool {
+  not @is_flying() and ground.food.at(field.square_at(@at)) > 0.5 and rng.chance(hatching_chance)
+}
