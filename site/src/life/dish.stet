@@ -6,6 +6,9 @@ import shading { Vec2, direction }
 pub const radius: F32 = 96
 pub const ticks_per_second = 20
 
+// Whether a cell can get to this place.
+pub fn has(at: Vec2) -> Bool { at.length_squared() <= (radius - 1) * (radius - 1) }
+
 // The nearest place that's at least `margin` inside the wall.
 pub fn keep_inside(at: Vec2, margin: F32 = 1) -> Vec2 {
   reach = radius - margin

@@ -1,5 +1,6 @@
 // An amount that varies over the dish, such as food or signal, kept in a grid of unit squares.
 import shading { Vec2, vec2 }
+import ./dish
 
 // The grid is a little wider than the dish, so every square in the dish has all of its neighbors.
 pub const side = 200
@@ -58,15 +59,15 @@ pub fn Field.fade(edit self, loss: F32) {
   }
 }
 
-// Changes each square within `reach` of a place. `change` is given the square's amount, and its
-// nearness, which falls from 1 at that place to 0 at the edge of the circle.
+// Changes each of the dish's squares within `reach` of a place. `change` is given the square's
+// amount, and its nearness, which falls from 1 at that place to 0 at the edge of the circle.
 pub fn Field.brush(edit self, center: Vec2, reach: F32, change: fn(F32, F32) -> F32) {
   for row in line_of(center.y - reach)..=line_of(center.y + reach) {
     for column in line_of(center.x - reach)..=line_of(center.x + reach) {
       middle = vec2(F32(column), F32(row)) + (0.5 - half)
       nearness = 1 - (middle - center).length() / reach
       square = row * side + column
-      if nearness > 0 { @amounts[square] = change(@amounts[square], nearness) }
+      if nearness > 0 and dish.has(middle) { @amounts[square] = change(@amounts[square], nearness) }
     }
   }
 }

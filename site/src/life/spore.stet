@@ -33,7 +33,7 @@ pub fn Spore.tick(edit self) {
 
 pub fn Spore.is_lost(self) -> Bool {
   if @is_flying() { return false }
-  not @will_survive or @at.length() > dish.radius - 1 or @flight_left < -longest_sleep
+  not @will_survive or not dish.has(@at) or @flight_left < -longest_sleep
 }
 
 pub fn Spore.hatches(self, ground: Agar, edit rng: Rng) -> Bool {

@@ -1,16 +1,18 @@
 // Everything in the dish, and how it moves on by a tick.
 import random { Rng }
-import shading { mix, smoothstep }
+import shading { Vec2, mix, smoothstep }
 import ../rules/relay { Relay }
-import ../rules/strains { ByStrain, Percent, by_strain }
+import ../rules/strains { ByStrain, Percent, Strain, by_strain }
 import ./agar { Agar }
 import ./amoeba { Amoeba }
 import ./field
 import ./lamp { Lamp }
 import ./mound { Mound }
+import ./refill { Refill }
 import ./slug { Slug }
 import ./spore { Spore }
 import ./stalk { Stalk }
+import ./dish
 
 // Beyond this the dish is too crowded for a cell to divide.
 pub const most_amoebas = 14_000
@@ -18,9 +20,12 @@ pub const most_amoebas = 14_000
 // No mound starts this near to another.
 const mound_spacing: F32 = 20
 
+const wild_spores = 4
+
 pub type World {
   pub agar: Agar = Agar {},
   pub lamp: Lamp = Lamp {},
+  pub refills_itself: Bool = true,
   pub willingness: ByStrain<Percent> = by_strain(strain => strain.willingness),
   pub readonly amoebas: List<Amoeba> = [],
   pub readonly mounds: List<Mound> = [],
@@ -28,6 +33,7 @@ pub type World {
   pub readonly stalks: List<Stalk> = [],
   pub readonly spores: List<Spore> = [],
   pub readonly ticks: Int = 0,
+  refill: Refill? = none,
   rng: Rng,
 }
 
@@ -43,6 +49,7 @@ pub fn World.tick(edit self) {
   @tick_slugs()
   @tick_stalks()
   @tick_spores()
+  @tick_refill()
   @lamp.tick()
   @agar.tick()
 }
@@ -122,4 +129,31 @@ fn World.tick_spores(edit self) {
       @amoebas.push(Amoeba(hatched.strain, hatched.at, edit @rng))
     }
   }
+}
+
+// When a generation is over, the dish gets a fresh lawn. A few wild spores of each strain come with
+// it, so that none is gone for good.
+fn World.tick_refill(edit self) {
+  if edit @refill is some(lawn) {
+    lawn.tick(edit @agar)
+    if lawn.is_done() { @refill = none }
+  } else if @refills_itself and @is_quiet() {
+    @refill = Refill(edit @rng)
+    for strain in Strain.all {
+      for _ in 0..wild_spores {
+        @sow(strain, dish.random_within(edit @rng, dish.radius - 10))
+      }
+    }
+  }
+}
+
+fn World.is_quiet(self) -> Bool {
+  @amoebas.is_empty()
+    and @mounds.is_empty()
+    and @slugs.is_empty()
+    and @stalks.all(body => body.is_spent())
+}
+
+pub fn World.sow(edit self, strain: Strain, at: Vec2) {
+  @spores.push(Spore { strain, at, was: at })
 }

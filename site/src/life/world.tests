@@ -23,8 +23,10 @@ fn run(edit world: World, ticks: Int) {
   for _ in 0..ticks { world.tick() }
 }
 
+fn untended() -> World { World { ..World(1), refills_itself: false } }
+
 fn lone_cheat_on_food() -> World {
-  var world = World(1)
+  var world = untended()
   world.add(Amoeba(:cheat, vec2(40, 0), edit world.rng))
   for _ in 0..10 { world.agar.feed(vec2(40, 0), 12) }
   world
@@ -48,7 +50,7 @@ test "a cell whose food is wiped away never divides, and dies alone" {
 }
 
 test "a spore sleeps until it's fed, and then hatches as its own strain" {
-  var world = World(1)
+  var world = untended()
   world.spores.push(Spore { strain: :generous, at: vec2(5, 5), was: vec2(5, 5) })
   run(edit world, 200)
   expect world.amoebas.is_empty() and world.spores.size == 1
@@ -57,4 +59,15 @@ test "a spore sleeps until it's fed, and then hatches as its own strain" {
   run(edit world, 200)
   expect world.spores.is_empty()
   expect world.amoebas.count(cell => cell.strain == :generous) == world.amoebas.size > 0
+}
+
+test "an empty dish gets a new lawn and all three strains, unless refills are turned off" {
+  var world = World(1)
+  world.refills_itself = false
+  run(edit world, 100)
+  expect world.amoebas.is_empty() and world.agar.food.amounts.all(amount => amount == 0)
+
+  world.refills_itself = true
+  run(edit world, 200)
+  expect Strain.all.all(strain => world.amoebas.any(cell => cell.strain == strain))
 }
