@@ -37,5 +37,7 @@ pub fn Agar.smear(edit self, at: Vec2, reach: F32) {
 // Swabs a circle clean of food and signal.
 pub fn Agar.wipe(edit self, at: Vec2, reach: F32) {
   @food.brush(at, reach, (amount, nearness) => amount * smoothstep(0.2, 0, nearness))
-  @signal.brush(at, reach, (_, _) => 0)
+  @hush(at, reach)
 }
+
+pub fn Agar.hush(edit self, at: Vec2, reach: F32) { @signal.brush(at, reach, (_, _) => 0) }

@@ -11,9 +11,9 @@ import ./field { Square }
 // How many ticks a cell goes without food before it listens for pulses, starts its own, crawls
 // toward them, and dies.
 pub const starves_after = 50
-pub const calls_after = 90
-pub const streams_after = 200
-pub const dies_after = 1150
+pub const calls_after = 70
+pub const streams_after = 300
+pub const dies_after = 1100
 
 // Food is measured in full squares of lawn.
 const bite: F32 = 0.1
@@ -22,11 +22,11 @@ const grazing_speed: F32 = 0.2
 
 // A cell crawls for only the first part of its rest, so the back of a wave doesn't turn it around.
 const surge_ticks = 16
-const surge_speed: F32 = 0.2
+const surge_speed: F32 = 0.3
 const pulse_strength: F32 = 80
 
 // The chance in each tick that a rested cell starts a wave of its own.
-const call_chance = 0.00005
+const call_chance = 0.00003
 
 // Cells push apart where there are more than this many in a square.
 const packed: F32 = 1.0
@@ -111,5 +111,5 @@ fn Amoeba.listen(edit self, edit ground: Agar, square: Square, edit rng: Rng) {
 fn Amoeba.speed(self) -> F32 {
   if not @is_starving() { return grazing_speed }
   if @relay.ticks_rested() >= surge_ticks { return 0 }
-  surge_speed * smoothstep(streams_after, streams_after + 150, F32(@hunger))
+  surge_speed * smoothstep(streams_after, streams_after + 200, F32(@hunger))
 }

@@ -10,7 +10,7 @@ import ./field
 import ./seat { Seat }
 
 const shortest_ticks = 70
-const longest_ticks = 220
+const longest_ticks = 170
 const pulse_strength: F32 = 900
 
 // `seats` has one for each cell that has joined, by its number.

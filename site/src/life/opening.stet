@@ -30,7 +30,11 @@ pub fn new(seed: Int) -> World {
     from_food = (at - last_food).length() - last_food_reach
     if from_food < -3 { continue }
     cell = Amoeba(strain_at(at, edit rng), at, edit rng)
-    start.add(Amoeba { ..cell, hunger: amoeba.calls_after, relay: Relay(rest_left: rest_at(at)) })
+    start.add(Amoeba {
+      ..cell,
+      hunger: amoeba.streams_after - 60,
+      relay: Relay(rest_left: rest_at(at)),
+    })
   }
 
   // The signal needs a moment to build up behind the cells that are pulsing.

@@ -5,6 +5,7 @@ import ../rules/relay { Relay }
 import ../rules/strains { ByStrain, Percent, Strain, by_strain }
 import ./agar { Agar }
 import ./amoeba { Amoeba }
+import ./dew { Dew }
 import ./field
 import ./lamp { Lamp }
 import ./mound { Mound }
@@ -18,7 +19,7 @@ import ./dish
 pub const most_amoebas = 14_000
 
 // No mound starts this near to another.
-const mound_spacing: F32 = 20
+const mound_spacing: F32 = 26
 
 const wild_spores = 4
 
@@ -32,6 +33,7 @@ pub type World {
   pub readonly slugs: List<Slug> = [],
   pub readonly stalks: List<Stalk> = [],
   pub readonly spores: List<Spore> = [],
+  pub readonly dewdrops: List<Dew> = [],
   pub readonly ticks: Int = 0,
   refill: Refill? = none,
   rng: Rng,
@@ -50,6 +52,7 @@ pub fn World.tick(edit self) {
   @tick_stalks()
   @tick_spores()
   @tick_refill()
+  @tick_dew()
   @lamp.tick()
   @agar.tick()
 }
@@ -66,12 +69,24 @@ fn World.tick_amoebas(edit self) {
   @amoebas.append(born)
 }
 
+// Dew is aimed at the first waves of a famine, so that each generation gets a few large spirals.
+fn World.tick_dew(edit self) {
+  for edit drop in @dewdrops { drop.tick(edit @agar) }
+  @dewdrops.retain(drop => not drop.is_dry())
+
+  cell = @rng.choice(@amoebas) else return
+  is_in_first_wave = cell.relay.is_pulsing() and 130 < cell.hunger < amoeba.streams_after
+  has_room = cell.at.length() < dish.radius - dew.reach
+    and @dewdrops.all(drop => (drop.at - cell.at).length() > 3 * dew.reach)
+  if is_in_first_wave and has_room { @dewdrops.push(Dew { at: cell.at }) }
+}
+
 // A mound starts where streaming cells are packed tightest. The hungrier they are, the less they
 // wait for, so that even the scraps of a broken stream get their chance.
 fn World.start_mound(edit self) {
   for _ in 0..20 {
     cell = @rng.choice(@amoebas) else return
-    needed = mix(4.2, 1.6, smoothstep(500, 850, F32(cell.hunger)))
+    needed = mix(4.5, 2.6, smoothstep(650, 900, F32(cell.hunger)))
     is_packed = cell.is_streaming() and @agar.crowd.at(field.square_at(cell.at)) > needed
     if is_packed and @mounds.all(heap => (heap.at - cell.at).length() > mound_spacing) {
       @mounds.push(Mound(cell.at, edit @rng))
