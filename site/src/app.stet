@@ -41,7 +41,13 @@ task play {
     size = vec2(F32(canvas.width), F32(canvas.height)) * pixel
     seconds = F32((F64(world.ticks) + clock.progress) / dish.ticks_per_second)
     camera = Camera2d { top_left: size / -2, size }
-    shown.draw(canvas, Lens { camera, pixel, progress: F32(clock.progress), seconds })
+    shown.draw(canvas, Lens {
+      camera,
+      pixel,
+      progress: F32(clock.progress),
+      seconds,
+      lamp: world.lamp,
+    })
   }
 }
 

@@ -1,7 +1,7 @@
 import shading { vec2 }
 import test_tabs { open_tab }
 import ./life/field
-import ./looking { color_at, open_dish, strain_of }
+import ./looking { color_at, is_flesh, open_dish, strain_of }
 import ./rules/strains { Strain }
 
 with test_tabs
@@ -27,4 +27,17 @@ test "the dish shows its wall, food and waves, and each amoeba in its strain's c
   troughs = places.filter(at => world.agar.signal.at(field.square_at(at)) < 0.5)
   expect crests[..10].all(at => color_at(tab, at).b > 110)
   expect troughs[..10].count(at => color_at(tab, at).b < 90) >= 8
+}
+
+test "mounds and slugs are drawn where they are" {
+  set_time_limit(5m)
+  var tab = open_dish(), world = opening.new(1)
+  for _ in 0..=600 { world.tick() }
+  looking.skip(tab, 600)
+  for crawler in world.slugs { expect is_flesh(color_at(tab, crawler.middle())) }
+  for heap in world.mounds.filter(heap => heap.seats.size > 50) {
+    expect is_flesh(color_at(tab, heap.at))
+  }
+
+  expect world.slugs.size > 2 and world.mounds.size > 2
 }

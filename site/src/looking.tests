@@ -4,14 +4,23 @@ import shading { Vec2 }
 import test_tabs { BrowserTab, TestColor, css, open_blank_tab, wait }
 import ./rules/strains { Strain }
 
-// Opens the page and lets it draw, which takes less than a tick.
+// Opens the page and lets it draw, which takes one tick.
 pub fn open_dish() -> BrowserTab {
   tab = open_blank_tab()
   tab.add_gpu()
   tab.resize(1100, 735)
+  tab.set_frame_rate(20)
   tab.visit("/")
-  wait(40ms)
+  wait(110ms)
   tab
+}
+
+// Lets the page run for this many ticks without drawing, which is slow in a test, and then draws.
+pub fn skip(tab: BrowserTab, ticks: Int) {
+  tab.set_gpu_drawing(false)
+  wait(50ms * (ticks - 1))
+  tab.set_gpu_drawing(true)
+  wait(50ms)
 }
 
 // Where a place in the dish is drawn. The canvas's shorter side shows 210 of the dish's units.
@@ -33,3 +42,6 @@ pub fn strain_of(color: TestColor) -> Strain? {
   if color.r > color.g + 20 and color.b > color.g { return :cheat }
   none
 }
+
+// Only living things are this bright in red or green. The agar is dark, and its waves are blue.
+pub fn is_flesh(color: TestColor) -> Bool { max(color.r, color.g) > max(color.b, 110) }

@@ -13,7 +13,7 @@ import ./field { Square }
 pub const starves_after = 50
 pub const calls_after = 70
 pub const streams_after = 300
-pub const dies_after = 1100
+pub const dies_after = 1000
 
 // Food is measured in full squares of lawn.
 const bite: F32 = 0.1
@@ -22,7 +22,7 @@ const grazing_speed: F32 = 0.2
 
 // A cell crawls for only the first part of its rest, so the back of a wave doesn't turn it around.
 const surge_ticks = 16
-const surge_speed: F32 = 0.3
+const surge_speed: F32 = 0.26
 const pulse_strength: F32 = 80
 
 // The chance in each tick that a rested cell starts a wave of its own.
@@ -106,6 +106,13 @@ fn Amoeba.listen(edit self, edit ground: Agar, square: Square, edit rng: Rng) {
   }
 
   if @relay.is_pulsing() { ground.signal.add(square, pulse_strength) }
+}
+
+// Cells near a mound stick to those ahead, and are towed in. `strength` runs from 0 to 1.
+pub fn Amoeba.be_drawn(edit self, toward: Vec2, strength: F32) {
+  inward = (toward - @at).normalize_or_zero()
+  @heading = (@heading + inward * (strength * 0.3)).normalize() else inward
+  @at += inward * (strength * 0.08)
 }
 
 fn Amoeba.speed(self) -> F32 {

@@ -1,6 +1,6 @@
 // A heap of cells where streams meet. It calls more of them in, until it's ready to be a slug.
 import random { Rng }
-import shading { Vec2 }
+import shading { Vec2, mix, smoothstep }
 import ../rules/fates { Crew }
 import ../rules/relay { Relay }
 import ../rules/strains { ByStrain, Percent }
@@ -9,7 +9,9 @@ import ./amoeba { Amoeba }
 import ./field
 import ./seat { Seat }
 
-const shortest_ticks = 70
+const throng_reach: F32 = 6
+const pull_reach: F32 = 24
+const shortest_ticks = 50
 const longest_ticks = 170
 const pulse_strength: F32 = 900
 
@@ -23,9 +25,25 @@ pub type Mound {
   age: Int = 0,
 }
 
+// The middle of the throng around a cell, if that's large enough to start a mound. The hungrier the
+// cell is, the fewer it waits for, so that even the scraps of a broken stream get their chance.
+pub fn site_near(founder: Amoeba, loose: [Amoeba]) -> Vec2? {
+  if not founder.is_streaming() { return none }
+  var throng: F32 = 0, sum = Vec2.zero()
+  for cell in loose {
+    if cell.is_streaming() and (cell.at - founder.at).length_squared() < throng_reach.powi(2) {
+      throng += 1
+      sum += cell.at
+    }
+  }
+
+  needed = mix(170, 70, smoothstep(620, 820, F32(founder.hunger)))
+  if throng >= needed { sum / throng } else { none }
+}
+
 pub fn Mound.new(at: Vec2, edit rng: Rng) -> Mound { Mound { at, capacity: rng.between(350, 750) } }
 
-// Takes in the streaming cells that touch it, as long as it has room.
+// Draws the nearby streaming cells closer, and takes in those that touch it while it has room.
 pub fn Mound.gather(
   edit self,
   edit loose: List<Amoeba>,
@@ -35,13 +53,17 @@ pub fn Mound.gather(
   // Each amoeba that leaves the agar joins the crew, and joins it once.
   claim loose.size + @crew.joined.size == old loose.size + old @crew.joined.size
 
-  reach = seat.heap_radius(@seats.size) + 1.2
+  reach = seat.heap_radius(@seats.size) + 1
   for k in reverse 0..loose.size {
-    if (loose[k].at - @at).length_squared() > reach * reach { continue }
-    if not loose[k].is_streaming() or @seats.size >= @capacity { continue }
-    cell = loose.swap_remove(k)
-    @crew.join(cell.strain, willingness.of(cell.strain), rng.below(100))
-    @seats.push(Seat(cell.at, edit rng))
+    distance = (loose[k].at - @at).length()
+    if distance > reach + pull_reach or not loose[k].is_streaming() { continue }
+    if distance > reach {
+      loose[k].be_drawn(@at, smoothstep(reach + pull_reach, reach, distance))
+    } else if @seats.size < @capacity {
+      cell = loose.swap_remove(k)
+      @crew.join(cell.strain, willingness.of(cell.strain), rng.below(100))
+      @seats.push(Seat(cell.at, @seats.size))
+    }
   }
 }
 

@@ -7,7 +7,7 @@ fn cell_at(at: Vec2, hunger: Int) -> Amoeba {
 test "a mound takes streaming cells that touch it, until it's full" {
   var rng = random.new(1), heap = Mound(vec2(10, 10), edit rng)
   willingness = strains.by_strain(strain => strain.willingness)
-  (far, fed) = (cell_at(vec2(20, 10), 500), cell_at(vec2(10, 10), 0))
+  (far, fed) = (cell_at(vec2(40, 10), 500), cell_at(vec2(10, 10), 0))
   var loose: List<Amoeba> = [far, fed, cell_at(vec2(11, 10), 500)]
   heap.gather(edit loose, willingness, edit rng)
   expect loose == [far, fed]
@@ -15,7 +15,7 @@ test "a mound takes streaming cells that touch it, until it's full" {
   loose = List.filled(1000, cell_at(vec2(11, 10), 500))
   heap.gather(edit loose, willingness, edit rng)
   expect heap.crew.joined.size == heap.capacity
-  expect 24 <= heap.crew.fruit().service() <= 36
+  expect 34 <= heap.crew.fruit().service() <= 46
 }
 
 test "a mound keeps calling, but rests between its pulses" {

@@ -1,15 +1,14 @@
 // Where a cell is once it has joined the others. A mound, a slug and a stalk each tell it where it
 // belongs and it slides there, so one shape flows into the next.
 import math { tau }
-import random { Rng }
-import shading { Vec2, direction }
+import shading { Vec2, direction, fract }
 
-// `rank` and `side` are random fractions, which pick the cell's place in each shape.
+// `rank` and `side` are fractions that pick the cell's place in each shape.
 pub data Seat { at: Vec2, was: Vec2, rank: F32, side: F32 }
 
-pub fn Seat.new(at: Vec2, edit rng: Rng) -> Seat {
-  (rank, side) = rng.float32_pair()
-  Seat { at, was: at, rank, side }
+// These two strides spread any number of seats evenly, where random ones would leave lumps.
+pub fn Seat.new(at: Vec2, number: Int) -> Seat {
+  Seat { at, was: at, rank: fract(F32(number) * 0.7548777), side: fract(F32(number) * 0.5698403) }
 }
 
 // Moves this fraction of the way to the goal.

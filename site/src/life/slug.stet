@@ -10,7 +10,7 @@ import ./mound { Mound }
 import ./seat { Seat }
 
 const segments = 12
-const speed: F32 = 0.2
+const speed: F32 = 0.25
 const straggle_chance = 0.06
 
 // A slug steers clear of anything that's this near to its tip.
@@ -34,7 +34,7 @@ pub fn Slug.new(take heap: Mound, edit rng: Rng) -> Slug {
     crew: heap.crew,
     seats: heap.seats,
     heading: dish.random_heading(edit rng),
-    wanderlust: F32(rng.between(180, 300)),
+    wanderlust: F32(rng.between(230, 330)),
   }
 }
 
@@ -69,7 +69,7 @@ fn Slug.steer(edit self, light: Lamp, others: [Vec2]) {
   }
 
   turn = @heading.cross(wish).atan2(@heading.dot(wish))
-  @heading = @heading.rotate(direction((turn * 0.06).clamp(-0.06, 0.06)))
+  @heading = @heading.rotate(direction((turn * 0.06).clamp(-0.045, 0.045)))
 }
 
 // Each joint stays put until the one ahead pulls it, so a new slug draws itself out of its mound.

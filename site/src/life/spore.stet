@@ -9,7 +9,7 @@ import ./field
 const longest_sleep = 5 * 60 * dish.ticks_per_second
 const hatching_chance = 0.06
 
-// Most spores dry out in the air. `flight_left` is in ticks, and goes on falling while it sleeps.
+// Many spores dry out in the air. `flight_left` is in ticks, and goes on falling while it sleeps.
 pub data Spore {
   strain: Strain,
   at: Vec2,
@@ -29,6 +29,12 @@ pub fn Spore.tick(edit self) {
   // Neighbors meet the same eddies, so a cloud of spores curls into wisps.
   @velocity = @velocity.rotate(direction((noise(@at / 20) - 0.5) * 0.16))
   @at += @velocity * min(F32(@flight_left) / 20, 1)
+  if not dish.has(@at) { @bounce() }
+}
+
+fn Spore.bounce(edit self) {
+  outward = @at.normalize_or_zero()
+  @velocity -= outward * (2 * max(@velocity.dot(outward), 0))
 }
 
 pub fn Spore.is_lost(self) -> Bool {

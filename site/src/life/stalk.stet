@@ -71,7 +71,7 @@ pub fn Stalk.spores_held(self) -> [Cell] { @outcome.spores[@released..] }
 pub fn Stalk.head_radius(self) -> F32 { seat.heap_radius(@spores_held().size) * 0.95 }
 
 pub fn Stalk.stem(self) -> Stem {
-  height = seat.heap_radius(@seats.size) * (1 + F32(@outcome.service()) / 9)
+  height = seat.heap_radius(@seats.size) * (1 + F32(@outcome.service()) / 12)
   upright = @lean + sin(F32(@age) * 0.06 + @lean * 40) * 0.05
   Stem {
     foot: @foot,
@@ -112,15 +112,15 @@ pub fn Stalk.release(edit self, wind: Vec2, edit rng: Rng) -> Spore? {
   if not is_due or not @outcome.can_stand() { return none }
   @released += 1
 
-  // The more cells that served, the farther the spores fly and the more of them survive.
+  // The more cells that served, the longer the spores fly and the more of them survive.
   service = @outcome.service()
   at = @seats[cell.number].at
   Spore {
     strain: cell.strain,
     at,
     was: at,
-    velocity: wind + dish.random_within(edit rng, 0.8),
-    flight_left: 25 + service + rng.below(2 * service + 1),
-    will_survive: rng.chance(F64(service - 10) / 100.0),
+    velocity: wind + dish.random_within(edit rng, 1.3),
+    flight_left: 20 + service + rng.below(110),
+    will_survive: rng.chance((F64(service - 22) / 30.0).powi(2)),
   }
 }

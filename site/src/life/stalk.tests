@@ -17,12 +17,12 @@ fn spores_from(take body: Stalk) -> List<Spore> {
 }
 
 test "a stalk that stands lets go of every cell that didn't serve" {
-  body = stalk_with(each(25, 50, 100))
+  body = stalk_with(each(33, 50, 100))
   expect spores_from(body).size == 300 - body.outcome.stalk.size
 }
 
 test "the spores are lifted if enough cells serve, and otherwise fall and never leave" {
-  var tall = stalk_with(40), weak = stalk_with(each(0, 8))
+  var tall = stalk_with(40), weak = stalk_with(each(0, 18))
   for _ in 0..200 {
     tall.tick()
     weak.tick()
@@ -34,7 +34,7 @@ test "the spores are lifted if enough cells serve, and otherwise fall and never 
 }
 
 test "a taller stalk has fewer spores, but more of them survive" {
-  (tall, short) = (spores_from(stalk_with(50)), spores_from(stalk_with(22)))
+  (tall, short) = (spores_from(stalk_with(50)), spores_from(stalk_with(33)))
   expect tall.size < short.size
   expect tall.count(flier => flier.will_survive) > short.count(flier => flier.will_survive)
 }

@@ -6,7 +6,6 @@ import ../rules/strains { ByStrain, Percent, Strain, by_strain }
 import ./agar { Agar }
 import ./amoeba { Amoeba }
 import ./dew { Dew }
-import ./field
 import ./lamp { Lamp }
 import ./mound { Mound }
 import ./refill { Refill }
@@ -19,9 +18,7 @@ import ./dish
 pub const most_amoebas = 14_000
 
 // No mound starts this near to another.
-const mound_spacing: F32 = 26
-
-const wild_spores = 4
+const mound_spacing: F32 = 22
 
 pub type World {
   pub agar: Agar = Agar {},
@@ -81,17 +78,10 @@ fn World.tick_dew(edit self) {
   if is_in_first_wave and has_room { @dewdrops.push(Dew { at: cell.at }) }
 }
 
-// A mound starts where streaming cells are packed tightest. The hungrier they are, the less they
-// wait for, so that even the scraps of a broken stream get their chance.
 fn World.start_mound(edit self) {
-  for _ in 0..20 {
-    cell = @rng.choice(@amoebas) else return
-    needed = mix(4.5, 2.6, smoothstep(650, 900, F32(cell.hunger)))
-    is_packed = cell.is_streaming() and @agar.crowd.at(field.square_at(cell.at)) > needed
-    if is_packed and @mounds.all(heap => (heap.at - cell.at).length() > mound_spacing) {
-      @mounds.push(Mound(cell.at, edit @rng))
-    }
-  }
+  founder = @rng.choice(@amoebas) else return
+  if @mounds.any(heap => (heap.at - founder.at).length() < mound_spacing) { return }
+  if mound.site_near(founder, @amoebas) is some(site) { @mounds.push(Mound(site, edit @rng)) }
 }
 
 fn World.tick_mounds(edit self) {
@@ -155,7 +145,7 @@ fn World.tick_refill(edit self) {
   } else if @refills_itself and @is_quiet() {
     @refill = Refill(edit @rng)
     for strain in Strain.all {
-      for _ in 0..wild_spores {
+      for _ in 0..strain.wild_spores {
         @sow(strain, dish.random_within(edit @rng, dish.radius - 10))
       }
     }

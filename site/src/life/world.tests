@@ -43,9 +43,9 @@ test "a cell breeds true until the food runs out, and its daughters then starve"
 test "a cell whose food is wiped away never divides, and dies alone" {
   var world = lone_cheat_on_food()
   world.agar.wipe(vec2(40, 0), 16)
-  run(edit world, 1000)
+  run(edit world, 900)
   expect world.amoebas.size == 1
-  run(edit world, amoeba.dies_after - 1000)
+  run(edit world, amoeba.dies_after - 900)
   expect world.amoebas.is_empty()
 }
 

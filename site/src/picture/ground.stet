@@ -10,28 +10,33 @@ import ../life/field
 import ./lens { Lens }
 
 // The GPU's copy of the agar. It keeps the last signal too, so that waves glide between ticks.
-pub type Ground { food: gpu.Buffer<F32>, signal: gpu.Buffer<F32>, last_signal: gpu.Buffer<F32> }
+pub type Ground {
+  food: gpu.Buffer<F32>,
+  slime: gpu.Buffer<F32>,
+  signal: gpu.Buffer<F32>,
+  last_signal: gpu.Buffer<F32>,
+}
 
-pub fn Ground.new(source: Agar) -> Ground {
+pub fn Ground.new(source: Agar) -> Ground { of(source, gpu.Buffer.of(source.signal.amounts)) }
+pub fn Ground.next(take self, source: Agar) -> Ground { of(source, @signal) }
+
+fn of(source: Agar, take last_signal: gpu.Buffer<F32>) -> Ground {
   Ground {
     food: gpu.Buffer.of(source.food.amounts),
+    slime: gpu.Buffer.of(source.slime.amounts),
     signal: gpu.Buffer.of(source.signal.amounts),
-    last_signal: gpu.Buffer.of(source.signal.amounts),
+    last_signal,
   }
 }
 
-pub fn Ground.follow(edit self, source: Agar) {
-  @food = gpu.Buffer.of(source.food.amounts)
-  @last_signal = replace(edit @signal, gpu.Buffer.of(source.signal.amounts))
-}
-
-// A texture of the agar, which blends its squares. Its red is signal, and its green is food.
+// A texture of the agar, which blends its squares. Its red is signal, green is food and blue is
+// slime.
 pub fn Ground.texture(self, edit frame: Frame, view: Lens) -> Texture {
   frame.render_to_texture(field.side, field.side, transparent, (edit pass) => {
     pass.fill_with_alpha(:replace, pixel => {
       square = pixel.row() * field.side + pixel.column()
       signal = mix(@last_signal.items()[square], @signal.items()[square], view.progress)
-      rgba((signal / (signal + 25)).sqrt(), @food.items()[square], 0, 1)
+      rgba((signal / (signal + 25)).sqrt(), @food.items()[square], @slime.items()[square], 1)
     })
   })
 }
@@ -40,7 +45,8 @@ pub fn color_at(pixel: Fragment, amounts: Texture, view: Lens) -> Rgb {
   at = pixel.position_2d()
   here = pixel.sample(amounts, at / field.side + 0.5)
   inside = view.coverage(at.length() - dish.radius)
-  bench(at).mix(jelly(at) + lawn(at, here.g, view) + wave(here.r), inside) + glass(at, view)
+  bench(at).mix(jelly(at) + lawn(at, here.g, view) + trail(at, here.b) + wave(here.r), inside)
+    + glass(at, view)
 }
 
 fn bench(at: Vec2) -> Rgb {
@@ -63,6 +69,14 @@ fn lawn(at: Vec2, food: F32, view: Lens) -> Rgb {
   thickness = smoothstep(0.1, 0.6, food * (0.6 + grain * 0.8))
   edge = thickness * (1 - thickness) * 4
   rgb(0.03, 0.06, 0.012) * (thickness * (0.3 + clumps * 0.7 + bacteria) + edge * 0.3)
+}
+
+// A slug's trail is a collapsed tube, which shows as two lines that close up as it dries.
+fn trail(at: Vec2, slime: F32) -> Rgb {
+  if slime < 0.02 { return black }
+  film = smoothstep(0.05, 0.3, slime)
+  edges = film * (1 - film) * 4
+  rgb(0.02, 0.027, 0.036) * (film * 0.5 + edges * (0.4 + noise(at * 0.8)))
 }
 
 fn wave(signal: F32) -> Rgb {

@@ -3,6 +3,8 @@ import gpu
 import graphics { Fragment, RenderPass }
 import shading { Quad, Rgb, Rgba, Vec2, mix, sin, smoothstep, vec2, white }
 import ../life/amoeba { Amoeba }
+import ../life/seat { Seat }
+import ../rules/fates { Cell }
 import ./lens { Lens }
 import ./palette
 
@@ -38,6 +40,18 @@ pub fn of_amoeba(cell: Amoeba) -> Mote {
   }
 }
 
+// A cell that has joined the others. One that will serve in the stalk turns pale.
+pub fn of_member(cell: Cell, seats: [Seat]) -> Mote {
+  (place, color) = (seats[cell.number], palette.color(cell.strain))
+  Mote {
+    was: place.was,
+    at: place.at,
+    color: if cell.will_serve { color.mix(white, 0.22) * 1.4 } else { color * 1.1 },
+    radius: 0.22,
+    opacity: 0.7,
+  }
+}
+
 pub fn draw(edit pass: RenderPass, motes: gpu.Buffer<Mote>, view: Lens) {
   pass.draw_quads(
     motes,
@@ -50,10 +64,12 @@ pub fn draw(edit pass: RenderPass, motes: gpu.Buffer<Mote>, view: Lens) {
 // How far the quad reaches from its center, with room for the lobes and a soft edge.
 fn Mote.reach(self, view: Lens) -> F32 { @radius * (1 + 2 * @lobes) + view.pixel }
 
+pub fn Mote.center(self, view: Lens) -> Vec2 { @was.mix(@at, view.progress) }
+
 fn Mote.quad(self, view: Lens) -> Quad {
   forward = @heading * @reach(view)
   Quad {
-    center: @was.mix(@at, view.progress),
+    center: @center(view),
     across: forward * @stretch,
     down: forward.perpendicular() * (2 / (1 + @stretch)),
   }

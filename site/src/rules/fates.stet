@@ -65,13 +65,13 @@ pub fn Crew.fruit(take self) -> Outcome {
 }
 
 // A stalk buckles unless at least this percent of the cells that fruited serve in it.
-pub const least_service = 15
+pub const least_service = 25
 
 pub fn Outcome.can_stand(self) -> Bool {
-  claim result == (@stalk.size > 0 and @stalk.size * 100 >= (@joined.size - @left.size) * 15)
+  claim result == (@stalk.size > 0 and @stalk.size * 100 >= (@joined.size - @left.size) * 25)
 
   // Spores never get to leave at nobody's cost.
-  claim if result { @spores.size < 6 * @stalk.size }
+  claim if result { @spores.size <= 3 * @stalk.size }
 
   @service() >= least_service
 }

@@ -22,10 +22,10 @@ test "a strain's willingness is the percent of its cells that serve" (willingnes
   expect crew.fruit().stalk.size == willingness
 }
 
-test "a stalk stands if 15 cells in 100 serve, and not with one fewer" {
-  expect crew_of(15, 85).fruit().can_stand()
-  expect not crew_of(14, 86).fruit().can_stand()
-  expect not crew_of(149, 851).fruit().can_stand()
+test "a stalk stands if one cell in four serves, and not with one fewer" {
+  expect crew_of(25, 75).fruit().can_stand()
+  expect not crew_of(24, 76).fruit().can_stand()
+  expect not crew_of(249, 751).fruit().can_stand()
 }
 
 test "a slug that has lost every cell makes no stalk" {

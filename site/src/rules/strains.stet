@@ -3,10 +3,11 @@
 pub type Percent = Int where 0 <= it <= 100
 
 // `willingness` is the share of a strain's cells that will serve, until the viewer changes it.
-pub table Strain | label: Str | willingness: Percent {
-  generous       | "Generous" | 50
-  fair           | "Fair"     | 30
-  cheat          | "Cheat"    | 2
+// `wild_spores` is how many drift in with each new lawn. Cheats need a lift, so few of them do.
+pub table Strain | label: Str | willingness: Percent | wild_spores: Int {
+  generous       | "Generous" | 65                   | 30
+  fair           | "Fair"     | 40                   | 12
+  cheat          | "Cheat"    | 2                    | 3
 }
 
 // One value for each strain.
