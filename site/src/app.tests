@@ -1,7 +1,6 @@
 import shading { vec2 }
 import test_tabs { open_tab }
-import ./life/field
-import ./looking { color_at, is_flesh, open_dish, strain_of }
+import ./looking { color_at, is_flesh, open_dish, places_with, strain_of, typical_blue }
 import ./rules/strains { Strain }
 
 with test_tabs
@@ -22,14 +21,11 @@ test "the dish shows its wall, food and waves, and each amoeba in its strain's c
     expect resting[..10].count(cell => strain_of(color_at(tab, cell.at)) == strain) >= 8
   }
 
-  places = List.filled_by(900, k => vec2(F32(k % 30), F32(k / 30)) * 4 - 59.5)
-  crests = places.filter(at => world.agar.signal.at(field.square_at(at)) > 30)
-  troughs = places.filter(at => world.agar.signal.at(field.square_at(at)) < 0.5)
-  expect crests[..10].all(at => color_at(tab, at).b > 110)
-  expect troughs[..10].count(at => color_at(tab, at).b < 90) >= 8
+  expect typical_blue(tab, places_with(world.agar.signal, 30, 999)) > 140
+  expect typical_blue(tab, places_with(world.agar.signal, 0, 0.5)) < 90
 }
 
-test "mounds and slugs are drawn where they are" {
+test "mounds, slugs, trails, stalks and spores are drawn where they are" {
   set_time_limit(5m)
   var tab = open_dish(), world = opening.new(1)
   for _ in 0..=600 { world.tick() }
@@ -40,4 +36,19 @@ test "mounds and slugs are drawn where they are" {
   }
 
   expect world.slugs.size > 2 and world.mounds.size > 2
+
+  for _ in 0..400 { world.tick() }
+  looking.skip(tab, 400)
+  ripe = world.stalks.filter(body => body.risen() == 1 and body.spores_held().size > 150)
+  expect ripe.size > 2
+  for body in ripe {
+    expect is_flesh(color_at(tab, body.stem().point(0.4)))
+    expect is_flesh(color_at(tab, body.stem().point(1) + vec2(1.8, 0)))
+  }
+
+  landed = world.spores.filter(flier => not flier.is_flying())
+  expect landed[..10].count(flier => strain_of(color_at(tab, flier.at)) == flier.strain) >= 7
+
+  (slimy, bare) = (places_with(world.agar.slime, 0.25, 1), places_with(world.agar.slime, 0, 0))
+  expect typical_blue(tab, slimy) > typical_blue(tab, bare) + 8
 }

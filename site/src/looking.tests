@@ -1,7 +1,8 @@
 // Helpers for tests that look at the picture. The first dish is always the same, so a test can make
 // its own copy of the world, and look on the screen for what's in that.
-import shading { Vec2 }
+import shading { Vec2, vec2 }
 import test_tabs { BrowserTab, TestColor, css, open_blank_tab, wait }
+import ./life/field { Field }
 import ./rules/strains { Strain }
 
 // Opens the page and lets it draw, which takes one tick.
@@ -45,3 +46,15 @@ pub fn strain_of(color: TestColor) -> Strain? {
 
 // Only living things are this bright in red or green. The agar is dark, and its waves are blue.
 pub fn is_flesh(color: TestColor) -> Bool { max(color.r, color.g) > max(color.b, 110) }
+
+// Nine scattered places where a field's amount is within these limits.
+pub fn places_with(amounts: Field, least: F32, most: F32) -> List<Vec2> {
+  places = List.filled_by(3600, k => vec2(F32(k % 60), F32(k / 60)) * 2 - 59.5)
+  found = places.filter(at => least <= amounts.at(field.square_at(at)) <= most)
+  List.filled_by(9, k => found[k * found.size / 9])
+}
+
+// It's the median, since a cell may be in the way at any one place.
+pub fn typical_blue(tab: BrowserTab, places: [Vec2]) -> Int {
+  places.map(at => color_at(tab, at).b).sorted()[places.size / 2]
+}

@@ -29,11 +29,13 @@ pub fn Stem.half_width(self, up: F32) -> F32 {
   @length * (0.02 + (1 - up) * 0.022 + (1 - up).powi(12) * 0.07)
 }
 
-// `released` counts the spores that have blown away, from the start of the outcome's list.
+// `last_stem` is its shape a tick ago. `released` counts the spores that have blown away, from the
+// start of the outcome's list.
 pub type Stalk {
   pub readonly outcome: Outcome,
   pub readonly seats: List<Seat>,
   pub readonly foot: Vec2,
+  pub readonly last_stem: Stem,
   lean: F32,
   age: Int = 0,
   released: Size = 0,
@@ -45,8 +47,10 @@ pub type Stalk {
 pub fn Stalk.new(take crawler: Slug, edit rng: Rng) -> Stalk {
   claim result.outcome.joined == crawler.crew.joined and result.outcome.left == crawler.crew.left
 
+  foot = crawler.tip().mix(crawler.middle(), 0.4)
   Stalk {
-    foot: crawler.tip().mix(crawler.middle(), 0.4),
+    foot,
+    last_stem: Stem { foot, length: 0, bend: 0 },
     outcome: crawler.crew.fruit(),
     seats: crawler.seats,
     lean: F32(rng.float()) * 0.5 - 0.25,
@@ -68,7 +72,11 @@ pub fn Stalk.rotted(self) -> F32 { @fallen() * @progress(buckles_at + 50, bare_a
 pub fn Stalk.is_spent(self) -> Bool { @age >= bare_at }
 pub fn Stalk.is_gone(self) -> Bool { @age >= gone_at }
 pub fn Stalk.spores_held(self) -> [Cell] { @outcome.spores[@released..] }
-pub fn Stalk.head_radius(self) -> F32 { seat.heap_radius(@spores_held().size) * 0.95 }
+
+// Half of the head's width and height. One that has fallen spreads into a puddle.
+pub fn Stalk.head_size(self) -> Vec2 {
+  vec2(1, 1).mix(vec2(1.5, 0.7), @fallen()) * seat.heap_radius(@spores_held().size)
+}
 
 pub fn Stalk.stem(self) -> Stem {
   height = seat.heap_radius(@seats.size) * (1 + F32(@outcome.service()) / 12)
@@ -81,6 +89,7 @@ pub fn Stalk.stem(self) -> Stem {
 }
 
 pub fn Stalk.tick(edit self) {
+  @last_stem = @stem()
   @age += 1
   (stem, risen) = (@stem(), @risen())
   haste = mix(0.09, 0.8, risen)
@@ -90,8 +99,7 @@ pub fn Stalk.tick(edit self) {
     place.slide(stem.point(up) + vec2((place.side - 0.5) * 1.5 * stem.half_width(up), 0), haste)
   }
 
-  // A head that has fallen spreads into a puddle.
-  (top, size) = (stem.point(1), vec2(1, 1).mix(vec2(1.5, 0.8), @fallen()) * @head_radius())
+  (top, size) = (stem.point(1), @head_size())
   for cell in @outcome.spores[@released..] {
     edit place = @seats[cell.number]
     place.slide(top + place.in_disk() * size, haste)

@@ -4,6 +4,8 @@ import graphics { Fragment, RenderPass }
 import shading { Quad, Rgb, Rgba, Vec2, mix, sin, smoothstep, vec2, white }
 import ../life/amoeba { Amoeba }
 import ../life/seat { Seat }
+import ../life/spore { Spore }
+import ../life/stalk { Stalk }
 import ../rules/fates { Cell }
 import ./lens { Lens }
 import ./palette
@@ -46,9 +48,32 @@ pub fn of_member(cell: Cell, seats: [Seat]) -> Mote {
   Mote {
     was: place.was,
     at: place.at,
-    color: if cell.will_serve { color.mix(white, 0.22) * 1.4 } else { color * 1.1 },
+    color: if cell.will_serve { color.mix(white, 0.14) * 1.25 } else { color * 0.95 },
     radius: 0.22,
     opacity: 0.7,
+  }
+}
+
+// The cells of the stem wither with it, and spores that have fallen rot.
+pub fn of_stalk(body: Stalk) -> List<Mote> {
+  (opacity, rotted) = (0.6 * (1 - body.withered()), body.rotted())
+  (body.outcome.stalk + body.spores_held()).map(cell => {
+    mote = of_member(cell, body.seats)
+    Mote { ..mote, color: mote.color.mix(palette.rot, rotted), opacity }
+  })
+}
+
+// A spore shines while it's high in the air. One that's drying out fades before it lands.
+pub fn of_spore(flier: Spore) -> Mote {
+  height = smoothstep(0, 40, F32(flier.flight_left))
+  Mote {
+    was: flier.was,
+    at: flier.at,
+    color: palette.color(flier.strain) * (0.5 + height * 1.3) + height * 0.2,
+    radius: 0.22,
+    heading: flier.velocity.normalize() else vec2(1, 0),
+    stretch: 1.35,
+    opacity: if flier.will_survive { 1 } else { height },
   }
 }
 

@@ -11,3 +11,6 @@ pub table hex(strain: Strain) -> u32 {
 const colors: List<Rgb> = Strain.all.map(strain => srgb(hex(strain)))
 
 pub fn color(strain: Strain) -> Rgb { colors[Int(strain)] }
+
+// What spores turn to if they never get away.
+pub const rot = srgb(0x5a3340)

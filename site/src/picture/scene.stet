@@ -5,13 +5,22 @@ import graphics { Frame }
 import shading { black, transparent }
 import ../life/world { World }
 import ./flesh
+import ./fruit { Fruit }
 import ./glow
 import ./ground { Ground }
 import ./lens { Lens }
 import ./motes { Mote }
+import ./ripples { Ripple }
 
-// `crews` are the cells in mounds and slugs.
-pub type Scene { ground: Ground, amoebas: gpu.Buffer<Mote>, crews: gpu.Buffer<Mote> }
+// `crews` are the cells in mounds and slugs, and `lifted` are those in stalks or blown from them.
+pub type Scene {
+  ground: Ground,
+  amoebas: gpu.Buffer<Mote>,
+  crews: gpu.Buffer<Mote>,
+  fruits: gpu.Buffer<Fruit>,
+  lifted: gpu.Buffer<Mote>,
+  ripples: gpu.Buffer<Ripple>,
+}
 
 pub fn Scene.new(source: World) -> Scene { of(source, Ground(source.agar)) }
 
@@ -19,7 +28,7 @@ pub fn Scene.new(source: World) -> Scene { of(source, Ground(source.agar)) }
 pub fn Scene.follow(edit self, source: World) { self = of(source, @ground.next(source.agar)) }
 
 fn of(source: World, take floor: Ground) -> Scene {
-  var crews = List<Mote>()
+  var crews = List<Mote>(), lifted = List<Mote>()
   for heap in source.mounds {
     for cell in heap.crew.aboard { crews.push(motes.of_member(cell, heap.seats)) }
   }
@@ -28,10 +37,20 @@ fn of(source: World, take floor: Ground) -> Scene {
     for cell in crawler.crew.aboard { crews.push(motes.of_member(cell, crawler.seats)) }
   }
 
+  // A stalk is still a lump of flesh until it begins to rise.
+  for body in source.stalks {
+    edit layer = if body.risen() < 0.2 { crews } else { lifted }
+    layer.append(motes.of_stalk(body))
+  }
+
+  lifted.append(source.spores.map(motes.of_spore))
   Scene {
     ground: floor,
     amoebas: gpu.Buffer.of(source.amoebas.map(motes.of_amoeba)),
     crews: gpu.Buffer.of(crews),
+    fruits: gpu.Buffer.of(source.stalks.map(fruit.of)),
+    lifted: gpu.Buffer.of(lifted),
+    ripples: gpu.Buffer.of(ripples.of(source.dewdrops)),
   }
 }
 
@@ -42,10 +61,14 @@ pub fn Scene.draw(self, canvas: HTMLCanvasElement, view: Lens) {
   picture = frame.render_to_texture(frame.width, frame.height, transparent, (edit pass) => {
     pass.camera = view.camera
     pass.fill(pixel => ground.color_at(pixel, amounts, view))
+    ripples.draw(edit pass, @ripples, view)
     motes.draw(edit pass, @amoebas, view)
     pass.fill_with_alpha(:alpha, pixel => flesh.color_at(pixel, blots, view))
     motes.draw(edit pass, @crews, view)
     pass.fill_with_alpha(:add, pixel => flesh.gloss_at(pixel, blots, view))
+    fruit.draw_behind_cells(edit pass, @fruits, view)
+    motes.draw(edit pass, @lifted, view)
+    fruit.draw_over_cells(edit pass, @fruits, view)
   })
 
   halo = glow.halo(edit frame, picture)
