@@ -3,3 +3,15 @@ test "the first mounds rise at the cores of the spirals" {
   while start.mounds.is_empty() { start.tick() }
   expect spirals.any(spiral => (spiral.core - start.mounds[0].at).length() < 12)
 }
+
+test "cheats prosper, then run short of stalks, and life goes on" {
+  set_time_limit(5m)
+  var start = new(1)
+  for _ in 0..6 * 60 * dish.ticks_per_second { start.tick() }
+
+  (counts, fruitings) = (start.history.counts, start.history.fruitings)
+  expect counts[0].share_of(:cheat) < 0.3 and counts.any(count => count.share_of(:cheat) > 0.5)
+  expect fruitings[..20].count(one => not one.stood) <= 1
+  expect fruitings[45..].count(one => not one.stood) >= 10
+  expect counts.all(count => count.total() > 0)
+}

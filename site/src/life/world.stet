@@ -1,18 +1,20 @@
 // Everything in the dish, and how it moves on by a tick.
 import random { Rng }
-import shading { Vec2, mix, smoothstep }
-import ../rules/relay { Relay }
+import shading { Vec2 }
+import ../rules/ledger { Ledger }
 import ../rules/strains { ByStrain, Percent, Strain, by_strain }
 import ./agar { Agar }
 import ./amoeba { Amoeba }
+import ./census { Census }
 import ./dew { Dew }
+import ./dish
+import ./history { History }
 import ./lamp { Lamp }
 import ./mound { Mound }
 import ./refill { Refill }
 import ./slug { Slug }
 import ./spore { Spore }
 import ./stalk { Stalk }
-import ./dish
 
 // Beyond this the dish is too crowded for a cell to divide.
 pub const most_amoebas = 14_000
@@ -31,6 +33,8 @@ pub type World {
   pub readonly stalks: List<Stalk> = [],
   pub readonly spores: List<Spore> = [],
   pub readonly dewdrops: List<Dew> = [],
+  pub readonly ledger: Ledger = Ledger(),
+  pub readonly history: History = History(),
   pub readonly ticks: Int = 0,
   refill: Refill? = none,
   rng: Rng,
@@ -41,6 +45,7 @@ pub fn World.new(seed: Int) -> World { World { rng: random.new(seed) } }
 pub fn World.add(edit self, take cell: Amoeba) { @amoebas.push(cell) }
 
 pub fn World.tick(edit self) {
+  if @ticks % history.ticks_between_counts == 0 { @history.add_count(Census(self)) }
   @ticks += 1
   @tick_amoebas()
   @start_mound()
@@ -105,11 +110,17 @@ fn World.tick_slugs(edit self) {
   }
 
   if @slugs.find_where(crawler => crawler.is_ready()) is some(k) {
-    @stalks.push(Stalk(@slugs.remove(k), edit @rng))
-
-    // Those lower in the picture are nearer to the viewer, and are drawn last.
-    @stalks.sort_by(body => body.foot.y)
+    @raise(Stalk(@slugs.remove(k), edit @rng))
   }
+}
+
+pub fn World.raise(edit self, take body: Stalk) {
+  @ledger.record(body.outcome)
+  @history.add_fruiting(@ticks, body.outcome)
+  @stalks.push(body)
+
+  // Those lower in the picture are nearer to the viewer, and are drawn last.
+  @stalks.sort_by(other => other.foot.y)
 }
 
 fn World.tick_stalks(edit self) {

@@ -71,3 +71,28 @@ test "an empty dish gets a new lawn and all three strains, unless refills are tu
   run(edit world, 200)
   expect Strain.all.all(strain => world.amoebas.any(cell => cell.strain == strain))
 }
+
+test "a census counts each living cell by its strain and its stage" {
+  var world = untended()
+  expect Census(world).main_stage() is none and Census(world).share_of(:cheat) == 0
+
+  for hunger in [0, 100, 100] {
+    world.add(Amoeba { ..Amoeba(:cheat, vec2(0, 0), edit world.rng), hunger })
+  }
+
+  world.sow(:generous, vec2(0, 0))
+  count = Census(world)
+  expect Strain.all.map(strain => count.share_of(strain)) == [0.25, 0, 0.75]
+  expect census.Stage.all.map(stage => count.share_at(stage)) == [0.25, 0.5, 0, 0, 0, 0.25]
+  expect count.main_stage() == :pulsing
+}
+
+test "the history forgets what's more than twelve minutes old" {
+  var world = untended()
+  for minute in 0..=15 {
+    world.ticks = minute * 1200
+    world.tick()
+  }
+
+  expect world.history.counts.size == 13 and world.history.counts[0].tick == 3 * 1200
+}

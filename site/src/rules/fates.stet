@@ -50,7 +50,7 @@ pub type Outcome {
   claim every cell in @joined {
     @stalk.count_of(cell) + @spores.count_of(cell) + @left.count_of(cell) == 1
   }
-  claim @stalk.size + @spores.size + @left.size == @joined.size
+  claim is_permutation(@joined, @stalk + @spores + @left)
 
 // Settles the fate of each cell that's still aboard.
 pub fn Crew.fruit(take self) -> Outcome {

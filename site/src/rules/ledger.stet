@@ -1,0 +1,35 @@
+// The running totals of what has become of each strain's cells, in every slug that has fruited.
+import ./fates { Cell, Outcome }
+import ./strains { ByStrain, Strain, by_strain }
+
+pub data Fates { joined: Int = 0, stalk: Int = 0, spores: Int = 0, left: Int = 0 }
+
+// No strain gains or loses a cell by passing through a slug.
+pub type Ledger { totals: ByStrain<Fates> }
+  claim every row in @totals.values { row.joined == row.stalk + row.spores + row.left }
+
+pub fn Ledger.new() -> Ledger { Ledger { totals: by_strain(_ => Fates {}) } }
+
+pub fn Ledger.of(self, strain: Strain) -> Fates { @totals.of(strain) }
+
+pub fn Ledger.record(edit self, outcome: Outcome) {
+  claim every strain: Strain {
+    (before, now) = ((old self).of(strain), @of(strain))
+    now.stalk == before.stalk + outcome.stalk.count(cell => cell.strain == strain)
+      and now.spores == before.spores + outcome.spores.count(cell => cell.strain == strain)
+      and now.left == before.left + outcome.left.count(cell => cell.strain == strain)
+  }
+
+  @totals = by_strain(strain => @of(strain).plus(outcome, strain))
+}
+
+fn Fates.plus(self, outcome: Outcome, strain: Strain) -> Fates {
+  Fates {
+    joined: @joined + tally(outcome.joined, strain),
+    stalk: @stalk + tally(outcome.stalk, strain),
+    spores: @spores + tally(outcome.spores, strain),
+    left: @left + tally(outcome.left, strain),
+  }
+}
+
+fn tally(cells: [Cell], strain: Strain) -> Int { cells.count(cell => cell.strain == strain) }
