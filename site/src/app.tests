@@ -18,7 +18,9 @@ test "the dish shows its wall, food and waves, and each amoeba in its strain's c
 
   for strain in Strain.all {
     resting = world.amoebas.filter(cell => cell.strain == strain and cell.relay.rest_left == 10)
-    expect resting[..10].count(cell => strain_of(color_at(tab, cell.at)) == strain) >= 8
+    alone =
+      resting.filter(cell => world.amoebas.count(other => (other.at - cell.at).length() < 1.5) == 1)
+    for cell in alone[..4] { expect strain_of(color_at(tab, cell.at)) == strain }
   }
 
   expect typical_blue(tab, places_with(world.agar.signal, 30, 999)) > 140

@@ -53,7 +53,7 @@ pub fn Slug.tick(edit self, edit ground: Agar, light: Lamp, others: [Vec2]) {
   @steer(light, others)
   @crawl(speed * (1 + light.brightness * 0.7 + sin(@age * 0.22) * 0.35))
   @seat_cells()
-  ground.smear(@spine[segments - 2], @girth() + 0.8)
+  ground.smear(@spine[3], @girth() + 0.8)
 }
 
 fn Slug.steer(edit self, light: Lamp, others: [Vec2]) {

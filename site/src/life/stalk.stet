@@ -12,9 +12,9 @@ import ./spore { Spore }
 // Its ages, in ticks, when each stage begins.
 const rises_at = 30
 const buckles_at = 90
-const ripe_at = 210
-const bare_at = 280
-const gone_at = 400
+const ripe_at = 240
+const bare_at = 310
+const gone_at = 430
 
 // A stem's shape. `bend` is the angle by which its top is off the vertical, as seen from its foot.
 pub data Stem { foot: Vec2, length: F32, bend: F32 }

@@ -43,6 +43,7 @@ pub type World {
 pub fn World.new(seed: Int) -> World { World { rng: random.new(seed) } }
 
 pub fn World.add(edit self, take cell: Amoeba) { @amoebas.push(cell) }
+pub fn World.let_loose(edit self, take crawler: Slug) { @slugs.push(crawler) }
 
 pub fn World.tick(edit self) {
   if @ticks % history.ticks_between_counts == 0 { @history.add_count(Census(self)) }
@@ -77,7 +78,7 @@ fn World.tick_dew(edit self) {
   @dewdrops.retain(drop => not drop.is_dry())
 
   cell = @rng.choice(@amoebas) else return
-  is_in_first_wave = cell.relay.is_pulsing() and 130 < cell.hunger < amoeba.streams_after
+  is_in_first_wave = cell.relay.is_pulsing() and 130 < cell.hunger < 235
   has_room = cell.at.length() < dish.radius - dew.reach
     and @dewdrops.all(drop => (drop.at - cell.at).length() > 3 * dew.reach)
   if is_in_first_wave and has_room { @dewdrops.push(Dew { at: cell.at }) }

@@ -66,7 +66,11 @@ fn lawn(at: Vec2, food: F32, view: Lens) -> Rgb {
   clumps = noise(at.rotate(vec2(0.5, 0.4))) * 0.5 + noise(at / 9) * 0.5
   grain = noise(at.rotate(vec2(1.7, 2.3)) + view.seconds * 0.15)
   bacteria = mix(0.3, smoothstep(0.55, 0.8, grain), smoothstep(0.5, 0.1, view.pixel))
-  thickness = smoothstep(0.1, 0.6, food * (0.6 + grain * 0.8))
+  thickness = smoothstep(
+    0.1,
+    0.6,
+    food * (0.6 + grain * 0.8) * smoothstep(dish.radius - 1, dish.radius - 2.5, at.length()),
+  )
   edge = thickness * (1 - thickness) * 4
   rgb(0.03, 0.06, 0.012) * (thickness * (0.3 + clumps * 0.7 + bacteria) + edge * 0.3)
 }

@@ -28,5 +28,5 @@ fn Ripple.color_at(self, at: Vec2, view: Lens) -> Rgba {
   left = 1 - saturate((@age + view.progress) / lasting_ticks)
   from_front = (at - @at).length() - dew.reach * (1 - left.powi(3))
   rings = exp(from_front * from_front / -9) * cos(from_front * 1.2).powi(8)
-  rgb(0.5, 0.7, 0.9).with_alpha(rings * left)
+  rgb(0.5, 0.7, 0.9).with_alpha(rings * left * 0.6)
 }
