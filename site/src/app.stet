@@ -2,11 +2,16 @@
 import browser
 import gpu
 import graphics
-import shading { Camera2d, vec2 }
+import extra/zoomable/buttons
 import ./life/dish
 import ./life/opening
+import ./life/world { World }
+import ./page/hand
 import ./page/pace { Pace }
+import ./page/toolbar
+import ./page/viewport { Viewport }
 import ./picture/lens { Lens }
+import ./picture/overlay { Brush }
 import ./picture/scene { Scene }
 
 var screen: HTMLCanvasElement? = none
@@ -33,27 +38,68 @@ task play {
   loop {
     now = await Window.next_frame()
     ticks = clock.advance(now - replace(edit last_frame, now))
-    for _ in 0..ticks { world.tick() }
-    if ticks > 0 { shown.follow(world) }
+    if advance(edit world, ticks) { shown.follow(world) }
 
     graphics.resize_to_display(canvas)
-    pixel = 210 / F32(max(min(canvas.width, canvas.height), 1))
-    size = vec2(F32(canvas.width), F32(canvas.height)) * pixel
-    seconds = F32((F64(world.ticks) + clock.progress) / dish.ticks_per_second)
-    camera = Camera2d { top_left: size / -2, size }
-    shown.draw(canvas, Lens {
-      camera,
-      pixel,
-      progress: F32(clock.progress),
-      seconds,
-      lamp: world.lamp,
-    })
+    shown.draw(canvas, lens_for(canvas, world, clock), brush())
   }
 }
 
+// Runs the ticks that are due, and applies the viewer's tool. Returns whether anything changed.
+fn advance(edit world: World, ticks: Int) -> Bool {
+  for _ in 0..ticks { world.tick() }
+  if ticks > 0 { hand.keep_dabbing() }
+
+  dabs = hand.take_dabs()
+  for dab in dabs { dab.apply(edit world) }
+  ticks > 0 or not dabs.is_empty()
+}
+
+fn lens_for(canvas: HTMLCanvasElement, world: World, clock: Pace) -> Lens {
+  (width, height) = (F64(max(canvas.width, 1)), F64(max(canvas.height, 1)))
+  camera = Viewport { zoom: hand.magnification, width, height }.camera()
+  Lens {
+    camera,
+    pixel: camera.size.y / F32(height),
+    progress: F32(clock.progress),
+    seconds: F32((F64(world.ticks) + clock.progress) / dish.ticks_per_second),
+    lamp: world.lamp,
+  }
+}
+
+fn brush() -> Brush {
+  if hand.place is some(at) { Brush { at, reach: hand.tool.reach } } else { Brush {} }
+}
+
 view Page() {
-  <main>
-    <canvas role="img" aria-label="A dish of social amoebas" on.mount={@screen = element}></canvas>
-    if @has_gpu == false { <p>"This page needs a browser that has WebGPU."</p> }
+  <main class="dark">
+    <toolbar.Toolbar/>
+    <Stage/>
   </main>
+}
+
+view Stage() {
+  <div class="stage">
+    <canvas
+      role="img"
+      aria-label="A dish of social amoebas, which gather into slugs and rise as stalks"
+      class.movable={hand.tool == :move}
+      on.mount={@screen = element}
+      on.pointerdown={hand.press(event)}
+      on.pointermove={hand.drag(event)}
+      on.pointerup={hand.lift(event)}
+      on.pointercancel={hand.lift(event)}
+      on.pointerleave={hand.leave()}
+      on.wheel={hand.turn_wheel(event)}
+    ></canvas>
+    if @has_gpu == false {
+      <p role="alert">"This page needs a browser that has WebGPU."</p>
+    }
+    <toolbar.Hint/>
+    <buttons.Buttons
+      can_zoom_in={hand.magnification.scale < viewport.closest}
+      can_zoom_out={hand.magnification.scale > 1}
+      on.zoom={hand.zoom_by(value)}
+    />
+  </div>
 }

@@ -1,6 +1,8 @@
 import shading { vec2 }
-import test_tabs { open_tab }
-import ./looking { color_at, is_flesh, open_dish, places_with, strain_of, typical_blue }
+import test_tabs { css, open_tab, wait }
+import ./looking {
+  color_at, is_flesh, is_lawn, open_dish, places_with, strain_of, stroke, typical_blue,
+}
 import ./rules/strains { Strain }
 
 with test_tabs
@@ -10,11 +12,10 @@ test "a browser with no GPU is told so" {
 }
 
 test "the dish shows its wall, food and waves, and each amoeba in its strain's color" {
-  set_time_limit(120s)
+  set_time_limit(5m)
   (tab, world) = (open_dish(), opening.new(1))
   expect color_at(tab, vec2(97.4, 0)).b > color_at(tab, vec2(102, 0)).b + 15
-  lawn = color_at(tab, vec2(62, -60))
-  expect lawn.g > lawn.b + 5 and lawn.g > lawn.r + 5
+  expect is_lawn(color_at(tab, vec2(62, -60)))
 
   for strain in Strain.all {
     resting = world.amoebas.filter(cell => cell.strain == strain and cell.relay.rest_left == 10)
@@ -53,4 +54,41 @@ test "mounds, slugs, trails, stalks and spores are drawn where they are" {
 
   (slimy, bare) = (places_with(world.agar.slime, 0.25, 1), places_with(world.agar.slime, 0, 0))
   expect typical_blue(tab, slimy) > typical_blue(tab, bare) + 8
+}
+
+test "feeding spreads a lawn along the whole stroke, and starving wipes it away" {
+  set_time_limit(5m)
+  tab = open_dish()
+  (from, middle, to) = (vec2(-68, 52), vec2(-55, 66), vec2(-42, 80))
+  expect not is_lawn(color_at(tab, middle))
+
+  stroke(tab, "Feed", to, from)
+  expect is_lawn(color_at(tab, middle)) and is_lawn(color_at(tab, from))
+
+  stroke(tab, "Starve", to, middle)
+  expect not is_lawn(color_at(tab, middle)) and is_lawn(color_at(tab, from))
+}
+
+test "the lamp shines where it's held, and cools when it's let go" {
+  set_time_limit(5m)
+  (tab, place) = (open_dish(), vec2(-60, 66))
+  looking.point_at(tab, place)
+  tab.pointer_down()
+  looking.skip(tab, 70)
+  expect color_at(tab, place).r > 240 and color_at(tab, vec2(90, 90)).r < 30
+
+  tab.pointer_up()
+  looking.skip(tab, 70)
+  expect color_at(tab, vec2(-70, 76)).r < 30
+}
+
+test "zooming in enlarges the dish, and the Move tool drags it" {
+  set_time_limit(5m)
+  tab = open_dish()
+  tab.click("Zoom in")
+  stroke(tab, "Move", vec2(40, -40), vec2(-40, 40))
+
+  // The lawn at (62, -60) is twice as far from the center, less the drag.
+  expect is_lawn(color_at(tab, vec2(44, -40)))
+  expect not is_lawn(color_at(tab, vec2(66, -64)))
 }

@@ -58,3 +58,21 @@ pub fn places_with(amounts: Field, least: F32, most: F32) -> List<Vec2> {
 pub fn typical_blue(tab: BrowserTab, places: [Vec2]) -> Int {
   places.map(at => color_at(tab, at).b).sorted()[places.size / 2]
 }
+
+pub fn point_at(tab: BrowserTab, at: Vec2) {
+  (x, y) = on_screen(tab, at)
+  tab.point_at(css("canvas"), x, y)
+}
+
+// Picks a tool and drags it across the dish in one move.
+pub fn stroke(tab: BrowserTab, tool: Str, from: Vec2, to: Vec2) {
+  tab.set_gpu_drawing(false)
+  tab.click(tool)
+  point_at(tab, from)
+  tab.pointer_down()
+  point_at(tab, to)
+  tab.pointer_up()
+  skip(tab, 1)
+}
+
+pub fn is_lawn(color: TestColor) -> Bool { 120 > color.g > max(color.r, color.b) + 5 }

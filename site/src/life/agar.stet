@@ -25,9 +25,9 @@ pub fn Agar.tick(edit self) {
   @slime.fade(0.0013)
 }
 
-// Thickens the lawn in a circle. It takes a few calls to fill the middle, and more for the rim.
+// Spreads a circle of lawn, which thins out at its rim.
 pub fn Agar.feed(edit self, at: Vec2, reach: F32) {
-  @food.brush(at, reach, (amount, nearness) => min(amount + smoothstep(0, 0.5, nearness) * 0.3, 1))
+  @food.brush(at, reach, (amount, nearness) => max(amount, smoothstep(0, 0.3, nearness)))
 }
 
 pub fn Agar.smear(edit self, at: Vec2, reach: F32) {

@@ -37,7 +37,7 @@ const journeys: List<Journey> = [
 
 pub fn new(seed: Int) -> World {
   var start = World(seed), rng = random.stream(seed, 1)
-  for _ in 0..30 { start.agar.feed(last_food, last_food_reach) }
+  start.agar.feed(last_food, last_food_reach + 4)
   for journey in journeys { add_pioneer(edit start, journey, edit rng) }
   for _ in 0..population { add_amoeba(edit start, edit rng) }
 

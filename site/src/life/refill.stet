@@ -6,7 +6,7 @@ import ./dish
 
 const drop_count = 24
 const growing_ticks = 45
-const full_reach: F32 = 34
+const full_reach: F32 = 42
 
 // Turning by this much each time spreads the drops evenly, like the seeds of a sunflower.
 const golden_angle: F32 = 2.4

@@ -16,8 +16,9 @@ import ./slug { Slug }
 import ./spore { Spore }
 import ./stalk { Stalk }
 
-// Beyond this the dish is too crowded for a cell to divide.
-pub const most_amoebas = 14_000
+// Beyond these the dish is too crowded for a cell to divide, or for a spore to be sown.
+const most_amoebas = 14_000
+const most_spores = 10_000
 
 // No mound starts this near to another.
 const mound_spacing: F32 = 22
@@ -157,9 +158,7 @@ fn World.tick_refill(edit self) {
   } else if @refills_itself and @is_quiet() {
     @refill = Refill(edit @rng)
     for strain in Strain.all {
-      for _ in 0..strain.wild_spores {
-        @sow(strain, dish.random_within(edit @rng, dish.radius - 10))
-      }
+      @sow(strain, strain.wild_spores, Vec2.zero(), dish.radius - 10)
     }
   }
 }
@@ -171,6 +170,10 @@ fn World.is_quiet(self) -> Bool {
     and @stalks.all(body => body.is_spent())
 }
 
-pub fn World.sow(edit self, strain: Strain, at: Vec2) {
-  @spores.push(Spore { strain, at, was: at })
+// Scatters spores over a circle. Those that miss the dish are lost.
+pub fn World.sow(edit self, strain: Strain, count: Int, center: Vec2, reach: F32) {
+  for _ in 0..count {
+    at = center + dish.random_within(edit @rng, reach)
+    if dish.has(at) and @spores.size < most_spores { @spores.push(Spore { strain, at, was: at }) }
+  }
 }

@@ -28,7 +28,7 @@ fn untended() -> World { World { ..World(1), refills_itself: false } }
 fn lone_cheat_on_food() -> World {
   var world = untended()
   world.add(Amoeba(:cheat, vec2(40, 0), edit world.rng))
-  for _ in 0..10 { world.agar.feed(vec2(40, 0), 12) }
+  world.agar.feed(vec2(40, 0), 12)
   world
 }
 
@@ -55,7 +55,7 @@ test "a spore sleeps until it's fed, and then hatches as its own strain" {
   run(edit world, 200)
   expect world.amoebas.is_empty() and world.spores.size == 1
 
-  for _ in 0..10 { world.agar.feed(vec2(5, 5), 12) }
+  world.agar.feed(vec2(5, 5), 12)
   run(edit world, 200)
   expect world.spores.is_empty()
   expect world.amoebas.count(cell => cell.strain == :generous) == world.amoebas.size > 0
@@ -80,7 +80,7 @@ test "a census counts each living cell by its strain and its stage" {
     world.add(Amoeba { ..Amoeba(:cheat, vec2(0, 0), edit world.rng), hunger })
   }
 
-  world.sow(:generous, vec2(0, 0))
+  world.sow(:generous, 1, vec2(0, 0), 5)
   count = Census(world)
   expect Strain.all.map(strain => count.share_of(strain)) == [0.25, 0, 0.75]
   expect census.Stage.all.map(stage => count.share_at(stage)) == [0.25, 0.5, 0, 0, 0, 0.25]

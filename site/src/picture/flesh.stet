@@ -56,7 +56,7 @@ pub fn gloss_at(pixel: Fragment, blots: Texture, view: Lens) -> Rgba {
   depth = blots_at(blots, at, view).a
   if depth < skin { return transparent }
   rgb(1, 0.97, 0.9)
-    .with_alpha(view.glint(at, normal_at(blots, at, view)) * smoothstep(skin, 5, depth))
+    .with_alpha(view.glint(at, normal_at(blots, at, view)) * smoothstep(skin, 5, depth) * 0.55)
 }
 
 fn normal_at(blots: Texture, at: Vec2, view: Lens) -> Vec3 {

@@ -10,6 +10,7 @@ import ./glow
 import ./ground { Ground }
 import ./lens { Lens }
 import ./motes { Mote }
+import ./overlay { Brush }
 import ./ripples { Ripple }
 
 // `crews` are the cells in mounds and slugs, and `lifted` are those in stalks or blown from them.
@@ -54,7 +55,7 @@ fn of(source: World, take floor: Ground) -> Scene {
   }
 }
 
-pub fn Scene.draw(self, canvas: HTMLCanvasElement, view: Lens) {
+pub fn Scene.draw(self, canvas: HTMLCanvasElement, view: Lens, brush: Brush) {
   var frame = Frame(canvas)
   amounts = @ground.texture(edit frame, view)
   blots = flesh.texture(edit frame, @crews, view)
@@ -73,6 +74,8 @@ pub fn Scene.draw(self, canvas: HTMLCanvasElement, view: Lens) {
 
   halo = glow.halo(edit frame, picture)
   frame.render_to_screen(black, (edit pass) => pass.fill(pixel => {
-    glow.expose((pixel.sample(picture, pixel.uv) + pixel.sample(halo, pixel.uv) * 0.22).rgb())
+    at = view.camera.top_left + pixel.uv * view.camera.size
+    color = (pixel.sample(picture, pixel.uv) + pixel.sample(halo, pixel.uv) * 0.2).rgb()
+    glow.expose(overlay.lit(color, at, view) + brush.outline_at(at, view))
   }))
 }

@@ -1,0 +1,46 @@
+// The buttons beside the dish, and the hint that goes with the chosen tool.
+import icons { Drawing, Icon }
+import ../rules/strains { Strain }
+import ./hand
+import ./tools { Tool }
+
+table icon(tool: Tool) -> Drawing {
+  :feed   => icons.pipette
+  :starve => icons.eraser
+  :lamp   => icons.lightbulb
+  :sow    => icons.sprout
+  :move   => icons.hand
+}
+
+pub view Toolbar() {
+  <div class="toolbar">
+    <div role="group" aria-label="Tools">
+      for tool in Tool.all {
+        <button class="ghost" aria-pressed={hand.tool == tool} on.click={hand.pick(tool)}>
+          <Icon name={icon(tool)}/>
+          {tool.label}
+        </button>
+      }
+    </div>
+  </div>
+}
+
+pub view Hint() {
+  <div class="hint">
+    if hand.tool == :sow {
+      <div class="segmented" role="group" aria-label="Strain to sow">
+        for strain in Strain.all {
+          <button
+            class="small strain-{strain.name}"
+            aria-label="Sow {strain.label}"
+            aria-pressed={hand.strain_to_sow == strain}
+            on.click={hand.pick_strain(strain)}
+          >
+            {strain.label}
+          </button>
+        }
+      </div>
+    }
+    <p>{hand.tool.hint}</p>
+  </div>
+}
