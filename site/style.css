@@ -26,6 +26,10 @@ main { display: grid; grid-template-columns: auto minmax(0, 1fr) auto; height: 1
 .toolbar button svg { width: 1.25rem; height: 1.25rem; }
 .toolbar button[aria-pressed=true] { color: #ffe2a8; background: #ffc8451f; }
 
+.guide { width: 36rem; }
+.guide h2 { outline: none; }
+.guide dl.shortcuts { display: block; columns: 2; column-gap: 2rem; }
+
 @media (max-width: 900px) {
   main { display: flex; flex-direction: column; height: auto; }
   .stage { order: -1; height: min(100vw + 5rem, 75dvh); }

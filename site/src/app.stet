@@ -3,9 +3,12 @@ import browser
 import gpu
 import graphics
 import extra/zoomable/buttons
+import widgets/shortcuts
 import ./life/dish
 import ./life/opening
 import ./life/world { World }
+import ./page/controls
+import ./page/guide
 import ./page/hand
 import ./page/pace { Pace }
 import ./page/toolbar
@@ -16,12 +19,14 @@ import ./picture/scene { Scene }
 
 var screen: HTMLCanvasElement? = none
 var has_gpu: Bool? = none
+var gpus_found = 0
 
 // A browser may take its GPU away, as after a long sleep, and then have none for a while.
 task find_gpu {
   loop {
     @has_gpu = await gpu.start()
     if @has_gpu == true {
+      @gpus_found += 1
       await gpu.lost()
       @has_gpu = none
     }
@@ -31,13 +36,26 @@ task find_gpu {
 }
 
 task play {
-  run while @has_gpu == true and @screen is some(canvas)
+  run while @gpus_found > 0 and @screen is some(canvas)
+  restart on controls.seed
 
-  var world = opening.new(1), shown = Scene(world), clock = Pace()
+  // The world is kept on the CPU, so it outlives a GPU that's lost.
+  var world = opening.new(controls.seed)
+  loop {
+    if @has_gpu == true { await show(edit world, canvas) } else { await sleep(100ms) }
+  }
+}
+
+// Moves the world on and draws it, for as long as this GPU lasts.
+fn show(edit world: World, canvas: HTMLCanvasElement) {
+  this_gpu = @gpus_found
+  var shown = Scene(world), clock = Pace()
   var last_frame = await Window.next_frame()
   loop {
     now = await Window.next_frame()
-    ticks = clock.advance(now - replace(edit last_frame, now))
+    if @has_gpu != true or @gpus_found != this_gpu { return }
+
+    ticks = clock.advance(now - replace(edit last_frame, now), speed: controls.speed)
     if advance(edit world, ticks) { shown.follow(world) }
 
     graphics.resize_to_display(canvas)
@@ -72,9 +90,17 @@ fn brush() -> Brush {
 }
 
 view Page() {
-  <main class="dark">
+  var keys = shortcuts.Listener()
+
+  <main
+    class="dark"
+    on.keydown={
+      if @keys.press(event, controls.commands) is some(wanted) { controls.perform(wanted) }
+    }
+  >
     <toolbar.Toolbar/>
     <Stage/>
+    if controls.shows_guide { <guide.Guide/> }
   </main>
 }
 

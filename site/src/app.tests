@@ -92,3 +92,28 @@ test "zooming in enlarges the dish, and the Move tool drags it" {
   expect is_lawn(color_at(tab, vec2(44, -40)))
   expect not is_lawn(color_at(tab, vec2(66, -64)))
 }
+
+test "keys pick a tool and open the guide" {
+  tab = open_tab("/")
+  tab.press("1")
+  expect tab.is_visible("Drag to spread bacteria. Fed amoebas fall silent and divide.")
+  expect tab.attribute("Feed", "aria-pressed") == "true"
+
+  tab.press("?")
+  expect tab.is_visible("Things to try")
+  tab.click("Back to the dish")
+  expect not tab.is_visible("Things to try")
+}
+
+test "the dish survives the loss of its GPU, and is only replaced when that's asked for" {
+  set_time_limit(5m)
+  (tab, place) = (open_dish(), vec2(-60, 62))
+  stroke(tab, "Feed", place, place)
+  tab.lose_gpu(missing_for: 1s)
+  looking.skip(tab, 50)
+  expect is_lawn(color_at(tab, place))
+
+  tab.click("New dish")
+  looking.skip(tab, 3)
+  expect not is_lawn(color_at(tab, place)) and is_lawn(color_at(tab, vec2(62, -60)))
+}

@@ -7,5 +7,11 @@ test "a second is twenty ticks at any frame rate" {
 
 test "a tab that was hidden doesn't rush to catch up" {
   var pace = Pace()
-  expect pace.advance(3_600_000.0) == 2
+  expect pace.advance(3_600_000.0) == 3
+}
+
+test "speed multiplies the ticks, and a pause stops them" {
+  var pace = Pace()
+  expect pace.advance(50.0, speed: 3.0) == 3
+  expect pace.advance(50.0, speed: 0.0) == 0
 }

@@ -1,6 +1,7 @@
 // The buttons beside the dish, and the hint that goes with the chosen tool.
 import icons { Drawing, Icon }
 import ../rules/strains { Strain }
+import ./controls
 import ./hand
 import ./tools { Tool }
 
@@ -21,6 +22,20 @@ pub view Toolbar() {
           {tool.label}
         </button>
       }
+    </div>
+    <div role="group" aria-label="The experiment">
+      <button class="ghost" aria-pressed={controls.is_paused} on.click={controls.perform(:pause)}>
+        <Icon name={icons.pause}/>"Pause"
+      </button>
+      <button class="ghost" aria-pressed={controls.is_fast} on.click={controls.perform(:hurry)}>
+        <Icon name={icons.fast_forward}/>"Faster"
+      </button>
+      <button class="ghost" on.click={controls.perform(:start_over)}>
+        <Icon name={icons.rotate_ccw}/>"New dish"
+      </button>
+      <button class="ghost" on.click={controls.perform(:guide)}>
+        <Icon name={icons.book_open}/>"Guide"
+      </button>
     </div>
   </div>
 }

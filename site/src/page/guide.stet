@@ -1,0 +1,35 @@
+// A page of background for the student, with experiments to try.
+import widgets/dialog { Dialog }
+import widgets/shortcuts
+import ./controls
+
+pub view Guide() {
+  <Dialog class="guide" aria-label="Guide" on.close={controls.perform(:guide)}>
+    <h2 tabindex="-1" autofocus>"Why would a cell die for the others?"</h2>
+    <p>
+      "The social amoeba "<i>"Dictyostelium"</i>" lives alone until its bacteria run out. "
+      "Then thousands gather into a slug, and some die as a stalk so that the rest can leave as spores."
+    </p>
+    <p>
+      "Inside any one slug, cheats do best, because nearly all of them become spores. "
+      "But a slug with too many cheats can't hold its head up. "
+      "When few spores survive, each founds a patch of close kin, and serving pays again."
+    </p>
+    <h3>"Things to try"</h3>
+    <ul>
+      <li>"Sow nothing but cheats on a patch of food, and see what their slug builds."</li>
+      <li>"Feed the core of a spiral, or cut a wave in two."</li>
+      <li>"Zoom in on a slug. The cells that will serve ride at the front."</li>
+      <li>"Make every strain equally willing. Does any of them still take over?"</li>
+    </ul>
+    <p class="muted">
+      "This is a toy. A real cycle takes about a day, a real slug has up to 100,000 cells, "
+      "and about a fifth of them serve. Here the strains differ far more, so that a few generations tell."
+    </p>
+    <h3>"Keys"</h3>
+    <shortcuts.Sheet commands={controls.commands}/>
+    <footer>
+      <button class="primary" on.click={controls.perform(:guide)}>"Back to the dish"</button>
+    </footer>
+  </Dialog>
+}
