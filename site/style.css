@@ -5,9 +5,10 @@
 body { margin: 0; background: var(--ink); }
 
 /* These match the picture's colors, which are in src/picture/palette.stet. */
-.strain-generous { color: #3fe6c4; }
-.strain-fair { color: #ffc845; }
-.strain-cheat { color: #ff4a86; }
+.strain-generous { --strain: #3fe6c4; }
+.strain-fair { --strain: #ffc845; }
+.strain-cheat { --strain: #ff4a86; }
+[class*=strain-] { color: var(--strain); }
 
 main { display: grid; grid-template-columns: auto minmax(0, 1fr) auto; height: 100dvh; background: var(--ink); }
 
@@ -26,6 +27,25 @@ main { display: grid; grid-template-columns: auto minmax(0, 1fr) auto; height: 1
 .toolbar button svg { width: 1.25rem; height: 1.25rem; }
 .toolbar button[aria-pressed=true] { color: #ffe2a8; background: #ffc8451f; }
 
+.notebook { display: flex; flex-direction: column; gap: 1.1rem; width: 24.5rem; padding: 1.1rem 1.4rem; overflow: auto; border-left: 1px solid var(--line); }
+.notebook h1 { margin: 0; font: 1.7rem/1.2 "Iowan Old Style", Palatino, Georgia, serif; color: #f5ecd7; }
+.notebook h2 { margin: 0 0 0.4rem; font-size: 0.7rem; letter-spacing: 0.09em; text-transform: uppercase; color: #8d9cb5; }
+.notebook p { margin: 0.4rem 0 0; color: #aebbd0; }
+.notebook .caption { min-height: 2lh; color: #e4ebf7; }
+
+.cycle { display: flex; gap: 4px; margin: 0; padding: 0; list-style: none; font-size: 0.75rem; text-align: center; color: #8d9cb5; }
+.cycle li { flex: 1; margin: 0; }
+.cycle li > span { display: flex; align-items: end; height: 1.6rem; margin-bottom: 0.2rem; overflow: hidden; border-radius: 4px; background: #121a29; }
+.cycle li > span > span { flex: 1; background: #34569a; transition: height 0.5s linear; }
+.cycle [aria-current=true] { color: white; }
+.cycle [aria-current=true] > span > span { background: #6fb1ff; }
+
+.slider { display: grid; grid-template-columns: 4.5rem 1fr 2.5rem; align-items: center; gap: 0.5rem; }
+.slider input { --primary: var(--strain); --primary-text: var(--strain); accent-color: var(--strain); grid-column: auto; min-height: 1.5rem; height: 1.5rem; }
+.percent { text-align: right; font-variant-numeric: tabular-nums; }
+
+.notebook table :is(th, td) { height: auto; padding: 0.25rem 0.5rem; background: none; }
+
 .guide { width: 36rem; }
 .guide h2 { outline: none; }
 .guide dl.shortcuts { display: block; columns: 2; column-gap: 2rem; }
@@ -35,6 +55,7 @@ main { display: grid; grid-template-columns: auto minmax(0, 1fr) auto; height: 1
   .stage { order: -1; height: min(100vw + 5rem, 75dvh); }
   .hint { left: 0.75rem; top: 0; bottom: auto; }
   .hint p { max-width: none; font-size: 0.8rem; }
+  .notebook { width: auto; border-left: 0; }
   .toolbar { border-right: 0; border-block: 1px solid var(--line); }
   .toolbar > div { flex-direction: row; }
   .toolbar button { flex: 1; }

@@ -10,7 +10,9 @@ import ./life/world { World }
 import ./page/controls
 import ./page/guide
 import ./page/hand
+import ./page/notebook
 import ./page/pace { Pace }
+import ./page/readings
 import ./page/toolbar
 import ./page/viewport { Viewport }
 import ./picture/lens { Lens }
@@ -40,7 +42,7 @@ task play {
   restart on controls.seed
 
   // The world is kept on the CPU, so it outlives a GPU that's lost.
-  var world = opening.new(controls.seed)
+  var world = opening.new(controls.seed, willingness: controls.willingness)
   loop {
     if @has_gpu == true { await show(edit world, canvas) } else { await sleep(100ms) }
   }
@@ -48,6 +50,7 @@ task play {
 
 // Moves the world on and draws it, for as long as this GPU lasts.
 fn show(edit world: World, canvas: HTMLCanvasElement) {
+  readings.read_from(world)
   this_gpu = @gpus_found
   var shown = Scene(world), clock = Pace()
   var last_frame = await Window.next_frame()
@@ -57,6 +60,7 @@ fn show(edit world: World, canvas: HTMLCanvasElement) {
 
     ticks = clock.advance(now - replace(edit last_frame, now), speed: controls.speed)
     if advance(edit world, ticks) { shown.follow(world) }
+    readings.keep_up_with(world)
 
     graphics.resize_to_display(canvas)
     shown.draw(canvas, lens_for(canvas, world, clock), brush())
@@ -65,6 +69,8 @@ fn show(edit world: World, canvas: HTMLCanvasElement) {
 
 // Runs the ticks that are due, and applies the viewer's tool. Returns whether anything changed.
 fn advance(edit world: World, ticks: Int) -> Bool {
+  world.willingness = controls.willingness
+  world.refills_itself = controls.refills
   for _ in 0..ticks { world.tick() }
   if ticks > 0 { hand.keep_dabbing() }
 
@@ -100,6 +106,7 @@ view Page() {
   >
     <toolbar.Toolbar/>
     <Stage/>
+    <notebook.Notebook/>
     if controls.shows_guide { <guide.Guide/> }
   </main>
 }

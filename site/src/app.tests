@@ -117,3 +117,18 @@ test "the dish survives the loss of its GPU, and is only replaced when that's as
   looking.skip(tab, 3)
   expect not is_lawn(color_at(tab, place)) and is_lawn(color_at(tab, vec2(62, -60)))
 }
+
+test "the notebook names the stage of life, and gives each strain's fates" {
+  set_time_limit(5m)
+  (tab, world) = (open_dish(), opening.new(1))
+  expect tab.texts(css(".cycle [aria-current=true]")) == ["Pulse"]
+
+  var expected = List<Text>()
+  for strain in Strain.all {
+    stalk = world.stalks.sum(body => body.outcome.stalk.count(cell => cell.strain == strain))
+    spores = world.stalks.sum(body => body.outcome.spores.count(cell => cell.strain == strain))
+    expected.append(["{strain.label}", "{stalk + spores}", "{stalk}", "{spores}", "0"])
+  }
+
+  expect tab.texts(css("tbody td")) == expected
+}

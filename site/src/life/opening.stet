@@ -4,7 +4,7 @@ import math { tau }
 import random { Rng }
 import shading { Vec2, fract, noise, vec2 }
 import ../rules/relay { Relay, Rest }
-import ../rules/strains { Strain }
+import ../rules/strains { ByStrain, Percent, Strain }
 import ./amoeba { Amoeba }
 import ./dish
 import ./pioneers
@@ -35,8 +35,9 @@ const journeys: List<Journey> = [
   Journey { from: vec2(20, 56), toward: vec2(-30, 84), has_fruited: false },
 ]
 
-pub fn new(seed: Int) -> World {
+pub fn new(seed: Int, willingness: ByStrain<Percent> = strains.usual_willingness) -> World {
   var start = World(seed), rng = random.stream(seed, 1)
+  start.willingness = willingness
   start.agar.feed(last_food, last_food_reach + 4)
   for journey in journeys { add_pioneer(edit start, journey, edit rng) }
   for _ in 0..population { add_amoeba(edit start, edit rng) }

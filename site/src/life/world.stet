@@ -2,7 +2,7 @@
 import random { Rng }
 import shading { Vec2 }
 import ../rules/ledger { Ledger }
-import ../rules/strains { ByStrain, Percent, Strain, by_strain }
+import ../rules/strains { ByStrain, Percent, Strain }
 import ./agar { Agar }
 import ./amoeba { Amoeba }
 import ./census { Census }
@@ -27,7 +27,7 @@ pub type World {
   pub agar: Agar = Agar {},
   pub lamp: Lamp = Lamp {},
   pub refills_itself: Bool = true,
-  pub willingness: ByStrain<Percent> = by_strain(strain => strain.willingness),
+  pub willingness: ByStrain<Percent> = strains.usual_willingness,
   pub readonly amoebas: List<Amoeba> = [],
   pub readonly mounds: List<Mound> = [],
   pub readonly slugs: List<Slug> = [],

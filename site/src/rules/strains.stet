@@ -18,3 +18,5 @@ pub fn ByStrain.of<T>(self, strain: Strain) -> edit T { @values[Int(strain)] }
 pub fn by_strain<T>(value: fn(Strain) -> T) -> ByStrain<T> {
   ByStrain { values: [value(:generous), value(:fair), value(:cheat)] }
 }
+
+pub const usual_willingness: ByStrain<Percent> = by_strain(strain => strain.willingness)

@@ -1,0 +1,129 @@
+// The panel beside the dish, which says what's going on in it and lets the viewer change the
+// strains.
+import fields
+import extra/data_table
+import ../life/census { Stage }
+import ../rules/strains { Strain }
+import ./controls
+import ./readings
+
+pub view Notebook() {
+  <aside class="notebook">
+    <header>
+      <h1>"Who Becomes the Stalk"</h1>
+      <p>
+        "Starving amoebas gather into slugs. Some must die as a stalk, so that others can leave as spores."
+      </p>
+    </header>
+    <LifeCycle/>
+    <Willingness/>
+    <FateTable/>
+    <label>
+      <input
+        type="checkbox"
+        role="switch"
+        checked={controls.refills}
+        on.change={controls.set_refills(checked)}
+      />
+      "Add fresh food after each generation"
+    </label>
+  </aside>
+}
+
+table verb(stage: Stage) -> Str {
+  :grazing    => "Graze"
+  :pulsing    => "Pulse"
+  :streaming  => "Stream"
+  :crawling   => "Crawl"
+  :fruiting   => "Fruit"
+  :dispersing => "Scatter"
+}
+
+table caption(stage: Stage) -> Str {
+  :grazing    => "While there are bacteria to eat, each amoeba lives alone and divides."
+  :pulsing    => "Each starving cell relays the pulse that it hears, and then rests. So the waves only run outward."
+  :streaming  => "Cells crawl toward each wave, join into streams, and heap up where the streams meet."
+  :crawling   => "Slugs set off to look for light. The cells that will serve ride at the front."
+  :fruiting   => "The willing become a stalk and lift the rest. If fewer than a quarter serve, it buckles."
+  :dispersing => "Spores drift, settle and wait for food. More of them survive from a taller stalk."
+}
+
+view LifeCycle() {
+  live main_stage = readings.living.main_stage()
+
+  <section aria-label="The life cycle">
+    <ol class="cycle">
+      for stage in Stage.all {
+        <li aria-current={stage == @main_stage}>
+          <span><span style.height="{readings.living.share_at(stage) * 100.0}%"></span></span>
+          {verb(stage)}
+        </li>
+      }
+    </ol>
+    <p class="caption">
+      if @main_stage is some(stage) {
+        {caption(stage)}
+      } else {
+        "Nothing is alive. Spread some food, and sow spores on it."
+      }
+    </p>
+  </section>
+}
+
+view Willingness() {
+  <section>
+    <h2>"Willingness to serve"</h2>
+    for strain in Strain.all {
+      <label class="slider strain-{strain.name}">
+        <span>{strain.label}</span>
+        <input
+          type="range"
+          min="0"
+          max="100"
+          aria-label="{strain.label} willingness"
+          value={controls.willingness.of(strain)}
+          on.input={controls.set_willingness(strain, value)}
+        />
+        <span class="percent">"{controls.willingness.of(strain)}%"</span>
+      </label>
+    }
+  </section>
+}
+
+data FateRow { strain: Strain, joined: Int, stalk: Int, spores: Int, left: Int }
+FateRow is fields.Fields
+
+fn row_for(strain: Strain) -> FateRow {
+  totals = readings.fates.of(strain)
+  FateRow {
+    strain,
+    joined: totals.joined,
+    stalk: totals.stalk,
+    spores: totals.spores,
+    left: totals.left,
+  }
+}
+
+view FateTable() {
+  live columns = [
+    data_table.column("strain", "Strain", sortable: false),
+    data_table.column("joined", "Joined", sortable: false, numeric: true),
+    data_table.column("stalk", "= Stalk", sortable: false, numeric: true),
+    data_table.column("spores", "+ Spores", sortable: false, numeric: true),
+    data_table.column("left", "+ Trail", sortable: false, numeric: true),
+  ]
+  live rows = data_table.table(Strain.all.map(row_for), row => row.strain.name, @columns)
+
+  <section>
+    <h2>"Fates in the slugs that have fruited"</h2>
+    <data_table.Table table={@rows} label="Fates by strain" cards={false}>
+      view cell(row, field) {
+        if field == "strain" {
+          <span class="strain-{row.strain.name}">{row.strain.label}</span>
+        } else {
+          {@rows.cell_text(row, field)}
+        }
+      }
+    </data_table.Table>
+  </section>
+}

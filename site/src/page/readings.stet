@@ -1,0 +1,19 @@
+// What the page last read from the world. Views follow these, and not the world, which changes in
+// every tick.
+import ../life/census { Census }
+import ../life/world { World }
+import ../rules/ledger { Ledger }
+
+const ticks_between_readings = 10
+
+pub var living = Census.empty()
+pub var fates = Ledger()
+
+pub fn read_from(source: World) {
+  @living = Census(source)
+  @fates = source.ledger
+}
+
+pub fn keep_up_with(source: World) {
+  if source.ticks >= @living.tick + ticks_between_readings { read_from(source) }
+}
