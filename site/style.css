@@ -27,7 +27,7 @@ main { display: grid; grid-template-columns: auto minmax(0, 1fr) auto; height: 1
 .toolbar button svg { width: 1.25rem; height: 1.25rem; }
 .toolbar button[aria-pressed=true] { color: #ffe2a8; background: #ffc8451f; }
 
-.notebook { display: flex; flex-direction: column; gap: 1.1rem; width: 24.5rem; padding: 1.1rem 1.4rem; overflow: auto; border-left: 1px solid var(--line); }
+.notebook { display: flex; flex-direction: column; gap: 1rem; width: 24.5rem; padding: 1.1rem 1.4rem; overflow: auto; border-left: 1px solid var(--line); }
 .notebook h1 { margin: 0; font: 1.7rem/1.2 "Iowan Old Style", Palatino, Georgia, serif; color: #f5ecd7; }
 .notebook h2 { margin: 0 0 0.4rem; font-size: 0.7rem; letter-spacing: 0.09em; text-transform: uppercase; color: #8d9cb5; }
 .notebook p { margin: 0.4rem 0 0; color: #aebbd0; }
@@ -39,6 +39,16 @@ main { display: grid; grid-template-columns: auto minmax(0, 1fr) auto; height: 1
 .cycle li > span > span { flex: 1; background: #34569a; transition: height 0.5s linear; }
 .cycle [aria-current=true] { color: white; }
 .cycle [aria-current=true] > span > span { background: #6fb1ff; }
+
+.chart { display: block; width: 100%; overflow: visible; background: #0e1522; }
+.chart polygon { fill: color-mix(in oklab, currentColor 82%, black); }
+.chart circle { fill: currentColor; }
+.chart line { stroke: currentColor; stroke-width: 0.6; opacity: 0.55; }
+.chart .too-few { fill: #ff4a8620; }
+.stood { color: #f5ecd7; }
+.buckled { color: #ff7a7a; }
+.legend { display: flex; justify-content: space-between; margin: 0.25rem 0 0; padding: 0; list-style: none; font-size: 0.8rem; font-variant-numeric: tabular-nums; }
+.legend li { margin: 0; }
 
 .slider { display: grid; grid-template-columns: 4.5rem 1fr 2.5rem; align-items: center; gap: 0.5rem; }
 .slider input { --primary: var(--strain); --primary-text: var(--strain); accent-color: var(--strain); grid-column: auto; min-height: 1.5rem; height: 1.5rem; }

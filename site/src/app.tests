@@ -1,5 +1,6 @@
 import shading { vec2 }
 import test_tabs { css, open_tab, wait }
+import ./life/census { Census }
 import ./looking {
   color_at, is_flesh, is_lawn, open_dish, places_with, strain_of, stroke, typical_blue,
 }
@@ -122,6 +123,9 @@ test "the notebook names the stage of life, and gives each strain's fates" {
   set_time_limit(5m)
   (tab, world) = (open_dish(), opening.new(1))
   expect tab.texts(css(".cycle [aria-current=true]")) == ["Pulse"]
+  shares = Strain.all.map(strain => (Census(world).share_of(strain) * 100.0).to_fixed(0))
+  expect tab.texts(css(".shares li"))
+    == ["Generous {shares[0]}%", "Fair {shares[1]}%", "Cheat {shares[2]}%"]
 
   var expected = List<Text>()
   for strain in Strain.all {
@@ -131,4 +135,23 @@ test "the notebook names the stage of life, and gives each strain's fates" {
   }
 
   expect tab.texts(css("tbody td")) == expected
+}
+
+test "if too few will serve, the stalks of a new dish buckle, and the chart says so" {
+  set_time_limit(5m)
+  tab = open_dish()
+  expect tab.texts(css(".outcomes li")) == ["2 stood", "0 buckled, under 25%", "Last 1 min"]
+
+  tab.set_gpu_drawing(false)
+  for strain in Strain.all { tab.type("{strain.label} willingness", "10") }
+  tab.click("New dish")
+  looking.skip(tab, 3)
+  expect tab.texts(css(".percent")) == ["10%", "10%", "10%"]
+  expect tab.texts(css(".outcomes li")) == ["0 stood", "2 buckled, under 25%", "Last 1 min"]
+  expect tab.count(css("g.buckled")) == 2
+
+  for body in opening.new(2, willingness: strains.by_strain(_ => 10)).stalks {
+    head = body.stem().point(1)
+    expect head.y >= body.foot.y and is_flesh(color_at(tab, head + vec2(0, 1.5)))
+  }
 }

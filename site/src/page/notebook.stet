@@ -4,6 +4,7 @@ import fields
 import extra/data_table
 import ../life/census { Stage }
 import ../rules/strains { Strain }
+import ./chart
 import ./controls
 import ./readings
 
@@ -16,6 +17,8 @@ pub view Notebook() {
       </p>
     </header>
     <LifeCycle/>
+    <chart.Shares/>
+    <chart.Stalks/>
     <Willingness/>
     <FateTable/>
     <label>

@@ -1,6 +1,7 @@
 // What the page last read from the world. Views follow these, and not the world, which changes in
 // every tick.
 import ../life/census { Census }
+import ../life/history { History }
 import ../life/world { World }
 import ../rules/ledger { Ledger }
 
@@ -8,10 +9,12 @@ const ticks_between_readings = 10
 
 pub var living = Census.empty()
 pub var fates = Ledger()
+pub var past = History()
 
 pub fn read_from(source: World) {
   @living = Census(source)
   @fates = source.ledger
+  @past = source.history
 }
 
 pub fn keep_up_with(source: World) {

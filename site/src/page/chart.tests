@@ -1,0 +1,18 @@
+import shading { Vec2 }
+import ../life/world { World }
+
+test "the bands are stacked with cheats at the bottom" {
+  var sown = World(1), past = History()
+  for (strain, count) in [(Strain.generous, 5), (Strain.fair, 2), (Strain.cheat, 1)] {
+    sown.sow(strain, count, Vec2.zero(), 5)
+  }
+
+  past.add_count(Census(sown))
+  expect band(past, :generous) == "0,80 0.0,0.0 11.3,0.0 11.3,80"
+  expect band(past, :fair) == "0,80 0.0,50.0 11.3,50.0 11.3,80"
+  expect band(past, :cheat) == "0,80 0.0,70.0 11.3,70.0 11.3,80"
+}
+
+test "a history that's empty has no area" {
+  expect band(History(), :fair) == "0,80 0.0,80.0 0.0,80"
+}
