@@ -17,6 +17,9 @@ main { display: grid; grid-template-columns: auto minmax(0, 1fr) auto; height: 1
 .stage canvas.movable { cursor: grab; }
 .stage [role=alert] { position: absolute; inset: 45% 1rem auto; text-align: center; }
 
+.specimen { position: absolute; left: 1rem; top: 1rem; max-width: 16rem; margin: 0; padding: 0.5rem 0.75rem; border: 1px solid var(--line); border-radius: 8px; color: #aebbd0; background: #080b12d9; pointer-events: none; }
+.specimen strong { display: block; color: #f5ecd7; }
+
 .hint { position: absolute; left: 1rem; bottom: 1rem; pointer-events: none; }
 .hint p { max-width: 12rem; margin: 0.5rem 0 0; color: #aebbd0; text-shadow: 0 0 4px black, 0 0 8px black; }
 .hint .segmented { pointer-events: auto; }
@@ -64,6 +67,7 @@ main { display: grid; grid-template-columns: auto minmax(0, 1fr) auto; height: 1
   main { display: flex; flex-direction: column; height: auto; }
   .stage { order: -1; height: min(100vw + 5rem, 75dvh); }
   .hint { left: 0.75rem; top: 0; bottom: auto; }
+  .specimen { left: 0.5rem; top: auto; bottom: 0.5rem; }
   .hint p { max-width: none; font-size: 0.8rem; }
   .notebook { width: auto; border-left: 0; }
   .toolbar { border-right: 0; border-block: 1px solid var(--line); }

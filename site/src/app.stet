@@ -128,6 +128,9 @@ view Stage() {
     if @has_gpu == false {
       <p role="alert">"This page needs a browser that has WebGPU."</p>
     }
+    if readings.pointed_at is some(found) {
+      <p class="specimen"><strong>{found.title}</strong>{found.detail}</p>
+    }
     <toolbar.Hint/>
     <buttons.Buttons
       can_zoom_in={hand.magnification.scale < viewport.closest}

@@ -155,3 +155,16 @@ test "if too few will serve, the stalks of a new dish buckle, and the chart says
     expect head.y >= body.foot.y and is_flesh(color_at(tab, head + vec2(0, 1.5)))
   }
 }
+
+test "a slug stays put while the dish is paused, and pointing at it describes it" {
+  set_time_limit(5m)
+  var tab = open_dish(), world = opening.new(1)
+  for _ in 0..5 { world.tick() }
+  looking.skip(tab, 4)
+
+  crawler = world.slugs[0]
+  tab.press("p")
+  looking.point_at(tab, crawler.middle())
+  looking.skip(tab, 100)
+  expect tab.texts(css(".specimen strong")) == ["A slug of {crawler.crew.aboard.size} cells"]
+}

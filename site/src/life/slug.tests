@@ -1,5 +1,5 @@
 import ./field
-import ./specimens { slug_with }
+import ./samples { slug_with }
 
 test "a slug crawls to the lamp whichever way it sets out, and is ready to fruit there" {
   var rng = random.new(each(1..5)), crawler = slug_with(30, edit rng), ground = Agar {}

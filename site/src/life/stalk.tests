@@ -1,9 +1,9 @@
 import ../rules/strains { Percent }
-import ./specimens
+import ./samples
 
 fn stalk_with(willingness: Percent) -> Stalk {
   var rng = random.new(1)
-  Stalk(specimens.slug_with(willingness, edit rng), edit rng)
+  Stalk(samples.slug_with(willingness, edit rng), edit rng)
 }
 
 fn spores_from(take body: Stalk) -> List<Spore> {

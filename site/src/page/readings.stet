@@ -4,12 +4,15 @@ import ../life/census { Census }
 import ../life/history { History }
 import ../life/world { World }
 import ../rules/ledger { Ledger }
+import ./hand
+import ./specimen { Specimen }
 
 const ticks_between_readings = 10
 
 pub var living = Census.empty()
 pub var fates = Ledger()
 pub var past = History()
+pub var pointed_at: Specimen? = none
 
 pub fn read_from(source: World) {
   @living = Census(source)
@@ -19,4 +22,5 @@ pub fn read_from(source: World) {
 
 pub fn keep_up_with(source: World) {
   if source.ticks >= @living.tick + ticks_between_readings { read_from(source) }
+  @pointed_at = if hand.place is some(place) { specimen.at(source, place) } else { none }
 }
