@@ -39,7 +39,7 @@ main { display: grid; grid-template-columns: auto minmax(0, 1fr) auto; height: 1
 .cycle { display: flex; gap: 4px; margin: 0; padding: 0; list-style: none; font-size: 0.75rem; text-align: center; color: #8d9cb5; }
 .cycle li { flex: 1; margin: 0; }
 .cycle li > span { display: flex; align-items: end; height: 1.6rem; margin-bottom: 0.2rem; overflow: hidden; border-radius: 4px; background: #121a29; }
-.cycle li > span > span { flex: 1; background: #34569a; transition: height 0.5s linear; }
+.cycle li > span > span { flex: 1; background: #34569a; }
 .cycle [aria-current=true] { color: white; }
 .cycle [aria-current=true] > span > span { background: #6fb1ff; }
 

@@ -6,7 +6,7 @@ import ../rules/relay { Relay }
 import ../rules/strains { Strain }
 import ./agar { Agar }
 import ./dish
-import ./field { Square }
+import ./field { Field, Square }
 
 // How many ticks a cell goes without food before it listens for pulses, starts its own, crawls
 // toward them, and dies.
@@ -55,6 +55,9 @@ pub fn Amoeba.is_streaming(self) -> Bool { @hunger >= streams_after }
 pub fn Amoeba.reserves(self) -> F32 { F32(dies_after - @hunger) - @quirk * 80 }
 
 pub fn Amoeba.tick(edit self, edit ground: Agar, edit rng: Rng) {
+  // Nothing that a cell eats or hears cuts its rest short.
+  claim if old @relay.rest_left > 0 { @relay.rest_left == old @relay.rest_left - 1 }
+
   square = field.square_at(@at)
   @was = @at
   @hunger += 1
@@ -89,15 +92,8 @@ fn Amoeba.forage(edit self, ground: Agar, square: Square, edit rng: Rng) {
 }
 
 fn Amoeba.listen(edit self, edit ground: Agar, square: Square, edit rng: Rng) {
-  // Like a nose, a cell gets used to what's around it, so it doesn't hear a signal that's fading.
-  heard = if @is_starving() and ground.signal.is_rising(square) {
-    ground.signal.at(square)
-  } else {
-    0
-  }
-
-  has_relayed = @relay.hear(heard)
-  if not has_relayed and @hunger >= calls_after and rng.chance(call_chance) { _ = @relay.call() }
+  has_called = @hunger >= calls_after and rng.chance(call_chance) and @relay.call()
+  if not has_called { _ = @hear(ground.signal, square) }
 
   // It takes its bearing while the wave is at its steepest, just before its own pulse hides it.
   if @relay.ticks_rested() == relay.delay_ticks - 1 {
@@ -106,6 +102,15 @@ fn Amoeba.listen(edit self, edit ground: Agar, square: Square, edit rng: Rng) {
   }
 
   if @relay.is_pulsing() { ground.signal.add(square, pulse_strength) }
+}
+
+// Returns whether it relays a pulse. Like a nose, a cell gets used to what's around it, so it
+// doesn't hear a signal that's fading.
+fn Amoeba.hear(edit self, signal: Field, square: Square) -> Bool {
+  spec is_able = signal.at(square) >= relay.threshold and old @relay.rest_left == 0
+  claim result == (is_able and @is_starving() and signal.is_rising(square))
+
+  @relay.hear(if @is_starving() and signal.is_rising(square) { signal.at(square) } else { 0 })
 }
 
 // Cells near a mound stick to those ahead, and are towed in. `strength` runs from 0 to 1.

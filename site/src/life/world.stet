@@ -91,8 +91,21 @@ fn World.start_mound(edit self) {
   if mound.site_near(founder, @amoebas) is some(site) { @mounds.push(Mound(site, edit @rng)) }
 }
 
+// The number of cells that are loose or in a mound, a slug or a fruiting body.
+spec fn World.head_count(self) -> Int {
+  @amoebas.size
+    + @mounds.sum(heap => heap.crew.aboard.size)
+    + @slugs.sum(crawler => crawler.crew.aboard.size)
+    + @stalks.sum(body => body.outcome.stalk.size + body.outcome.spores.size)
+}
+
 fn World.tick_mounds(edit self) {
+  // No cell is lost or copied on its way into a mound, or from there into a slug.
+  claim @head_count() == old @head_count()
+
   for edit heap in @mounds {
+    invariant @head_count() == old @head_count()
+
     heap.gather(edit @amoebas, @willingness, edit @rng)
     heap.tick(edit @agar, edit @rng)
   }
@@ -103,10 +116,15 @@ fn World.tick_mounds(edit self) {
 }
 
 fn World.tick_slugs(edit self) {
+  // Nor is one on its way from a slug to the trail, or to a fruiting body.
+  claim @head_count() == old @head_count()
+
   obstacles = @slugs.map(crawler => crawler.middle())
     + @mounds.map(heap => heap.at)
     + @stalks.map(body => body.foot)
   for edit crawler in @slugs {
+    invariant @head_count() == old @head_count()
+
     crawler.tick(edit @agar, @lamp, obstacles)
     if crawler.shed(edit @rng) is some(straggler) { @amoebas.push(straggler) }
   }
