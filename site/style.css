@@ -59,16 +59,17 @@ main { display: grid; grid-template-columns: auto minmax(0, 1fr) auto; height: 1
 
 .notebook table :is(th, td) { height: auto; padding: 0.25rem 0.5rem; background: none; }
 
-.guide { width: 36rem; }
+.guide { width: 38rem; background: #0e1522; }
+.guide p:not(.muted) { color: inherit; }
 .guide h2 { outline: none; }
 .guide dl.shortcuts { display: block; columns: 2; column-gap: 2rem; }
 
 @media (max-width: 900px) {
   main { display: flex; flex-direction: column; height: auto; }
   .stage { order: -1; height: min(100vw + 5rem, 75dvh); }
-  .hint { left: 0.75rem; top: 0; bottom: auto; }
+  .hint { left: 0.75rem; top: 0.4rem; bottom: auto; }
   .specimen { left: 0.5rem; top: auto; bottom: 0.5rem; }
-  .hint p { max-width: none; font-size: 0.8rem; }
+  .hint p { max-width: none; margin-top: 0.2rem; font-size: 0.8rem; }
   .notebook { width: auto; border-left: 0; }
   .toolbar { border-right: 0; border-block: 1px solid var(--line); }
   .toolbar > div { flex-direction: row; }

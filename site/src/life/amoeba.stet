@@ -16,8 +16,8 @@ pub const streams_after = 300
 pub const dies_after = 1000
 
 // Food is measured in full squares of lawn.
-const bite: F32 = 0.1
-const food_to_divide: F32 = 1.7
+const bite: F32 = 0.07
+const food_to_divide: F32 = 1.85
 const grazing_speed: F32 = 0.2
 
 // A cell crawls for only the first part of its rest, so the back of a wave doesn't turn it around.

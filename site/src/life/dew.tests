@@ -1,8 +1,6 @@
 import random
 import shading { vec2 }
 import ../rules/relay { Relay }
-import ./amoeba { Amoeba }
-import ./dish
 
 // Sends a straight wave across a dish of cells that never call by themselves, and returns whether
 // any are still pulsing well after it should have reached the far side.
@@ -30,4 +28,19 @@ fn keeps_turning(take drop: Dew) -> Bool {
 test "a wave that dew cuts keeps turning, and one that it misses dies at the edge" {
   expect keeps_turning(Dew { at: vec2(0, 0) })
   expect not keeps_turning(Dew { at: vec2(-90, 0) })
+}
+
+// A ring of pulsing cells, early in a famine.
+fn ring(radius: F32) -> List<Amoeba> {
+  List.filled_by(300, k => {
+    at = shading.direction(F32(k)) * radius
+    Amoeba { strain: :fair, at, was: at, heading: at, hunger: 150, relay: Relay(rest_left: 34) }
+  })
+}
+
+test "dew falls on a ring that it can cut, but not on one that it would drown, or on other dew" {
+  (small, large) = (ring(8), ring(25))
+  expect would_cut_wave(large[0], large, [])
+  expect not would_cut_wave(small[0], small, [])
+  expect not would_cut_wave(large[0], large, [Dew { at: vec2(0, 0) }])
 }

@@ -58,7 +58,7 @@ pub fn Slug.tick(edit self, edit ground: Agar, light: Lamp, others: [Vec2]) {
 
 fn Slug.steer(edit self, light: Lamp, others: [Vec2]) {
   tip = @tip()
-  var wish = @heading.rotate(direction((noise(tip / 12 + vec2(@age / 90, 0)) - 0.5) * 1.6))
+  var wish = @heading.rotate(direction((noise(tip / 12 + vec2(@age / 90, 0)) - 0.5) * 1.0))
   wish += (light.at - tip).normalize_or_zero() * (3 * light.brightness)
   wish -= tip.normalize_or_zero()
     * (4 * smoothstep(dish.radius - 26, dish.radius - 4, tip.length()))

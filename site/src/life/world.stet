@@ -73,16 +73,14 @@ fn World.tick_amoebas(edit self) {
   @amoebas.append(born)
 }
 
-// Dew is aimed at the first waves of a famine, so that each generation gets a few large spirals.
 fn World.tick_dew(edit self) {
   for edit drop in @dewdrops { drop.tick(edit @agar) }
   @dewdrops.retain(drop => not drop.is_dry())
 
-  cell = @rng.choice(@amoebas) else return
-  is_in_first_wave = cell.relay.is_pulsing() and 130 < cell.hunger < 235
-  has_room = cell.at.length() < dish.radius - dew.reach
-    and @dewdrops.all(drop => (drop.at - cell.at).length() > 3 * dew.reach)
-  if is_in_first_wave and has_room { @dewdrops.push(Dew { at: cell.at }) }
+  for _ in 0..dew.tries_per_tick {
+    cell = @rng.choice(@amoebas) else return
+    if dew.would_cut_wave(cell, @amoebas, @dewdrops) { @dewdrops.push(Dew { at: cell.at }) }
+  }
 }
 
 fn World.start_mound(edit self) {

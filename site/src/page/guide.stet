@@ -24,7 +24,8 @@ pub view Guide() {
     </ul>
     <p class="muted">
       "This is a toy. A real cycle takes about a day, a real slug has up to 100,000 cells, "
-      "and about a fifth of them serve. Here the strains differ far more, so that a few generations tell."
+      "and about a fifth of them serve. Here the strains differ far more, so that a few generations tell. "
+      "Each new lawn also brings a few wild spores, most of them generous, so no strain is lost for good."
     </p>
     <h3>"Keys"</h3>
     <shortcuts.Sheet commands={controls.commands}/>

@@ -75,7 +75,7 @@ pub fn Scene.draw(self, canvas: HTMLCanvasElement, view: Lens, brush: Brush) {
   halo = glow.halo(edit frame, picture)
   frame.render_to_screen(black, (edit pass) => pass.fill(pixel => {
     at = view.camera.top_left + pixel.uv * view.camera.size
-    color = (pixel.sample(picture, pixel.uv) + pixel.sample(halo, pixel.uv) * 0.2).rgb()
+    color = (pixel.sample(picture, pixel.uv) + pixel.sample(halo, pixel.uv) * 0.3).rgb()
     glow.expose(overlay.lit(color, at, view) + brush.outline_at(at, view))
   }))
 }
