@@ -6,6 +6,7 @@ import ../rules/relay { Relay }
 import ../rules/strains { ByStrain, Percent }
 import ./agar { Agar }
 import ./amoeba { Amoeba }
+import ./dish
 import ./field
 import ./seat { Seat }
 
@@ -38,7 +39,7 @@ pub fn site_near(founder: Amoeba, loose: [Amoeba]) -> Vec2? {
   }
 
   needed = mix(170, 70, smoothstep(620, 820, F32(founder.hunger)))
-  if throng >= needed { sum / throng } else { none }
+  if throng >= needed { dish.keep_inside(sum / throng, margin: 8) } else { none }
 }
 
 pub fn Mound.new(at: Vec2, edit rng: Rng) -> Mound { Mound { at, capacity: rng.between(350, 750) } }

@@ -109,7 +109,9 @@ fn World.tick_mounds(edit self) {
   }
 
   if @mounds.find_where(heap => heap.is_ready()) is some(k) {
-    @slugs.push(Slug(@mounds.remove(k), edit @rng))
+    // A mound is empty if its throng was fed before any of them could join.
+    heap = @mounds.remove(k)
+    if not heap.crew.aboard.is_empty() { @slugs.push(Slug(heap, edit @rng)) }
   }
 }
 

@@ -96,3 +96,10 @@ test "the history forgets what's more than twelve minutes old" {
 
   expect world.history.counts.size == 13 and world.history.counts[0].tick == 3 * 1200
 }
+
+test "a mound that nobody joins makes no slug, and isn't charted as a failed stalk" {
+  var world = untended()
+  world.mounds.push(Mound(vec2(0, 0), edit world.rng))
+  run(edit world, 600)
+  expect world.mounds.is_empty() and world.history.fruitings.is_empty()
+}
