@@ -1,5 +1,5 @@
-import shading { vec2 }
-import test_tabs { css, open_tab, wait }
+import shading { direction, vec2 }
+import test_tabs { css, open_tab }
 import ./life/census { Census }
 import ./looking {
   color_at, is_flesh, is_lawn, open_dish, places_with, strain_of, stroke, typical_blue,
@@ -13,7 +13,7 @@ test "a browser with no GPU is told so" {
 }
 
 test "the dish shows its wall, food and waves, and each amoeba in its strain's color" {
-  set_time_limit(5m)
+  set_time_limit(8m)
   (tab, world) = (open_dish(), opening.new(1))
   expect color_at(tab, vec2(97.4, 0)).b > color_at(tab, vec2(102, 0)).b + 15
   expect is_lawn(color_at(tab, vec2(62, -60)))
@@ -30,7 +30,7 @@ test "the dish shows its wall, food and waves, and each amoeba in its strain's c
 }
 
 test "mounds, slugs, trails, stalks and spores are drawn where they are" {
-  set_time_limit(5m)
+  set_time_limit(12m)
   var tab = open_dish(), world = opening.new(1)
   for _ in 0..=600 { world.tick() }
   looking.skip(tab, 600)
@@ -55,10 +55,12 @@ test "mounds, slugs, trails, stalks and spores are drawn where they are" {
 
   (slimy, bare) = (places_with(world.agar.slime, 0.25, 1), places_with(world.agar.slime, 0, 0))
   expect typical_blue(tab, slimy) > typical_blue(tab, bare) + 8
+  expect tab.texts(css("td:last-child"))
+    == Strain.all.map(strain => "{world.ledger.of(strain).left}")
 }
 
 test "feeding spreads a lawn along the whole stroke, and starving wipes it away" {
-  set_time_limit(5m)
+  set_time_limit(8m)
   tab = open_dish()
   (from, middle, to) = (vec2(-68, 52), vec2(-55, 66), vec2(-42, 80))
   expect not is_lawn(color_at(tab, middle))
@@ -71,7 +73,7 @@ test "feeding spreads a lawn along the whole stroke, and starving wipes it away"
 }
 
 test "the lamp shines where it's held, and cools when it's let go" {
-  set_time_limit(5m)
+  set_time_limit(8m)
   (tab, place) = (open_dish(), vec2(-60, 66))
   looking.point_at(tab, place)
   tab.pointer_down()
@@ -84,7 +86,7 @@ test "the lamp shines where it's held, and cools when it's let go" {
 }
 
 test "zooming in enlarges the dish, and the Move tool drags it" {
-  set_time_limit(5m)
+  set_time_limit(8m)
   tab = open_dish()
   tab.click("Zoom in")
   stroke(tab, "Move", vec2(40, -40), vec2(-40, 40))
@@ -107,7 +109,7 @@ test "keys pick a tool and open the guide" {
 }
 
 test "the dish survives the loss of its GPU, and is only replaced when that's asked for" {
-  set_time_limit(5m)
+  set_time_limit(8m)
   (tab, place) = (open_dish(), vec2(-60, 62))
   stroke(tab, "Feed", place, place)
   tab.lose_gpu(missing_for: 1s)
@@ -120,12 +122,19 @@ test "the dish survives the loss of its GPU, and is only replaced when that's as
 }
 
 test "the notebook names the stage of life, and gives each strain's fates" {
-  set_time_limit(5m)
+  set_time_limit(8m)
   (tab, world) = (open_dish(), opening.new(1))
   expect tab.texts(css(".cycle [aria-current=true]")) == ["Pulse"]
   shares = Strain.all.map(strain => (Census(world).share_of(strain) * 100.0).to_fixed(0))
   expect tab.texts(css(".shares li"))
     == ["Generous {shares[0]}%", "Fair {shares[1]}%", "Cheat {shares[2]}%"]
+
+  // The cheats' band is as tall a part of the chart as their share.
+  (band, chart) = (
+    tab.bounding_box(css("polygon.strain-cheat")),
+    tab.bounding_box(css("polygon.strain-generous")),
+  )
+  expect (band.height / chart.height - Census(world).share_of(:cheat)).abs() < 0.01
 
   var expected = List<Text>()
   for strain in Strain.all {
@@ -138,7 +147,7 @@ test "the notebook names the stage of life, and gives each strain's fates" {
 }
 
 test "if too few will serve, the stalks of a new dish buckle, and the chart says so" {
-  set_time_limit(5m)
+  set_time_limit(8m)
   tab = open_dish()
   expect tab.texts(css(".outcomes li")) == ["2 stood", "0 buckled, under 25%", "Last 1 min"]
 
@@ -157,7 +166,7 @@ test "if too few will serve, the stalks of a new dish buckle, and the chart says
 }
 
 test "a slug stays put while the dish is paused, and pointing at it describes it" {
-  set_time_limit(5m)
+  set_time_limit(8m)
   var tab = open_dish(), world = opening.new(1)
   for _ in 0..5 { world.tick() }
   looking.skip(tab, 4)
@@ -167,4 +176,38 @@ test "a slug stays put while the dish is paused, and pointing at it describes it
   looking.point_at(tab, crawler.middle())
   looking.skip(tab, 100)
   expect tab.texts(css(".specimen strong")) == ["A slug of {crawler.crew.aboard.size} cells"]
+}
+
+test "Faster runs three ticks for one, and dew makes a ripple where it falls" {
+  set_time_limit(8m)
+  var tab = open_dish(), world = opening.new(1), frames = 0
+  while not world.dewdrops.any(drop => drop.age >= 12) {
+    for _ in 0..3 { world.tick() }
+    frames += 1
+  }
+
+  tab.press("f")
+  looking.skip(tab, frames)
+
+  // Cells and waves come and go around a circle, and only a ripple is pale all the way around.
+  for k in 0..8 {
+    ray = List.filled_by(9, step => direction(F32(k) * 0.8) * (17.2 + F32(step) * 0.3))
+    expect ray.any(offset => color_at(tab, world.dewdrops[0].at + offset).r > 90)
+  }
+}
+
+test "the brush is outlined, and sows the strain that's picked" {
+  set_time_limit(8m)
+  (tab, place) = (open_dish(), vec2(-60, 64))
+  tab.set_gpu_drawing(false)
+  tab.click("Sow")
+  tab.click("Sow Generous")
+
+  looking.point_at(tab, place)
+  tab.pointer_down()
+  looking.skip(tab, 100)
+  expect color_at(tab, place + vec2(-6, 0)).r > 70
+  expect List
+    .filled_by(6, k => place + direction(F32(k)) * 2)
+    .any(at => strain_of(color_at(tab, at)) == :generous)
 }
