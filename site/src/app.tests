@@ -1,4 +1,4 @@
-import shading { direction, vec2 }
+import shading { Vec2, direction, vec2 }
 import test_tabs { css, open_tab }
 import ./life/census { Census }
 import ./looking {
@@ -210,4 +210,25 @@ test "the brush is outlined, and sows the strain that's picked" {
   expect List
     .filled_by(6, k => place + direction(F32(k)) * 2)
     .any(at => strain_of(color_at(tab, at)) == :generous)
+}
+
+// Where a place is drawn in the next test, once it has zoomed in and dragged.
+fn close_up(at: Vec2) -> Vec2 { at * 2 + vec2(70, -70) }
+
+test "close up, a slug has a skin around its cells, and a stalk has a drop and a foot" {
+  set_time_limit(8m)
+  var tab = open_dish(), world = opening.new(1)
+  world.tick()
+  tab.set_gpu_drawing(false)
+  tab.press("p")
+  tab.click("Zoom in")
+  stroke(tab, "Move", vec2(-35, 35), vec2(35, -35))
+
+  lowest = world.slugs[1].seats.max_by(place => place.at.y) else panic("the slug has cells")
+  expect color_at(tab, close_up(lowest.at + vec2(0, 0.5))).g > 80
+  for body in world.stalks {
+    stem = body.stem()
+    expect color_at(tab, close_up(stem.foot - vec2(stem.length * 0.115, 0))).g > 80
+    expect color_at(tab, close_up(stem.point(1) - vec2(0, body.head_size().y + 0.35))).r > 150
+  }
 }
