@@ -53,12 +53,15 @@ pub fn Slug.tick(edit self, edit ground: Agar, light: Lamp, others: [Vec2]) {
   @steer(light, others)
   @crawl(speed * (1 + light.brightness * 0.7 + sin(@age * 0.22) * 0.35))
   @seat_cells()
+
+  // Slime is laid near the front, so that the trail reaches the place where the stalk will stand.
   ground.smear(@spine[3], @girth() + 0.8)
 }
 
+// It wanders, is drawn to the lamp, and shies away from the wall and from its neighbors.
 fn Slug.steer(edit self, light: Lamp, others: [Vec2]) {
   tip = @tip()
-  var wish = @heading.rotate(direction((noise(tip / 12 + vec2(@age / 90, 0)) - 0.5) * 1.0))
+  var wish = @heading.rotate(direction(noise(tip / 12 + vec2(@age / 90, 0)) - 0.5))
   wish += (light.at - tip).normalize_or_zero() * (3 * light.brightness)
   wish -= tip.normalize_or_zero()
     * (4 * smoothstep(dish.radius - 26, dish.radius - 4, tip.length()))
@@ -90,6 +93,8 @@ fn Slug.girth(self) -> F32 { seat.heap_radius(@crew.aboard.size) * 0.42 }
 // The cells that will serve sort themselves to the front, as they do in a real slug.
 fn Slug.seat_cells(edit self) {
   front = F32(@crew.aboard.count(cell => cell.will_serve)) / F32(max(@crew.aboard.size, 1))
+
+  // While the slug is new, its tail is still as wide as the mound was.
   heaped = smoothstep(@full_length(), 0, @age * speed) * seat.heap_radius(@crew.aboard.size)
   girth = @girth()
   for cell in @crew.aboard {

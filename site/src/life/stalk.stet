@@ -2,7 +2,7 @@
 // Otherwise it buckles, and they rot where they fall.
 import math { tau }
 import random { Rng }
-import shading { Vec2, direction, mix, sign, sin, smoothstep, vec2 }
+import shading { Vec2, direction, mix, sin, smoothstep, vec2 }
 import ../rules/fates { Cell, Outcome }
 import ./dish
 import ./seat { Seat }
@@ -95,6 +95,8 @@ pub fn Stalk.tick(edit self) {
   haste = mix(0.09, 0.8, risen)
   for cell in @outcome.stalk {
     edit place = @seats[cell.number]
+
+    // More of them go near the foot, where the stem is thicker.
     up = place.rank * place.rank.sqrt()
     place.slide(stem.point(up) + vec2((place.side - 0.5) * 1.5 * stem.half_width(up), 0), haste)
   }

@@ -2,9 +2,7 @@
 // motes.
 import gpu
 import graphics { RenderPass }
-import shading {
-  Quad, Rgb, Rgba, Vec2, Vec3, black, rgb, saturate, smoothstep, transparent, vec2, white,
-}
+import shading { Quad, Rgb, Rgba, Vec2, Vec3, black, rgb, saturate, smoothstep, vec2 }
 import ../life/stalk { Stalk, Stem }
 import ../rules/fates { Cell }
 import ./lens { Lens }

@@ -1,9 +1,7 @@
 // Draws the glass dish, and the agar with all that's spread on it.
 import gpu
 import graphics { Fragment, Frame, Texture }
-import shading {
-  Rgb, Vec2, abs, black, exp, mix, noise, rgb, rgba, saturate, smoothstep, transparent, vec2,
-}
+import shading { Rgb, Vec2, abs, black, exp, mix, noise, rgb, rgba, smoothstep, transparent, vec2 }
 import ../life/agar { Agar }
 import ../life/dish
 import ../life/field

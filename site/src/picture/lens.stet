@@ -1,5 +1,5 @@
 // What every shader needs to know about the frame that's being drawn.
-import shading { Camera2d, Rgb, Vec2, Vec3, rgb, saturate, smoothstep, vec3 }
+import shading { Camera2d, Vec2, Vec3, saturate, smoothstep, vec3 }
 import ../life/lamp { Lamp }
 
 // `pixel` is the width of a pixel in the dish's units. Frames come faster than ticks, so `progress`

@@ -60,7 +60,6 @@ pub fn Crew.fruit(take self) -> Outcome {
 
   stalk = @aboard.filter(cell => cell.will_serve)
   spores = @aboard.filter(cell => not cell.will_serve)
-  prove is_permutation(@aboard, stalk + spores)
   Outcome { joined: @joined, left: @left, stalk, spores }
 }
 

@@ -25,7 +25,7 @@ pub fn Relay.hear(edit self, signal: F32) -> Bool {
   claim result == (signal >= threshold and old @rest_left == 0)
   claim @rest_left == (if result { rest_ticks } else { max(old @rest_left - 1, 0) })
 
-  // Signal is only ever poured out for a pulse that was started just before.
+  // Signal is only ever poured out early in a rest.
   claim if @is_pulsing() { (old self).ticks_rested() < delay_ticks + pulse_ticks }
 
   if @rest_left > 0 {
