@@ -54,9 +54,25 @@ pub fn Amoeba.is_streaming(self) -> Bool { @hunger >= streams_after }
 // How many more ticks it can go without food.
 pub fn Amoeba.reserves(self) -> F32 { F32(dies_after - @hunger) - @quirk * 80 }
 
+// Whether the next draw is the rare one that starts a wave. No signal has a say in that.
+spec fn draws_a_call(rng: Rng) -> Bool {
+  var dice = rng
+  dice.chance(call_chance)
+}
+
 pub fn Amoeba.tick(edit self, edit ground: Agar, edit rng: Rng) {
+  spec here = field.square_at(old @at)
+  spec heard = old ground.signal
+
   // Nothing that a cell eats or hears cuts its rest short.
   claim if old @relay.rest_left > 0 { @relay.rest_left == old @relay.rest_left - 1 }
+
+  // A rested cell begins a pulse for these two reasons, and for no other.
+  claim if old @relay.rest_left == 0 {
+    is_prompted = @is_starving() and heard.at(here) >= relay.threshold and heard.is_rising(here)
+    calls_unprompted = @hunger >= calls_after and draws_a_call(old rng)
+    @relay.rest_left == (if is_prompted or calls_unprompted { relay.rest_ticks } else { 0 })
+  }
 
   square = field.square_at(@at)
   @was = @at

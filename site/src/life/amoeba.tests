@@ -33,3 +33,17 @@ test "a cell ignores a pulse if it's far away, well fed or resting" {
 
   expect not relays_pulse(edit cell)
 }
+
+// Whether a rested cell begins a pulse, in a tick when the signal under it has risen to this much.
+fn answers(signal: F32, hunger: Int) -> Bool {
+  var cell = hungry_at(0.5, hunger), ground = Agar {}, rng = random.new(1)
+  ground.signal.add(field.square_at(cell.at), signal)
+  cell.tick(edit ground, edit rng)
+  cell.relay.rest_left > 0
+}
+
+test "the threshold is the same however long a cell has starved" {
+  hunger = each(starves_after, calls_after, streams_after, 900)
+  expect answers(1, hunger)
+  expect not answers(each(0, 0.61, 0.999), hunger)
+}
