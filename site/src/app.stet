@@ -4,7 +4,10 @@ import gpu
 import graphics
 import extra/zoomable/buttons
 import widgets/shortcuts
+import ./life/agar { Agar }
+import ./life/amoeba { Amoeba }
 import ./life/dish
+import ./life/mound { Mound }
 import ./life/opening
 import ./life/world { World }
 import ./page/controls
@@ -18,6 +21,13 @@ import ./page/viewport { Viewport }
 import ./picture/lens { Lens }
 import ./picture/overlay { Brush }
 import ./picture/scene { Scene }
+import ./rules/relay { Relay }
+
+// The claims of these two ticks say when a pulse may begin, and when it reaches the agar. Nothing
+// else on the page can do either.
+claim never uses Relay.hear except [Amoeba.tick, Mound.tick]
+claim never uses Relay.call except [Amoeba.tick, Mound.tick]
+claim never uses Agar.pour except [Amoeba.tick, Mound.tick]
 
 var screen: HTMLCanvasElement? = none
 var has_gpu: Bool? = none

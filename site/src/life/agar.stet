@@ -1,15 +1,19 @@
 // The jelly in the dish, and all that's on it which a cell can sense.
 import shading { Vec2, smoothstep }
-import ./field { Field }
+import ../rules/relay { Relay }
+import ./field { Field, Square }
 
 // `food` is the lawn of bacteria, which is 1 at its thickest. `crowd` is about how many loose
-// amoebas there are in each square.
-pub data Agar {
-  food: Field = Field(),
-  signal: Field = Field(),
-  crowd: Field = Field(),
-  slime: Field = Field(),
+// amoebas there are in each square. Other modules can only add to the `signal` by `pour`.
+pub type Agar {
+  pub food: Field = Field(),
+  pub readonly signal: Field = Field(),
+  pub crowd: Field = Field(),
+  pub slime: Field = Field(),
 }
+  claim every method except [pour, tick, wipe, hush] { identical(@signal, old @signal) }
+
+pub fn Agar.new() -> Agar { Agar {} }
 
 // The signal spreads several times a tick, so that a pulse can cross the gap between two streams.
 const signal_spreads = 3
@@ -23,6 +27,11 @@ pub fn Agar.tick(edit self) {
   for _ in 0..signal_spreads { @signal.spread(signal_kept) }
   @crowd.spread(crowd_kept)
   @slime.fade(0.0013)
+}
+
+// Adds one tick's worth of a pulse, if the source is in the middle of one.
+pub fn Agar.pour(edit self, source: Relay, square: Square, strength: F32) {
+  if source.is_pulsing() { @signal.add(square, strength) }
 }
 
 // Spreads a circle of lawn, which thins out at its rim.

@@ -74,6 +74,13 @@ pub fn Amoeba.tick(edit self, edit ground: Agar, edit rng: Rng) {
     @relay.rest_left == (if is_prompted or calls_unprompted { relay.rest_ticks } else { 0 })
   }
 
+  // It pours signal where it stands during its pulse, and at no other time or place.
+  claim if @relay.is_pulsing() {
+    identical(ground.signal, heard.plus(here, pulse_strength))
+  } else {
+    identical(ground.signal, heard)
+  }
+
   square = field.square_at(@at)
   @was = @at
   @hunger += 1
@@ -117,7 +124,7 @@ fn Amoeba.listen(edit self, edit ground: Agar, square: Square, edit rng: Rng) {
     @heading = (source + @heading * 0.6).normalize() else @heading
   }
 
-  if @relay.is_pulsing() { ground.signal.add(square, pulse_strength) }
+  ground.pour(@relay, square, pulse_strength)
 }
 
 // Returns whether it relays a pulse. Like a nose, a cell gets used to what's around it, so it

@@ -1,3 +1,5 @@
+const pulsing = Relay(rest_left: relay.rest_ticks - relay.delay_ticks)
+
 fn hungry_at(x: F32, hunger: Int) -> Amoeba {
   at = shading.vec2(x, 0.5)
   Amoeba { strain: :fair, at, was: at, heading: shading.vec2(0, 1), hunger }
@@ -5,10 +7,10 @@ fn hungry_at(x: F32, hunger: Int) -> Amoeba {
 
 // Sends one pulse from the center of the dish, and returns whether the cell relayed it.
 fn relays_pulse(edit cell: Amoeba) -> Bool {
-  var ground = Agar {}, rng = random.new(1), has_pulsed = false
+  var ground = Agar(), rng = random.new(1), has_pulsed = false
   for tick in 0..30 {
     if tick < relay.pulse_ticks {
-      ground.signal.add(field.square_at(Vec2.zero()), pulse_strength)
+      ground.pour(pulsing, field.square_at(Vec2.zero()), pulse_strength)
     }
 
     ground.tick()
@@ -36,8 +38,8 @@ test "a cell ignores a pulse if it's far away, well fed or resting" {
 
 // Whether a rested cell begins a pulse, in a tick when the signal under it has risen to this much.
 fn answers(signal: F32, hunger: Int) -> Bool {
-  var cell = hungry_at(0.5, hunger), ground = Agar {}, rng = random.new(1)
-  ground.signal.add(field.square_at(cell.at), signal)
+  var cell = hungry_at(0.5, hunger), ground = Agar(), rng = random.new(1)
+  ground.pour(pulsing, field.square_at(cell.at), signal)
   cell.tick(edit ground, edit rng)
   cell.relay.rest_left > 0
 }
@@ -46,4 +48,17 @@ test "the threshold is the same however long a cell has starved" {
   hunger = each(starves_after, calls_after, streams_after, 900)
   expect answers(1, hunger)
   expect not answers(each(0, 0.61, 0.999), hunger)
+}
+
+test "in a constant din, a cell pours out four ticks of signal after each rest, and no more" {
+  var cell = hungry_at(0.5, each(starves_after, streams_after, 850)), rng = random.new(1)
+  var poured = List<Int>()
+  for tick in 0..60 {
+    var ground = Agar()
+    ground.pour(pulsing, field.square_at(cell.at), 5)
+    cell.tick(edit ground, edit rng)
+    if ground.signal.amounts.sum() > 5 { poured.push(tick) }
+  }
+
+  expect poured == [5, 6, 7, 8, 46, 47, 48, 49]
 }

@@ -5,7 +5,7 @@ import ../rules/relay { Relay }
 // Sends a straight wave across a dish of cells that never call by themselves, and returns whether
 // any are still pulsing well after it should have reached the far side.
 fn keeps_turning(take drop: Dew) -> Bool {
-  var rng = random.new(1), ground = Agar {}, cells = List<Amoeba>()
+  var rng = random.new(1), ground = Agar(), cells = List<Amoeba>()
   for _ in 0..4000 {
     at = dish.random_within(edit rng, 55)
     rest_left = if at.x < 0 { (40 + at.x * 1.6).to_int_clamped(0, 40) } else { 0 }

@@ -27,6 +27,13 @@ pub fn Field.is_rising(self, square: Square) -> Bool { @amounts[square] > @befor
 
 pub fn Field.add(edit self, square: Square, amount: F32) { @amounts[square] += amount }
 
+// The same field, with this much more in one square.
+pub spec fn Field.plus(self, square: Square, amount: F32) -> Field {
+  var more = self
+  more.amounts[square] += amount
+  more
+}
+
 // Points the way that the amount rises.
 pub fn Field.slope(self, square: Square) -> Vec2 {
   vec2(

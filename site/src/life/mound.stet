@@ -74,13 +74,18 @@ pub fn Mound.is_ready(self) -> Bool {
 
 pub fn Mound.tick(edit self, edit ground: Agar, edit rng: Rng) {
   claim if old @relay.rest_left > 0 { @relay.rest_left == old @relay.rest_left - 1 }
+  claim if @relay.is_pulsing() {
+    identical(ground.signal, (old ground.signal).plus(field.square_at(@at), pulse_strength))
+  } else {
+    identical(ground.signal, old ground.signal)
+  }
 
   @age += 1
 
   // Its cells pulse as one, soon after each rest, which keeps the streams coming.
   has_called = rng.chance(0.3) and @relay.call()
   if not has_called { _ = @relay.hear(0) }
-  if @relay.is_pulsing() { ground.signal.add(field.square_at(@at), pulse_strength) }
+  ground.pour(@relay, field.square_at(@at), pulse_strength)
 
   // The heap swirls, and fastest in the middle.
   radius = seat.heap_radius(@seats.size)

@@ -19,7 +19,7 @@ test "a mound takes streaming cells that touch it, until it's full" {
 }
 
 test "a mound keeps calling, but rests between its pulses" {
-  var rng = random.new(1), heap = Mound(vec2(10, 10), edit rng), ground = Agar {}, pulses = 0
+  var rng = random.new(1), heap = Mound(vec2(10, 10), edit rng), ground = Agar(), pulses = 0
   for _ in 0..200 {
     heap.tick(edit ground, edit rng)
     if heap.relay.ticks_rested() == 0 { pulses += 1 }

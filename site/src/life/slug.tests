@@ -2,14 +2,14 @@ import ./field
 import ./samples { slug_with }
 
 test "a slug crawls to the lamp whichever way it sets out, and is ready to fruit there" {
-  var rng = random.new(each(1..5)), crawler = slug_with(30, edit rng), ground = Agar {}
+  var rng = random.new(each(1..5)), crawler = slug_with(30, edit rng), ground = Agar()
   light = Lamp { at: each(vec2(60, 20), vec2(-30, -55)), brightness: 1 }
   while not crawler.is_ready() { crawler.tick(edit ground, light, []) }
   expect (crawler.tip() - light.at).length() < 15
 }
 
 test "no lamp can lead a slug over the wall" {
-  var rng = random.new(1), crawler = slug_with(30, edit rng), ground = Agar {}
+  var rng = random.new(1), crawler = slug_with(30, edit rng), ground = Agar()
   while not crawler.is_ready() {
     crawler.tick(edit ground, Lamp { at: vec2(300, 0), brightness: 1 }, [])
     expect crawler.seats.all(place => place.at.length() < dish.radius)
@@ -17,7 +17,7 @@ test "no lamp can lead a slug over the wall" {
 }
 
 test "the cells that will serve ride in front, and slime is left behind" {
-  var rng = random.new(1), crawler = slug_with(30, edit rng), ground = Agar {}
+  var rng = random.new(1), crawler = slug_with(30, edit rng), ground = Agar()
   for _ in 0..170 { crawler.tick(edit ground, Lamp {}, []) }
 
   by_lead =

@@ -24,7 +24,7 @@ const most_spores = 10_000
 const mound_spacing: F32 = 22
 
 pub type World {
-  pub agar: Agar = Agar {},
+  pub agar: Agar = Agar(),
   pub lamp: Lamp = Lamp {},
   pub refills_itself: Bool = true,
   pub willingness: ByStrain<Percent> = strains.usual_willingness,
