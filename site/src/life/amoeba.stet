@@ -103,6 +103,8 @@ fn Amoeba.eat(edit self, edit ground: Agar, square: Square) {
 
 // Splits off a daughter, if the cell has eaten enough.
 pub fn Amoeba.divide(edit self, edit rng: Rng) -> Amoeba? {
+  claim if result is some(daughter) { daughter.strain == @strain }
+
   if @eaten < food_to_divide { return none }
   @eaten = 0
   Amoeba(@strain, @at, edit rng)

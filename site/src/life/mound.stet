@@ -1,9 +1,9 @@
 // A heap of cells where streams meet. It calls more of them in, until it's ready to be a slug.
 import random { Rng }
 import shading { Vec2, mix, smoothstep }
-import ../rules/fates { Crew }
+import ../rules/fates { Crew, number_of }
 import ../rules/relay { Relay }
-import ../rules/strains { ByStrain, Percent }
+import ../rules/strains { ByStrain, Percent, Strain }
 import ./agar { Agar }
 import ./amoeba { Amoeba }
 import ./dish
@@ -44,6 +44,11 @@ pub fn site_near(founder: Amoeba, loose: [Amoeba]) -> Vec2? {
 
 pub fn Mound.new(at: Vec2, edit rng: Rng) -> Mound { Mound { at, capacity: rng.between(350, 750) } }
 
+// The number of a strain's cells that are in this mound or still loose.
+spec fn Mound.head_count(self, loose: [Amoeba], strain: Strain) -> Int {
+  loose.count(cell => cell.strain == strain) + number_of(strain, @crew.aboard)
+}
+
 // Draws the nearby streaming cells closer, and takes in those that touch it while it has room.
 pub fn Mound.gather(
   edit self,
@@ -54,8 +59,20 @@ pub fn Mound.gather(
   // Each amoeba that leaves the agar joins the crew, and joins it once.
   claim loose.size + @crew.joined.size == old loose.size + old @crew.joined.size
 
+  // It keeps its strain, and is as willing to serve as that strain is.
+  claim every strain: Strain {
+    @head_count(loose, strain) == (old self).head_count(old loose, strain)
+  }
+
+  claim before Crew.join(_, strain, percent, _) { percent == willingness.of(strain) }
+  claim @crew.left == old @crew.left
+
   reach = seat.heap_radius(@seats.size) + 1
   for k in reverse 0..loose.size {
+    invariant every strain: Strain {
+      @head_count(loose, strain) == (old self).head_count(old loose, strain)
+    }
+
     distance = (loose[k].at - @at).length()
     if distance > reach + pull_reach or not loose[k].is_streaming() { continue }
     if distance > reach {

@@ -1,7 +1,8 @@
 // A slug, which crawls toward the light and leaves slime and a few of its cells behind.
 import random { Rng }
 import shading { Vec2, direction, mix, noise, sin, smoothstep, vec2 }
-import ../rules/fates { Crew }
+import ../rules/fates { Crew, number_of }
+import ../rules/strains { Strain }
 import ./agar { Agar }
 import ./amoeba { Amoeba }
 import ./dish
@@ -44,6 +45,8 @@ pub fn Slug.is_ready(self) -> Bool { @wanderlust <= 0 }
 
 // `others` are the places of the things that it should avoid, and may include its own middle.
 pub fn Slug.tick(edit self, edit ground: Agar, light: Lamp, others: [Vec2]) {
+  claim @crew == old @crew
+
   @age += 1
 
   // A distant light keeps a slug going, and one overhead tells it that it has arrived.
@@ -117,6 +120,10 @@ fn beside(spine: [Vec2], along: F32, aside: F32) -> Vec2 {
 pub fn Slug.shed(edit self, edit rng: Rng) -> Amoeba? {
   claim @crew.joined == old @crew.joined
   claim @crew.left.size == old @crew.left.size + (if result is none { 0 } else { 1 })
+  claim every strain: Strain {
+    number_of(strain, old @crew.aboard) - number_of(strain, @crew.aboard)
+      == (if result?.strain == strain { 1 } else { 0 })
+  }
 
   if @crew.aboard.size <= 1 or not rng.chance(straggle_chance) { return none }
   cell = @crew.leave(rng.below(@crew.aboard.size))

@@ -1,4 +1,6 @@
+import ../rules/strains { Strain }
 import ./field
+import ./pioneers
 import ./samples { slug_with }
 
 test "a slug crawls to the lamp whichever way it sets out, and is ready to fruit there" {
@@ -28,11 +30,16 @@ test "the cells that will serve ride in front, and slime is left behind" {
   expect ground.slime.at(field.square_at(crawler.tip())) == 0
 }
 
-test "each cell that a slug loses turns up on its trail" {
-  var rng = random.new(1), crawler = slug_with(30, edit rng), stragglers = 0
-  for _ in 0..200 {
-    if crawler.shed(edit rng) is some(cell) and cell.strain == :fair { stragglers += 1 }
+test "each cell that a slug loses turns up on its trail, in its own strain" {
+  cells = List.filled_by(300, k => Strain.all[k % 3])
+  var rng = random.new(1), trail = List<Strain>()
+  var crawler = pioneers.slug_of(cells, strains.usual_willingness, Vec2.zero(), edit rng)
+  for _ in 0..400 {
+    if crawler.shed(edit rng) is some(cell) { trail.push(cell.strain) }
   }
 
-  expect stragglers > 0 and crawler.crew.aboard.size == 300 - stragglers
+  for strain in Strain.all {
+    lost = trail.count(other => other == strain)
+    expect lost > 0 and crawler.crew.aboard.count(cell => cell.strain == strain) == 100 - lost
+  }
 }

@@ -3,7 +3,8 @@
 import math { tau }
 import random { Rng }
 import shading { Vec2, direction, mix, sin, smoothstep, vec2 }
-import ../rules/fates { Cell, Outcome }
+import ../rules/fates { Cell, Outcome, number_of }
+import ../rules/strains { Strain }
 import ./dish
 import ./seat { Seat }
 import ./slug { Slug }
@@ -46,6 +47,10 @@ pub type Stalk {
 
 pub fn Stalk.new(take crawler: Slug, edit rng: Rng) -> Stalk {
   claim result.outcome.joined == crawler.crew.joined and result.outcome.left == crawler.crew.left
+  claim every strain: Strain {
+    number_of(strain, result.outcome.stalk) + number_of(strain, result.outcome.spores)
+      == number_of(strain, crawler.crew.aboard)
+  }
 
   foot = crawler.tip().mix(crawler.middle(), 0.4)
   Stalk {

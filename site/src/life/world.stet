@@ -1,6 +1,7 @@
 // Everything in the dish, and how it moves on by a tick.
 import random { Rng }
 import shading { Vec2 }
+import ../rules/fates { number_of }
 import ../rules/ledger { Ledger }
 import ../rules/strains { ByStrain, Percent, Strain }
 import ./agar { Agar }
@@ -89,20 +90,21 @@ fn World.start_mound(edit self) {
   if mound.site_near(founder, @amoebas) is some(site) { @mounds.push(Mound(site, edit @rng)) }
 }
 
-// The number of cells that are loose or in a mound, a slug or a fruiting body.
-spec fn World.head_count(self) -> Int {
-  @amoebas.size
-    + @mounds.sum(heap => heap.crew.aboard.size)
-    + @slugs.sum(crawler => crawler.crew.aboard.size)
-    + @stalks.sum(body => body.outcome.stalk.size + body.outcome.spores.size)
+// The number of a strain's cells that are loose or in a mound, a slug or a fruiting body.
+spec fn World.head_count(self, strain: Strain) -> Int {
+  @amoebas.count(cell => cell.strain == strain)
+    + @mounds.sum(heap => number_of(strain, heap.crew.aboard))
+    + @slugs.sum(crawler => number_of(strain, crawler.crew.aboard))
+    + @stalks.sum(body => number_of(strain, body.outcome.stalk))
+    + @stalks.sum(body => number_of(strain, body.outcome.spores))
 }
 
 fn World.tick_mounds(edit self) {
-  // No cell is lost or copied on its way into a mound, or from there into a slug.
-  claim @head_count() == old @head_count()
+  // No cell is lost, copied or changed in strain on its way into a mound, or on into a slug.
+  claim every strain: Strain { @head_count(strain) == (old self).head_count(strain) }
 
   for edit heap in @mounds {
-    invariant @head_count() == old @head_count()
+    invariant every strain: Strain { @head_count(strain) == (old self).head_count(strain) }
 
     heap.gather(edit @amoebas, @willingness, edit @rng)
     heap.tick(edit @agar, edit @rng)
@@ -117,13 +119,13 @@ fn World.tick_mounds(edit self) {
 
 fn World.tick_slugs(edit self) {
   // Nor is one on its way from a slug to the trail, or to a fruiting body.
-  claim @head_count() == old @head_count()
+  claim every strain: Strain { @head_count(strain) == (old self).head_count(strain) }
 
   obstacles = @slugs.map(crawler => crawler.middle())
     + @mounds.map(heap => heap.at)
     + @stalks.map(body => body.foot)
   for edit crawler in @slugs {
-    invariant @head_count() == old @head_count()
+    invariant every strain: Strain { @head_count(strain) == (old self).head_count(strain) }
 
     crawler.tick(edit @agar, @lamp, obstacles)
     if crawler.shed(edit @rng) is some(straggler) { @amoebas.push(straggler) }

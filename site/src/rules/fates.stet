@@ -8,6 +8,10 @@ pub type Reluctance = Int where 0 <= it < 100
 // `number` is the cell's place in the order of joining, which tells it from its twins.
 pub data Cell { number: Size, strain: Strain, will_serve: Bool }
 
+pub spec fn number_of(strain: Strain, cells: [Cell]) -> Int {
+  cells.count(cell => cell.strain == strain)
+}
+
 // The cells of one slug. Each that has joined is either still aboard or was left on the trail.
 pub type Crew {
   pub readonly joined: List<Cell> = [],
