@@ -25,6 +25,7 @@ pub type Mound {
   capacity: Int,
   age: Int = 0,
 }
+  claim @crew.left.is_empty()
 
 // The middle of the throng around a cell, if that's large enough to start a mound. The hungrier the
 // cell is, the fewer it waits for, so that even the scraps of a broken stream get their chance.
@@ -65,7 +66,7 @@ pub fn Mound.gather(
   }
 
   claim before Crew.join(_, strain, percent, _) { percent == willingness.of(strain) }
-  claim @crew.left == old @crew.left
+  claim (old @crew.joined).is_prefix_of(@crew.joined)
 
   reach = seat.heap_radius(@seats.size) + 1
   for k in reverse 0..loose.size {
@@ -90,6 +91,7 @@ pub fn Mound.is_ready(self) -> Bool {
 }
 
 pub fn Mound.tick(edit self, edit ground: Agar, edit rng: Rng) {
+  claim @crew == old @crew
   claim if old @relay.rest_left > 0 { @relay.rest_left == old @relay.rest_left - 1 }
   claim if @relay.is_pulsing() {
     identical(ground.signal, (old ground.signal).plus(field.square_at(@at), pulse_strength))

@@ -94,6 +94,8 @@ pub fn Stalk.stem(self) -> Stem {
 }
 
 pub fn Stalk.tick(edit self) {
+  claim @outcome == old @outcome and @released == old @released
+
   @last_stem = @stem()
   @age += 1
   (stem, risen) = (@stem(), @risen())

@@ -1,7 +1,7 @@
 // Everything in the dish, and how it moves on by a tick.
 import random { Rng }
 import shading { Vec2 }
-import ../rules/fates { number_of }
+import ../rules/fates { Cell, Fate, number_of }
 import ../rules/ledger { Ledger }
 import ../rules/strains { ByStrain, Percent, Strain }
 import ./agar { Agar }
@@ -24,6 +24,8 @@ const most_spores = 10_000
 // No mound starts this near to another.
 const mound_spacing: F32 = 22
 
+// Only the proofs remember `joined`, which is every cell that has joined a mound or come in a
+// ready-made slug or stalk, and `withered`, which is every stalk that has gone.
 pub type World {
   pub agar: Agar = Agar(),
   pub lamp: Lamp = Lamp {},
@@ -40,12 +42,42 @@ pub type World {
   pub readonly ticks: Int = 0,
   refill: Refill? = none,
   rng: Rng,
+  joined: ProofOnly<List<Cell>> = proof_only([]),
+  withered: ProofOnly<List<Stalk>> = proof_only([]),
+}
+  // Every cell that has ever joined is in the ledger, unless its mound or slug has yet to fruit.
+  claim every strain: Strain {
+    number_of(strain, @joined)
+      == @mounds.sum(heap => number_of(strain, heap.crew.joined))
+        + @slugs.sum(crawler => number_of(strain, crawler.crew.joined))
+        + @ledger.of(strain).joined
+  }
+  // The ledger has the fates in every stalk that has ever risen or buckled, and no others.
+  claim every strain: Strain {
+    every fate: Fate {
+      @ledger.total(strain, fate) == fated(@withered, strain, fate) + fated(@stalks, strain, fate)
+    }
+  }
+  claim every body in @withered { body.is_gone() }
+
+// The number of a strain's cells that met this fate, in the slugs that made these bodies.
+spec fn fated(bodies: [Stalk], strain: Strain, fate: Fate) -> Int {
+  bodies.sum(body => body.outcome.total(strain, fate))
 }
 
 pub fn World.new(seed: Int) -> World { World { rng: random.new(seed) } }
 
 pub fn World.add(edit self, take cell: Amoeba) { @amoebas.push(cell) }
-pub fn World.let_loose(edit self, take crawler: Slug) { @slugs.push(crawler) }
+
+pub fn World.let_loose(edit self, take crawler: Slug) {
+  @joined = proof_only(@joined + crawler.crew.joined)
+  @slugs.push(crawler)
+}
+
+pub fn World.raise(edit self, take body: Stalk) {
+  @joined = proof_only(@joined + body.outcome.joined)
+  plant(body, @ticks, edit @stalks, edit @ledger, edit @history)
+}
 
 pub fn World.tick(edit self) {
   if @ticks % history.ticks_between_counts == 0 { @history.add_count(Census(self)) }
@@ -95,8 +127,8 @@ spec fn World.head_count(self, strain: Strain) -> Int {
   @amoebas.count(cell => cell.strain == strain)
     + @mounds.sum(heap => number_of(strain, heap.crew.aboard))
     + @slugs.sum(crawler => number_of(strain, crawler.crew.aboard))
-    + @stalks.sum(body => number_of(strain, body.outcome.stalk))
-    + @stalks.sum(body => number_of(strain, body.outcome.spores))
+    + fated(@stalks, strain, :stalk)
+    + fated(@stalks, strain, :spore)
 }
 
 fn World.tick_mounds(edit self) {
@@ -106,7 +138,9 @@ fn World.tick_mounds(edit self) {
   for edit heap in @mounds {
     invariant every strain: Strain { @head_count(strain) == (old self).head_count(strain) }
 
+    spec earlier = heap.crew.joined.size
     heap.gather(edit @amoebas, @willingness, edit @rng)
+    @joined = proof_only(@joined + heap.crew.joined[earlier..])
     heap.tick(edit @agar, edit @rng)
   }
 
@@ -132,28 +166,69 @@ fn World.tick_slugs(edit self) {
   }
 
   if @slugs.find_where(crawler => crawler.is_ready()) is some(k) {
-    @raise(Stalk(@slugs.remove(k), edit @rng))
+    plant(Stalk(@slugs.remove(k), edit @rng), @ticks, edit @stalks, edit @ledger, edit @history)
   }
 }
 
-pub fn World.raise(edit self, take body: Stalk) {
-  @ledger.record(body.outcome)
-  @history.add_fruiting(@ticks, body.outcome)
-  @stalks.push(body)
+// It takes just these parts of a World, whose claims don't hold while a slug is becoming a stalk.
+fn plant(
+  take body: Stalk,
+  tick: Int,
+  edit stalks: List<Stalk>,
+  edit book: Ledger,
+  edit past: History,
+) {
+  claim every strain: Strain {
+    every fate: Fate {
+      added = body.outcome.total(strain, fate)
+      fated(stalks, strain, fate) == fated(old stalks, strain, fate) + added
+        and book.total(strain, fate) == (old book).total(strain, fate) + added
+    }
+  }
+
+  book.record(body.outcome)
+  past.add_fruiting(tick, body.outcome)
+  stalks.push(body)
 
   // Those lower in the picture are nearer to the viewer, and are drawn last.
-  @stalks.sort_by(other => other.foot.y)
+  stalks.sort_by(other => other.foot.y)
 }
 
 fn World.tick_stalks(edit self) {
   for edit body in @stalks {
+    invariant every strain: Strain {
+      every fate: Fate {
+        fated(@stalks, strain, fate) == fated(old @stalks, strain, fate)
+      }
+    }
+
     body.tick()
 
     // The air under the lid circles the dish, and drifts toward its middle.
     wind = (body.foot.perpendicular() - body.foot) / 220
-    while body.release(wind, edit @rng) is some(flier) { @spores.push(flier) }
+    spec ripe = body
+    while body.release(wind, edit @rng) is some(flier) {
+      invariant body.outcome == ripe.outcome
+
+      @spores.push(flier)
+    }
   }
 
+  @clear_withered()
+}
+
+fn World.clear_withered(edit self) {
+  prove every strain: Strain {
+    every fate: Fate {
+      fated(@stalks, strain, fate)
+        == fated(@stalks.filter(body => body.is_gone()), strain, fate)
+          + fated(@stalks.filter(body => not body.is_gone()), strain, fate)
+    }
+  } by {
+    filter_sum(@stalks, body => body.is_gone(), body => body.outcome.total(strain, fate))
+  }
+
+  @withered = proof_only(@withered + @stalks.filter(body => body.is_gone()))
   @stalks.retain(body => not body.is_gone())
 }
 

@@ -56,6 +56,16 @@ pub type Outcome {
   }
   claim is_permutation(@joined, @stalk + @spores + @left)
 
+pub spec type Fate = stalk | spore | trail
+
+pub spec fn Outcome.total(self, strain: Strain, fate: Fate) -> Int {
+  match fate {
+    :stalk => number_of(strain, @stalk)
+    :spore => number_of(strain, @spores)
+    :trail => number_of(strain, @left)
+  }
+}
+
 // Settles the fate of each cell that's still aboard.
 pub fn Crew.fruit(take self) -> Outcome {
   claim result.joined == @joined and result.left == @left

@@ -1,5 +1,5 @@
 // The running totals of what has become of each strain's cells, in every slug that has fruited.
-import ./fates { Cell, Outcome }
+import ./fates { Cell, Fate, Outcome }
 import ./strains { ByStrain, Strain, by_strain }
 
 pub data Fates { joined: Int = 0, stalk: Int = 0, spores: Int = 0, left: Int = 0 }
@@ -11,6 +11,14 @@ pub type Ledger { totals: ByStrain<Fates> }
 pub fn Ledger.new() -> Ledger { Ledger { totals: by_strain(_ => Fates {}) } }
 
 pub fn Ledger.of(self, strain: Strain) -> Fates { @totals.of(strain) }
+
+pub spec fn Ledger.total(self, strain: Strain, fate: Fate) -> Int {
+  match fate {
+    :stalk => @of(strain).stalk
+    :spore => @of(strain).spores
+    :trail => @of(strain).left
+  }
+}
 
 pub fn Ledger.record(edit self, outcome: Outcome) {
   claim every strain: Strain {
