@@ -78,6 +78,10 @@ pub fn Stalk.is_spent(self) -> Bool { @age >= bare_at }
 pub fn Stalk.is_gone(self) -> Bool { @age >= gone_at }
 pub fn Stalk.spores_held(self) -> [Cell] { @outcome.spores[@released..] }
 
+pub spec fn Stalk.spores_to_come(self) -> [Cell] {
+  if @outcome.can_stand() { @spores_held() } else { [] }
+}
+
 // Half of the head's width and height. One that has fallen spreads into a puddle.
 pub fn Stalk.head_size(self) -> Vec2 {
   vec2(1, 1).mix(vec2(1.5, 0.7), @fallen()) * seat.heap_radius(@spores_held().size)
@@ -123,6 +127,9 @@ pub fn Stalk.release(edit self, wind: Vec2, edit rng: Rng) -> Spore? {
       @released == old @released + 1 and flier.strain == @outcome.spores[old @released].strain
     none => @released == old @released
   }
+
+  // By the time that it's spent, all of them are due.
+  claim if result is none and @is_spent() { @spores_to_come().is_empty() }
 
   cell = try @spores_held().first()
   is_due = @released * (bare_at - ripe_at) < @outcome.spores.size * (@age - ripe_at)

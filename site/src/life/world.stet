@@ -58,7 +58,8 @@ pub type World {
       @ledger.total(strain, fate) == fated(@withered, strain, fate) + fated(@stalks, strain, fate)
     }
   }
-  claim every body in @withered { body.is_gone() }
+  // No stalk goes before its time, or while it stands and still has a spore.
+  claim every body in @withered { body.is_gone() and body.spores_to_come().is_empty() }
 
 // The number of a strain's cells that met this fate, in the slugs that made these bodies.
 spec fn fated(bodies: [Stalk], strain: Strain, fate: Fate) -> Int {
@@ -194,8 +195,24 @@ fn plant(
   stalks.sort_by(other => other.foot.y)
 }
 
+// The number of a strain's spores that are loose, or on a stalk that can stand.
+spec fn spore_count(fliers: [Spore], bodies: [Stalk], strain: Strain) -> Int {
+  fliers.count(flier => flier.strain == strain)
+    + bodies.sum(body => number_of(strain, body.spores_to_come()))
+}
+
 fn World.tick_stalks(edit self) {
-  for edit body in @stalks {
+  // Each cell that leaves a stalk is one spore on the wind, of its own strain.
+  claim every strain: Strain {
+    spore_count(@spores, @stalks, strain) == spore_count(old @spores, old @stalks, strain)
+  }
+
+  for k, edit body in @stalks {
+    invariant every strain: Strain {
+      spore_count(@spores, @stalks, strain) == spore_count(old @spores, old @stalks, strain)
+    }
+
+    invariant every done in @stalks[..k] { not done.is_gone() or done.spores_to_come().is_empty() }
     invariant every strain: Strain {
       every fate: Fate {
         fated(@stalks, strain, fate) == fated(old @stalks, strain, fate)
@@ -203,21 +220,36 @@ fn World.tick_stalks(edit self) {
     }
 
     body.tick()
-
-    // The air under the lid circles the dish, and drifts toward its middle.
-    wind = (body.foot.perpendicular() - body.foot) / 220
-    spec ripe = body
-    while body.release(wind, edit @rng) is some(flier) {
-      invariant body.outcome == ripe.outcome
-
-      @spores.push(flier)
-    }
+    blow_on(edit body, edit @spores, edit @rng)
   }
 
   @clear_withered()
 }
 
+fn blow_on(edit body: Stalk, edit fliers: List<Spore>, edit rng: Rng) {
+  claim body.outcome == old body.outcome
+  claim if body.is_gone() { body.spores_to_come().is_empty() }
+  claim every strain: Strain {
+    spore_count(fliers, [body], strain) == spore_count(old fliers, [old body], strain)
+  }
+
+  // The air under the lid circles the dish, and drifts toward its middle.
+  wind = (body.foot.perpendicular() - body.foot) / 220
+  while body.release(wind, edit rng) is some(flier) {
+    invariant every strain: Strain {
+      spore_count(fliers, [body], strain) == spore_count(old fliers, [old body], strain)
+    }
+
+    fliers.push(flier)
+  }
+}
+
 fn World.clear_withered(edit self) {
+  proved require every body in @stalks { not body.is_gone() or body.spores_to_come().is_empty() }
+  claim every strain: Strain {
+    spore_count(@spores, @stalks, strain) == spore_count(old @spores, old @stalks, strain)
+  }
+
   prove every strain: Strain {
     every fate: Fate {
       fated(@stalks, strain, fate)
@@ -232,8 +264,17 @@ fn World.clear_withered(edit self) {
   @stalks.retain(body => not body.is_gone())
 }
 
+spec fn World.single_cells(self, strain: Strain) -> Int {
+  @spores.count(flier => flier.strain == strain) + @amoebas.count(cell => cell.strain == strain)
+}
+
 fn World.tick_spores(edit self) {
+  // A spore may be lost, but it never hatches twice, or as another strain.
+  claim every strain: Strain { @single_cells(strain) <= (old self).single_cells(strain) }
+
   for k in reverse 0..@spores.size {
+    invariant every strain: Strain { @single_cells(strain) <= (old self).single_cells(strain) }
+
     @spores[k].tick()
     if @spores[k].is_lost() {
       _ = @spores.swap_remove(k)
