@@ -2,6 +2,7 @@
 import random { Rng }
 import shading { Vec2, direction, mix, noise, sin, smoothstep, vec2 }
 import ../rules/fates { Crew, number_of }
+import ../rules/relay
 import ../rules/strains { Strain }
 import ./agar { Agar }
 import ./amoeba { Amoeba }
@@ -24,11 +25,11 @@ pub type Slug {
   spine: List<Vec2>,
   heading: Vec2,
   wanderlust: F32,
-  age: F32 = 0,
+  age: Int = 0,
 }
 
 pub fn Slug.new(take heap: Mound, edit rng: Rng) -> Slug {
-  claim result.crew == heap.crew
+  claim result.crew == heap.crew and result.age == 0
 
   Slug {
     spine: List.filled(segments + 1, heap.at),
@@ -45,7 +46,7 @@ pub fn Slug.is_ready(self) -> Bool { @wanderlust <= 0 }
 
 // `others` are the places of the things that it should avoid, and may include its own middle.
 pub fn Slug.tick(edit self, edit ground: Agar, light: Lamp, others: [Vec2]) {
-  claim @crew == old @crew
+  claim @crew == old @crew and @age == old @age + 1
 
   @age += 1
 
@@ -54,7 +55,7 @@ pub fn Slug.tick(edit self, edit ground: Agar, light: Lamp, others: [Vec2]) {
   @wanderlust -= mix(1, mix(0.25, 3, overhead), light.brightness)
 
   @steer(light, others)
-  @crawl(speed * (1 + light.brightness * 0.7 + sin(@age * 0.22) * 0.35))
+  @crawl(speed * (1 + light.brightness * 0.7 + sin(F32(@age) * 0.22) * 0.35))
   @seat_cells()
 
   // Slime is laid near the front, so that the trail reaches the place where the stalk will stand.
@@ -64,7 +65,7 @@ pub fn Slug.tick(edit self, edit ground: Agar, light: Lamp, others: [Vec2]) {
 // It wanders, is drawn to the lamp, and shies away from the wall and from its neighbors.
 fn Slug.steer(edit self, light: Lamp, others: [Vec2]) {
   tip = @tip()
-  var wish = @heading.rotate(direction(noise(tip / 12 + vec2(@age / 90, 0)) - 0.5))
+  var wish = @heading.rotate(direction(noise(tip / 12 + vec2(F32(@age) / 90, 0)) - 0.5))
   wish += (light.at - tip).normalize_or_zero() * (3 * light.brightness)
   wish -= tip.normalize_or_zero()
     * (4 * smoothstep(dish.radius - 26, dish.radius - 4, tip.length()))
@@ -98,7 +99,7 @@ fn Slug.seat_cells(edit self) {
   front = F32(@crew.aboard.count(cell => cell.will_serve)) / F32(max(@crew.aboard.size, 1))
 
   // While the slug is new, its tail is still as wide as the mound was.
-  heaped = smoothstep(@full_length(), 0, @age * speed) * seat.heap_radius(@crew.aboard.size)
+  heaped = smoothstep(@full_length(), 0, F32(@age) * speed) * seat.heap_radius(@crew.aboard.size)
   girth = @girth()
   for cell in @crew.aboard {
     edit place = @seats[cell.number]
@@ -125,7 +126,11 @@ pub fn Slug.shed(edit self, edit rng: Rng) -> Amoeba? {
       == (if result?.strain == strain { 1 } else { 0 })
   }
 
-  if @crew.aboard.size <= 1 or not rng.chance(straggle_chance) { return none }
+  // A straggler falls off rested, so none may fall before the last cell to join has had its rest.
+  claim if result is not none { @age > relay.rest_ticks }
+
+  if @age <= relay.rest_ticks or @crew.aboard.size <= 1 { return none }
+  if not rng.chance(straggle_chance) { return none }
   cell = @crew.leave(rng.below(@crew.aboard.size))
   at = @spine[segments] + dish.random_within(edit rng, @girth() * 0.7)
   Amoeba { ..Amoeba(cell.strain, at, edit rng), hunger: amoeba.dies_after - 240 }

@@ -32,9 +32,10 @@ test "the cells that will serve ride in front, and slime is left behind" {
 
 test "each cell that a slug loses turns up on its trail, in its own strain" {
   cells = List.filled_by(300, k => Strain.all[k % 3])
-  var rng = random.new(1), trail = List<Strain>()
+  var rng = random.new(1), ground = Agar(), trail = List<Strain>()
   var crawler = pioneers.slug_of(cells, strains.usual_willingness, Vec2.zero(), edit rng)
   for _ in 0..400 {
+    crawler.tick(edit ground, Lamp {}, [])
     if crawler.shed(edit rng) is some(cell) { trail.push(cell.strain) }
   }
 

@@ -1,4 +1,5 @@
 import shading { vec2 }
+import ../rules/relay { Relay }
 
 test "a wave runs down a line of cells in order, and doesn't come back" {
   var world = World(1), pulsed = List<Int>()
@@ -102,4 +103,24 @@ test "a mound that nobody joins makes no slug, and isn't charted as a failed sta
   world.mounds.push(Mound(vec2(0, 0), edit world.rng))
   run(edit world, 600)
   expect world.mounds.is_empty() and world.history.fruitings.is_empty()
+}
+
+test "a cell can't cut its rest short by joining a slug and falling off again" {
+  var world = World { ..World(each(1..=5)), refills_itself: false }
+  world.mounds.push(Mound(vec2(0, 0), edit world.rng))
+  run(edit world, 169)
+
+  // They join in the mound's last tick, with all of their rest ahead of them.
+  for _ in 0..100 {
+    cell = Amoeba(:fair, vec2(0, 0), edit world.rng)
+    world.add(Amoeba { ..cell, hunger: 400, relay: Relay(rest_left: 40) })
+  }
+
+  for _ in 0..40 {
+    expect world.amoebas.all(cell => cell.relay.rest_left > 0)
+    world.tick()
+  }
+
+  run(edit world, 150)
+  expect world.slugs[0].crew.joined.size == 100 and world.amoebas.size > 0
 }
