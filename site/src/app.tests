@@ -1,5 +1,5 @@
 import shading { Vec2, direction, vec2 }
-import test_tabs { css, open_tab }
+import test_tabs { css, open_tab, wait }
 import ./life/census { Census }
 import ./looking {
   color_at, is_flesh, is_lawn, open_dish, places_with, strain_of, stroke, typical_blue,
@@ -94,6 +94,69 @@ test "zooming in enlarges the dish, and the Move tool drags it" {
   // The lawn at (62, -60) is twice as far from the center, less the drag.
   expect is_lawn(color_at(tab, vec2(44, -40)))
   expect not is_lawn(color_at(tab, vec2(66, -64)))
+}
+
+test "a pinch zooms about the fingers, whatever the tool" {
+  set_time_limit(8m)
+  tab = open_dish()
+  expect not is_lawn(color_at(tab, vec2(78, -78)))
+
+  // The canvas is made square, since the dish stays centered along a side that it doesn't fill.
+  tab.set_gpu_drawing(false)
+  tab.resize(1100, 631)
+  tab.click("Feed")
+  looking.finger_down(tab, 1, vec2(40, -40))
+  looking.finger_down(tab, 2, vec2(60, -60))
+  looking.finger_move(tab, 1, vec2(30, -30))
+  looking.finger_move(tab, 2, vec2(70, -70))
+  for finger in [1, 2] { tab.finger_up(finger: finger) }
+  looking.skip(tab, 1)
+
+  // The lawn at (64, -64) and the wall at (68.9, -68.9) are now twice as far from (50, -50).
+  expect is_lawn(color_at(tab, vec2(78, -78)))
+  expect color_at(tab, vec2(87.8, -87.8)).b > color_at(tab, vec2(94, -94)).b + 15
+}
+
+test "the wheel zooms in to single cells and out again, as far as the limits" {
+  set_time_limit(8m)
+  var tab = open_dish(), world = opening.new(1)
+  world.tick()
+  tab.set_gpu_drawing(false)
+  tab.press("p")
+  for _ in 0..20 { tab.scroll_by(css("canvas"), 0, -200) }
+  looking.skip(tab, 1)
+  expect tab.is_disabled("Zoom in") and tab.is_enabled("Zoom out")
+
+  // A test turns the wheel at the canvas's middle, so each cell is eight times as far from there.
+  near = world.amoebas.filter(cell => cell.at.length() < 12)
+  alone =
+    near.filter(cell => world.amoebas.count(other => (other.at - cell.at).length() < 1.5) == 1)
+  expect alone.size >= 4
+  for cell in alone { expect strain_of(color_at(tab, cell.was * 8)) == cell.strain }
+
+  tab.set_gpu_drawing(false)
+  for _ in 0..20 { tab.scroll_by(css("canvas"), 0, 200) }
+  expect tab.is_enabled("Zoom in") and tab.is_disabled("Zoom out")
+}
+
+test "the refill switch holds back the next generation until it's turned on again" {
+  set_time_limit(12m)
+  (tab, switch) = (open_dish(), "Add fresh food after each generation")
+  tab.set_gpu_drawing(false)
+  expect tab.is_checked(switch)
+  tab.click(switch)
+  expect not tab.is_checked(switch)
+
+  // The page runs for as long as a dish with refills takes to be grazing again.
+  var refilled = opening.new(1)
+  while Census(refilled).main_stage() != :grazing { refilled.tick() }
+  tab.press("f")
+  wait(50ms * (refilled.ticks / 3) + 1s)
+  expect tab.texts(css(".cycle [aria-current=true]")) == ["Scatter"]
+
+  tab.click(switch)
+  wait(2s)
+  expect tab.texts(css(".cycle [aria-current=true]")) == ["Graze"]
 }
 
 test "keys pick a tool and open the guide" {

@@ -75,4 +75,14 @@ pub fn stroke(tab: BrowserTab, tool: Str, from: Vec2, to: Vec2) {
   skip(tab, 1)
 }
 
+pub fn finger_down(tab: BrowserTab, finger: Int, at: Vec2) {
+  (x, y) = on_screen(tab, at)
+  tab.finger_down(css("canvas"), x, y, finger: finger)
+}
+
+pub fn finger_move(tab: BrowserTab, finger: Int, to: Vec2) {
+  (x, y) = on_screen(tab, to)
+  tab.finger_move(css("canvas"), x, y, finger: finger)
+}
+
 pub fn is_lawn(color: TestColor) -> Bool { 120 > color.g > max(color.r, color.b) + 5 }
