@@ -64,6 +64,8 @@ pub fn Amoeba.tick(edit self, edit ground: Agar, edit rng: Rng) {
   spec here = field.square_at(old @at)
   spec heard = old ground.signal
 
+  claim @strain == old @strain
+
   // Nothing that a cell eats or hears cuts its rest short.
   claim if old @relay.rest_left > 0 { @relay.rest_left == old @relay.rest_left - 1 }
 
@@ -103,6 +105,7 @@ fn Amoeba.eat(edit self, edit ground: Agar, square: Square) {
 
 // Splits off a daughter, if the cell has eaten enough.
 pub fn Amoeba.divide(edit self, edit rng: Rng) -> Amoeba? {
+  claim @strain == old @strain and @relay == old @relay
   claim if result is some(daughter) { daughter.strain == @strain }
 
   if @eaten < food_to_divide { return none }
@@ -140,6 +143,8 @@ fn Amoeba.hear(edit self, signal: Field, square: Square) -> Bool {
 
 // Cells near a mound stick to those ahead, and are towed in. `strength` runs from 0 to 1.
 pub fn Amoeba.be_drawn(edit self, toward: Vec2, strength: F32) {
+  claim @strain == old @strain and @relay == old @relay
+
   inward = (toward - @at).normalize_or_zero()
   @heading = (@heading + inward * (strength * 0.3)).normalize() else inward
   @at += inward * (strength * 0.08)

@@ -62,6 +62,21 @@ test "a spore sleeps until it's fed, and then hatches as its own strain" {
   expect world.amoebas.count(cell => cell.strain == :generous) == world.amoebas.size > 0
 }
 
+test "every spore that's fed within five minutes hatches, and none does after that" {
+  (seconds, hatchlings) = each((0, 3), (290, 3), (301, 0))
+  var world = untended()
+  for strain in Strain.all { world.sow(strain, 3, vec2(0, 0), 5) }
+  run(edit world, seconds * 20)
+
+  // Only the spores are moved on, so that no hatchling divides.
+  world.agar.feed(vec2(0, 0), 12)
+  for _ in 0..180 { world.tick_spores() }
+  expect world.spores.is_empty()
+  for strain in Strain.all {
+    expect world.amoebas.count(cell => cell.strain == strain) == hatchlings
+  }
+}
+
 test "an empty dish gets a new lawn and all three strains, unless refills are turned off" {
   var world = World(1)
   world.refills_itself = false
