@@ -207,16 +207,9 @@ fn World.tick_stalks(edit self) {
     spore_count(@spores, @stalks, strain) == spore_count(old @spores, old @stalks, strain)
   }
 
-  for k, edit body in @stalks {
+  for edit body in @stalks {
     invariant every strain: Strain {
       spore_count(@spores, @stalks, strain) == spore_count(old @spores, old @stalks, strain)
-    }
-
-    invariant every done in @stalks[..k] { not done.is_gone() or done.spores_to_come().is_empty() }
-    invariant every strain: Strain {
-      every fate: Fate {
-        fated(@stalks, strain, fate) == fated(old @stalks, strain, fate)
-      }
     }
 
     body.tick()
