@@ -18,27 +18,50 @@ To run it:
 
 ## The rules
 
+### Every cell that joins a slug becomes exactly one stalk cell or one spore, unless it's left on the trail
+
 These are proved:
 
-- **Every cell that joins a slug becomes exactly one stalk cell or one spore when it fruits, unless it was left on the trail.** Nothing is made from a cell that didn't join. The stalk has only cells that were willing, and the spores only those that weren't. (rules/fates.stet)
-- The number of cells doesn't change as they pass from the agar to a mound, to a slug, and on to the trail or a fruiting body. (life/world.stet)
-- In the ledger of fates, each strain's cells that joined are its stalk cells, spores and stragglers added up. (rules/ledger.stet)
-- **A cell relays a pulse only when the signal is strong enough and its own rest has ended.** It always does then, if it's starving and the signal is rising. A pulse begins a full rest, and nothing that the cell hears or eats shortens it. (rules/relay.stet, life/amoeba.stet)
-- A stalk stands just when at least a quarter of its cells serve. One that can't stand releases no spores, and none releases more than it has. (rules/fates.stet, life/stalk.stet)
+- When a slug fruits, each cell that joined it has exactly one of those three fates, and nothing is made from a cell that didn't join. The stalk has only cells that were willing, and the spores only those that weren't. (rules/fates.stet)
+- At every point in any run, each strain's cells that have ever joined are all counted by a mound, a slug or the ledger of fates. So a slug can't vanish. (the claims on `World`, in life/world.stet)
+- The ledger has the fates from every slug that has fruited, whether its stalk stood or buckled, and no others. Each strain's cells that joined are its stalk cells, spores and stragglers added up. (life/world.stet, rules/ledger.stet)
+- No strain gains or loses a cell in the steps that pass cells from the agar to a mound, to a slug, and on to the trail or a fruiting body. A cell joins with its own strain's willingness. (life/world.stet, life/mound.stet)
+- A stalk stands just when at least a quarter of its cells serve. One that stands releases each of its spores once, in its own strain, before it's gone. One that can't stand releases none. (rules/fates.stet, life/stalk.stet, life/world.stet)
+- A loose cell keeps its strain as it crawls, is towed and divides, and so does its daughter. Hatching never adds to a strain's numbers. (life/amoeba.stet, life/world.stet)
 
-These are only tested:
+The proofs follow loose amoebas and spores through those steps one at a time, and not through a whole tick. So it's only tested that none is lost between the steps, that a spore on food does hatch, and that every slug fruits in the end.
 
-- Slugs do fruit in the end, a standing stalk releases all of its spores, and a cell keeps its strain as it joins, straggles, hatches and divides.
+### A cell relays a pulse only when the signal is strong enough and its own rest has ended
+
+These are proved:
+
+- In its tick, a rested amoeba begins a pulse for just two reasons. Either it's starving, and the signal under it is rising and has reached the threshold. Or it's very hungry, and makes a rare random draw in which the signal has no say. (life/amoeba.stet)
+- A pulse begins a full rest. Nothing that the cell hears or eats shortens that, and nor does dividing or being towed. A slug sheds no straggler until it's more than a full rest old. (rules/relay.stet, life/amoeba.stet, life/slug.stet)
+- An amoeba or a mound adds signal where it stands in each tick of its pulse, and at no other time or place. (life/amoeba.stet, life/mound.stet)
+- The compiler checks that nothing else on the page pours signal, or has a relay hear or call. (app.stet, life/agar.stet)
+
+These proofs are about one tick of one cell. It's only tested that the world gives each cell one tick at a time, never swaps its relay for a fresh one, and spreads and wipes the signal as it should. The claims share the code's numbers, so tests fix the threshold, the lengths of a rest and a pulse, and how rare an unprompted call is.
+
+### Only tested
+
+- Both rules through whole ticks: life/audit.tests follows every cell of one generation, and works out all of the signal on the agar from their pulses.
 - Waves run one way, and keep turning when they're cut. Cells crawl toward pulses, and slugs toward the lamp.
 - Cheats prosper and then run short of stalks. That's tested on the first six minutes of the first dish.
-- The tools, the page's text and charts, and the picture. Tests look on the canvas for the wall, food, waves, dew, amoebas, mounds, slugs, trails, standing and fallen stalks, spores, the lamp and the brush. The shaders have run only on a software GPU.
+- The tools, the zoom buttons, pinching, the wheel and the refill switch. A page test can only turn the wheel at the middle of the canvas.
+- The census, the page's text, charts and table, and the picture. Tests look on the canvas for the wall, food, waves, dew, amoebas, mounds, slugs, trails, standing and fallen stalks, spores, the lamp and the brush. The shaders have run only on a software GPU.
+
+### Checked at run time
+
+Neither rule rests on a check at run time. But the page isn't proved never to panic: indexes, such as a cell's seat, and sums are guarded as it runs, and the proofs are about calls that return.
 
 ## Where the brief was silent
 
 - A wave has to start somewhere, so a mound or a very hungry cell may pulse unprompted. That isn't a relay, but it's proved to wait for the end of the rest too.
+- A daughter or a hatchling is a new cell, and starts rested. The cells of a new dish start partway through their rests and pulses, so that its spirals are already turning.
 - Dew is aimed at the first waves of each famine, to cut them into spirals.
 - More spores survive from a taller stalk. A starving cell that joins nothing dies, as does a straggler that finds no food.
 - When a generation is over, the dish gets fresh food and 45 wild spores, most of them generous. So part of the servers' recovery is immigration. A switch turns both off.
+- A tool acts as soon as a finger lands, so the first finger of a pinch leaves a dab unless the tool is Move.
 - The numbers are chosen to tell the story in minutes, and aren't measurements.
 
 ## The code
