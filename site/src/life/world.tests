@@ -1,5 +1,6 @@
 import shading { vec2 }
 import ../rules/relay { Relay }
+import ./pioneers
 
 test "a wave runs down a line of cells in order, and doesn't come back" {
   var world = World(1), pulsed = List<Int>()
@@ -138,4 +139,24 @@ test "a cell can't cut its rest short by joining a slug and falling off again" {
 
   run(edit world, 150)
   expect world.slugs[0].crew.joined.size == 100 and world.amoebas.size > 0
+}
+
+// The spores that a stalk held, and those that are lying on the agar once it has gone. So many of
+// its cells serve that none dries out.
+fn spores_held_and_landed(lamp_at: Vec2, seed: Int) -> (Int, Int) {
+  var world = World { ..World(seed), refills_itself: false }
+  (cells, willingness) = ([Strain.fair; 350], strains.by_strain<Percent>(_ => 70))
+  world.let_loose(pioneers.slug_of(cells, willingness, lamp_at * 0.6, edit world.rng))
+  while world.stalks.is_empty() {
+    world.lamp.shine(lamp_at)
+    world.tick()
+  }
+
+  run(edit world, 600)
+  (world.ledger.of(:fair).spores, world.spores.count(flier => dish.has(flier.at)))
+}
+
+test "a stalk by the top wall keeps all of its spores, as one by the bottom wall does" {
+  (held, landed) = spores_held_and_landed(vec2(0, each(94, -94)), 1)
+  expect landed == held > 0
 }
