@@ -37,6 +37,11 @@ fn Spore.bounce(edit self) {
   @velocity -= outward * (2 * max(@velocity.dot(outward), 0))
 }
 
+// Whether its next tick is its last, because it has dried out in the air or has slept too long.
+pub spec fn Spore.is_about_to_die(self) -> Bool {
+  if @will_survive { @flight_left <= -longest_sleep } else { @flight_left <= 1 }
+}
+
 pub fn Spore.is_lost(self) -> Bool {
   if @is_flying() { return false }
   not @will_survive or not dish.has(@at) or @flight_left < -longest_sleep

@@ -261,12 +261,21 @@ spec fn World.single_cells(self, strain: Strain) -> Int {
   @spores.count(flier => flier.strain == strain) + @amoebas.count(cell => cell.strain == strain)
 }
 
+spec fn dying(fliers: [Spore], strain: Strain) -> Int {
+  fliers.count(flier => flier.strain == strain and flier.is_about_to_die())
+}
+
 fn World.tick_spores(edit self) {
-  // A spore may be lost, but it never hatches twice, or as another strain.
-  claim every strain: Strain { @single_cells(strain) <= (old self).single_cells(strain) }
+  // Unless it dries out or sleeps too long, a spore stays one, or is one amoeba of its own strain.
+  claim every strain: Strain {
+    @single_cells(strain) == (old self).single_cells(strain) - dying(old @spores, strain)
+  }
 
   for k in reverse 0..@spores.size {
-    invariant every strain: Strain { @single_cells(strain) <= (old self).single_cells(strain) }
+    invariant k <= @spores.size and identical(@spores[..k], (old @spores)[..k])
+    invariant every strain: Strain {
+      @single_cells(strain) == (old self).single_cells(strain) - dying((old @spores)[k..], strain)
+    }
 
     @spores[k].tick()
     if @spores[k].is_lost() {
