@@ -30,6 +30,9 @@ pub fn Spore.tick(edit self) {
   @velocity = @velocity.rotate(direction((noise(@at / 20) - 0.5) * 0.16))
   @at += @velocity * min(F32(@flight_left) / 20, 1)
   if not dish.has(@at) { @bounce() }
+
+  // One that's over the wall is drawn back as it falls, to where the lawn can reach.
+  @at += (dish.keep_inside(@at, margin: 2) - @at) / F32(@flight_left)
 }
 
 fn Spore.bounce(edit self) {
@@ -44,7 +47,7 @@ pub spec fn Spore.is_about_to_die(self) -> Bool {
 
 pub fn Spore.is_lost(self) -> Bool {
   if @is_flying() { return false }
-  not @will_survive or not dish.has(@at) or @flight_left < -longest_sleep
+  not @will_survive or @flight_left < -longest_sleep
 }
 
 pub fn Spore.hatches(self, ground: Agar, edit rng: Rng) -> Bool {
