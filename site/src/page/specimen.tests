@@ -2,6 +2,8 @@ import random
 import shading { vec2 }
 import ../life/opening
 import ../life/pioneers
+import ../life/seat
+import ../picture/motes
 import ../rules/strains { Strain, by_strain }
 
 test "a slug and its stalk are described by their cells, and bare agar isn't described" {
@@ -30,4 +32,34 @@ test "a stalk's foot is that stalk, and a slug beside a stalk is that slug" {
   crawler = pioneers.slug_of([Strain.fair; 20], source.willingness, beside, edit rng)
   source.let_loose(crawler)
   expect at(source, beside)?.title == "A slug of 20 cells"
+}
+
+// Each body in the dish, with the places where the picture has its cells.
+fn drawn(source: World) -> List<(Specimen, List<Vec2>)> {
+  source.stalks.map(body => (of_stalk(body), motes.of_stalk(body).map(mote => mote.at)))
+    + source.slugs.map(one => (of_crew("slug", one.crew), drawn_crew(one.crew, one.seats)))
+    + source.mounds.map(one => (of_crew("mound", one.crew), drawn_crew(one.crew, one.seats)))
+}
+
+fn drawn_crew(crew: Crew, seats: [seat.Seat]) -> List<Vec2> {
+  crew.aboard.map(cell => motes.of_member(cell, seats).at)
+}
+
+test "through a generation, any part of a body that's clear of the others is described as that body" {
+  set_time_limit(3m)
+  var source = opening.new(each(1..=2)), rng = random.new(1), tried = 0
+  for _ in 0..12 {
+    for _ in 0..100 { source.tick() }
+    bodies = drawn(source)
+    for (expected, places) in bodies {
+      for _ in 0..10 {
+        place = rng.choice(places) else break
+        if bodies.count(body => body.1.any(cell => (cell - place).length() < 2)) > 1 { continue }
+        expect at(source, place) == expected
+        tried += 1
+      }
+    }
+  }
+
+  expect tried > 1000
 }
