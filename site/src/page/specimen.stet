@@ -1,29 +1,42 @@
 // Describes the mound, slug or stalk that the pointer is on.
 import shading { Vec2 }
+import ../life/seat { Seat }
 import ../life/stalk { Stalk }
 import ../life/world { World }
 import ../rules/fates { Cell, Crew }
 
-const reach: F32 = 12
+// The pointer is on a body within `skin` of any of its cells, and beside it within `reach`.
+const skin: F32 = 1
+const reach: F32 = 6
 
 pub data Specimen { title: Text, detail: Text }
 
-// Stalks come first, since they're drawn over the rest.
+// Where bodies overlap, it's the one that's drawn on top.
 pub fn at(source: World, place: Vec2) -> Specimen? {
-  if nearest(source.stalks.map(body => body.stem().point(0.7)), place) is some(k) {
-    return of_stalk(source.stalks[k])
+  var found = List<(F32, Specimen)>()
+  for _, body in reverse source.stalks {
+    distance = gap(place, body.outcome.stalk + body.spores_held(), body.seats) else continue
+    found.push((distance, of_stalk(body)))
   }
 
-  if nearest(source.slugs.map(crawler => crawler.middle()), place) is some(k) {
-    return of_crew("slug", source.slugs[k].crew)
+  for _, crawler in reverse source.slugs {
+    distance = gap(place, crawler.crew.aboard, crawler.seats) else continue
+    found.push((distance, of_crew("slug", crawler.crew)))
   }
 
-  of_crew("mound", source.mounds[try nearest(source.mounds.map(heap => heap.at), place)].crew)
+  for _, heap in reverse source.mounds {
+    distance = gap(place, heap.crew.aboard, heap.seats) else continue
+    found.push((distance, of_crew("mound", heap.crew)))
+  }
+
+  (_, nearest) = try found.min_by(((distance, _)) => max(distance, skin))
+  nearest
 }
 
-fn nearest(places: [Vec2], to: Vec2) -> Int? {
-  distances = places.map(place => (place - to).length())
-  distances.find_where(distance => distance < reach and distances.all(other => distance <= other))
+// The distance from a place to the nearest of these cells, if that's within reach.
+fn gap(place: Vec2, cells: [Cell], seats: [Seat]) -> F32? {
+  least = try cells.map(cell => (seats[cell.number].at - place).length()).min()
+  if least < reach { least } else { none }
 }
 
 fn of_crew(kind: Str, crew: Crew) -> Specimen {

@@ -2,7 +2,6 @@ import random
 import shading { vec2 }
 import ../life/opening
 import ../life/pioneers
-import ../life/seat
 import ../picture/motes
 import ../rules/strains { Strain, by_strain }
 
@@ -41,7 +40,7 @@ fn drawn(source: World) -> List<(Specimen, List<Vec2>)> {
     + source.mounds.map(one => (of_crew("mound", one.crew), drawn_crew(one.crew, one.seats)))
 }
 
-fn drawn_crew(crew: Crew, seats: [seat.Seat]) -> List<Vec2> {
+fn drawn_crew(crew: Crew, seats: [Seat]) -> List<Vec2> {
   crew.aboard.map(cell => motes.of_member(cell, seats).at)
 }
 
