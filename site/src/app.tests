@@ -295,3 +295,24 @@ test "close up, a slug has a skin around its cells, and a stalk has a drop and a
     expect color_at(tab, close_up(stem.point(1) - vec2(0, body.head_size().y + 0.35))).r > 150
   }
 }
+
+test "while the dish is paused, sowing shows in the notebook" {
+  set_time_limit(8m)
+  tab = open_dish()
+  tab.press("p")
+  expect tab.is_visible("Cheat 25%")
+  stroke(tab, "Sow", vec2(-80, 0), vec2(80, 0))
+  expect tab.is_visible("Cheat 26%")
+}
+
+test "while the dish is paused, one tap of Starve cuts the wave in the picture" {
+  set_time_limit(8m)
+  tab = open_dish()
+  crest = places_with(opening.new(1).agar.signal, 60, 999)[4]
+  around = List.filled_by(9, k => crest + direction(F32(k) * 0.7))
+  expect typical_blue(tab, around) > 140
+
+  tab.press("p")
+  looking.tap(tab, "Starve", crest)
+  expect typical_blue(tab, around) < 90
+}

@@ -75,6 +75,15 @@ pub fn stroke(tab: BrowserTab, tool: Str, from: Vec2, to: Vec2) {
   skip(tab, 1)
 }
 
+pub fn tap(tab: BrowserTab, tool: Str, at: Vec2) {
+  tab.set_gpu_drawing(false)
+  tab.click(tool)
+  point_at(tab, at)
+  tab.pointer_down()
+  tab.pointer_up()
+  skip(tab, 1)
+}
+
 pub fn finger_down(tab: BrowserTab, finger: Int, at: Vec2) {
   (x, y) = on_screen(tab, at)
   tab.finger_down(css("canvas"), x, y, finger: finger)
