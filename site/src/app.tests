@@ -4,6 +4,7 @@ import ./life/census { Census }
 import ./looking {
   color_at, is_flesh, is_lawn, open_dish, places_with, strain_of, stroke, typical_blue,
 }
+import ./page/tools { Dab, Tool }
 import ./rules/strains { Strain }
 
 with test_tabs
@@ -308,11 +309,41 @@ test "while the dish is paused, sowing shows in the notebook" {
 test "while the dish is paused, one tap of Starve cuts the wave in the picture" {
   set_time_limit(8m)
   tab = open_dish()
-  crest = places_with(opening.new(1).agar.signal, 60, 999)[4]
-  around = List.filled_by(9, k => crest + direction(F32(k) * 0.7))
-  expect typical_blue(tab, around) > 140
+  crest = looking.bare_crest(opening.new(1))
+  expect color_at(tab, crest).b > 140
 
   tab.press("p")
   looking.tap(tab, "Starve", crest)
-  expect typical_blue(tab, around) < 90
+  expect color_at(tab, crest).b < 90
+}
+
+// The height of each stage's bar, in percent.
+fn stage_bars(tab: test_tabs.BrowserTab) -> List<Text> {
+  List.filled_by(6, k => {
+    style = tab.attribute(css(".cycle li:nth-child({k + 1}) span span"), "style") else ""
+    (_, some(height)) = style.cut('%').0.cut(':') else panic("each bar has a height")
+    (height.trim().to_float() else panic("a height is a number")).to_fixed(2)
+  })
+}
+
+test "whenever it's paused, and after any tool, the page shows the dish as it is" {
+  set_time_limit(12m)
+  var tab = open_dish(), world = opening.new(1)
+
+  // The page's world is a tick ahead of its picture.
+  for _ in 0..2 { world.tick() }
+  for ticks, tool in Tool.all {
+    for _ in 0..=ticks { world.tick() }
+    tab.set_gpu_drawing(false)
+    wait(50ms * (ticks + 1))
+    tab.press("p")
+
+    crest = looking.bare_crest(world)
+    Dab { tool, at: crest, strain: :cheat }.apply(edit world)
+    looking.tap(tab, tool.label, crest)
+    expect stage_bars(tab)
+      == census.Stage.all.map(stage => (Census(world).share_at(stage) * 100.0).to_fixed(2))
+    expect (color_at(tab, crest).b < 90) == (tool == :starve)
+    tab.press("p")
+  }
 }

@@ -3,6 +3,7 @@
 import shading { Vec2, vec2 }
 import test_tabs { BrowserTab, TestColor, css, open_blank_tab, wait }
 import ./life/field { Field }
+import ./life/world { World }
 import ./rules/strains { Strain }
 
 // Opens the page and lets it draw, which takes one tick.
@@ -52,6 +53,14 @@ pub fn places_with(amounts: Field, least: F32, most: F32) -> List<Vec2> {
   places = List.filled_by(3600, k => vec2(F32(k % 60), F32(k / 60)) * 2 - 59.5)
   found = places.filter(at => least <= amounts.at(field.square_at(at)) <= most)
   List.filled_by(9, k => found[k * found.size / 9])
+}
+
+// A place on the crest of a wave, where no cell hides the agar.
+pub fn bare_crest(source: World) -> Vec2 {
+  places = List.filled_by(14_400, k => vec2(F32(k % 120), F32(k / 120)) - 59.5)
+  crests = places.filter(at => source.agar.signal.at(field.square_at(at)) >= 30)
+  crests.first_where(at => source.amoebas.all(cell => (cell.at - at).length() > 1.3))
+    else panic("the waves have gaps between their cells")
 }
 
 // It's the median, since a cell may be in the way at any one place.
