@@ -69,7 +69,8 @@ fn show(edit world: World, canvas: HTMLCanvasElement) {
     if @has_gpu != true or @gpus_found != this_gpu { return }
 
     ticks = clock.advance(now - replace(edit last_frame, now), speed: controls.speed)
-    if advance(edit world, ticks) { shown.follow(world) }
+    has_changed = advance(edit world, ticks)
+    if ticks > 0 { shown.follow(world) } else if has_changed { shown = Scene(world) }
     readings.keep_up_with(world)
 
     graphics.resize_to_display(canvas)

@@ -4,6 +4,7 @@ import ../life/census { Census }
 import ../life/history { History }
 import ../life/world { World }
 import ../rules/ledger { Ledger }
+import ./controls
 import ./hand
 import ./specimen { Specimen }
 
@@ -20,7 +21,9 @@ pub fn read_from(source: World) {
   @past = source.history
 }
 
+// A paused dish is always read, since a tool can change it and no tick will come.
 pub fn keep_up_with(source: World) {
-  if source.ticks >= @living.tick + ticks_between_readings { read_from(source) }
+  is_due = source.ticks >= @living.tick + ticks_between_readings
+  if is_due or controls.is_paused { read_from(source) }
   @pointed_at = if hand.place is some(place) { specimen.at(source, place) } else { none }
 }

@@ -25,7 +25,7 @@ pub type Scene {
 
 pub fn Scene.new(source: World) -> Scene { of(source, Ground(source.agar)) }
 
-// Call this when the world has changed, which is less often than it's drawn.
+// Call this when the world has ticked, and its waves glide on from where they were.
 pub fn Scene.follow(edit self, source: World) { self = of(source, @ground.next(source.agar)) }
 
 fn of(source: World, take floor: Ground) -> Scene {
