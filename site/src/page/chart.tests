@@ -16,3 +16,7 @@ test "the bands are stacked with cheats at the bottom" {
 test "a history that's empty has no area" {
   expect band(History(), :fair) == "0,80 0.0,80.0 0.0,80"
 }
+
+test "a stalk in which 95% served has a taller pin than one in which 70% did" {
+  expect pin_top(95) < pin_top(70)
+}
