@@ -20,3 +20,9 @@ test "a history that's empty has no area" {
 test "a stalk in which 95% served has a taller pin than one in which 70% did" {
   expect pin_top(95) < pin_top(70)
 }
+
+test "every pin is in the chart, and its height is in proportion to the share that served" {
+  service = each(0..=100)
+  expect 0 <= pin_top(service) <= height
+  expect ((height - pin_top(service)) / (height - pin_top(100)) * 100).round() == F64(service)
+}
