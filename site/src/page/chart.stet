@@ -42,8 +42,8 @@ fn stacked_share(count: Census, strain: Strain) -> F64 {
   sum
 }
 
-// The chart ends at 70%, and the rare pin that's taller is cut short.
-fn pin_top(service: Percent) -> F64 { height - F64(min(service, 70)) * 1.1 }
+// The tallest pin leaves room for its head.
+fn pin_top(service: Percent) -> F64 { height - F64(service) / 100.0 * (height - 3.0) }
 
 pub view Shares() {
   <section>
