@@ -347,3 +347,10 @@ test "whenever it's paused, and after any tool, the page shows the dish as it is
     tab.press("p")
   }
 }
+
+test "holding P down pauses the dish once" {
+  tab = open_tab("/")
+  tab.key_down("p")
+  tab.key_repeat("p")
+  expect tab.attribute("Pause", "aria-pressed") == "true"
+}
