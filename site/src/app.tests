@@ -354,3 +354,17 @@ test "holding P down pauses the dish once" {
   tab.key_repeat("p")
   expect tab.attribute("Pause", "aria-pressed") == "true"
 }
+
+test "holding any shortcut does no more than pressing it" {
+  for command in controls.commands {
+    tab = open_tab("/")
+    tab.key_down(command.keys)
+    pressed = (tab.screen(), tab.texts(css("[aria-pressed=true]")))
+    for _ in 0..3 {
+      tab.key_repeat(command.keys)
+      expect (tab.screen(), tab.texts(css("[aria-pressed=true]"))) == pressed
+    }
+
+    tab.close()
+  }
+}
