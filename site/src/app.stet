@@ -112,6 +112,7 @@ view Page() {
   <main
     class="dark"
     on.keydown={
+      if event.repeat { return }
       if @keys.press(event, controls.commands) is some(wanted) { controls.perform(wanted) }
     }
   >
