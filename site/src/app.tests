@@ -368,3 +368,43 @@ test "holding any shortcut does no more than pressing it" {
     tab.close()
   }
 }
+
+test "a pinch sows nothing, and a finger that taps or rests does" {
+  set_time_limit(8m)
+  tab = open_dish()
+  tab.set_gpu_drawing(false)
+  tab.press("p")
+  tab.click("Sow")
+  for finger in [1, 2] {
+    looking.finger_down(tab, finger, vec2(F32(finger) * 20, 0))
+    wait(100ms)
+  }
+
+  looking.finger_move(tab, 2, vec2(60, 0))
+  for finger in [1, 2] { tab.finger_up(finger: finger) }
+  wait(500ms)
+  expect tab.is_enabled("Zoom out") and stage_bars(tab)[5] == "0.00"
+
+  // Each dab is three spores, among some ten thousand cells.
+  tab.tap(css("canvas"))
+  wait(50ms)
+  expect stage_bars(tab)[5] == "0.03"
+
+  looking.finger_down(tab, 1, vec2(0, 0))
+  wait(300ms)
+  expect stage_bars(tab)[5] == "0.06"
+}
+
+test "a slug is no longer described once a zoom has moved it from under the pointer" {
+  set_time_limit(8m)
+  tab = open_dish()
+  tab.set_gpu_drawing(false)
+  tab.press("p")
+  looking.point_at(tab, opening.new(1).slugs[1].middle())
+  wait(50ms)
+  expect tab.count(css(".specimen")) == 1
+
+  tab.press_in("Zoom in", "enter")
+  wait(50ms)
+  expect tab.count(css(".specimen")) == 0
+}
