@@ -69,7 +69,7 @@ fn show(edit world: World, canvas: HTMLCanvasElement) {
     if @has_gpu != true or @gpus_found != this_gpu { return }
 
     ticks = clock.advance(now - replace(edit last_frame, now), speed: controls.speed)
-    has_changed = advance(edit world, ticks)
+    has_changed = advance(edit world, ticks, now)
     if ticks > 0 { shown.follow(world) } else if has_changed { shown = Scene(world) }
     readings.keep_up_with(world)
 
@@ -79,13 +79,13 @@ fn show(edit world: World, canvas: HTMLCanvasElement) {
 }
 
 // Runs the ticks that are due, and applies the viewer's tool. Returns whether anything changed.
-fn advance(edit world: World, ticks: Int) -> Bool {
+fn advance(edit world: World, ticks: Int, now: F64) -> Bool {
   world.willingness = controls.willingness
   world.refills_itself = controls.refills
   for _ in 0..ticks { world.tick() }
   if ticks > 0 { hand.keep_dabbing() }
 
-  dabs = hand.take_dabs()
+  dabs = hand.take_dabs(now)
   for dab in dabs { dab.apply(edit world) }
   ticks > 0 or not dabs.is_empty()
 }
@@ -133,7 +133,7 @@ view Stage() {
       on.pointerdown={hand.press(event)}
       on.pointermove={hand.drag(event)}
       on.pointerup={hand.lift(event)}
-      on.pointercancel={hand.lift(event)}
+      on.pointercancel={hand.cancel(event)}
       on.pointerleave={hand.leave()}
       on.wheel={hand.turn_wheel(event)}
     ></canvas>
