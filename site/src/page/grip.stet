@@ -5,13 +5,21 @@ import extra/zoomable/zoom { Zoom }
 import ./tools
 import ./viewport { Viewport }
 
-// `path` has the places that are waiting to be dabbed.
+// A finger may be the first of a pinch, so its dabs wait this long for a second one.
+const pinch_ms = 200.0
+
+// One pointer's use of a tool. The places in `path` aren't dabbed before the time `starts`, unless
+// the pointer is lifted.
+data Stroke { pointer_id: Int, starts: F64, path: List<Vec2> }
+
+// `pointer` is kept in the screen's pixels, since a zoom changes what's under it. `finished` has
+// the strokes that have ended since the last frame, so that even the quickest tap counts.
 pub type Grip {
   pub readonly magnification: Zoom = Zoom(),
   pointers: Pointers = Pointers(),
-  last_place: Vec2? = none,
-  is_dabbing: Bool = false,
-  path: List<Vec2> = [],
+  pointer: PointerEvent? = none,
+  stroke: Stroke? = none,
+  finished: List<Vec2> = [],
 }
 
 pub fn Grip.new() -> Grip { Grip {} }
@@ -20,36 +28,50 @@ fn Grip.view_of(self, event: PointerEvent) -> Viewport {
   Viewport { zoom: @magnification, width: event.width, height: event.height }
 }
 
+fn Grip.place_of(self, event: PointerEvent) -> Vec2 {
+  @view_of(event).place_under(event.x, event.y)
+}
+
 // The place in the dish that the pointer is over.
-pub fn Grip.place(self) -> Vec2? { @last_place }
+pub fn Grip.place(self) -> Vec2? { @place_of(try @pointer) }
 
 // A second finger or another button moves the picture, whatever the tool.
 pub fn Grip.press(edit self, event: PointerEvent, has_brush: Bool) {
   @pointers.press(event)
-  at = @view_of(event).place_under(event.x, event.y)
-  @last_place = at
-  @is_dabbing = has_brush and event.button == 0 and @pointers.count() == 1
-  if @is_dabbing { @path.push(at) }
+  @pointer = event
+  @stroke = none
+  if has_brush and event.button == 0 and @pointers.count() == 1 {
+    starts = if event.touch { event.time_stamp + pinch_ms } else { 0.0 }
+    @stroke = Stroke { pointer_id: event.id, starts, path: [@place_of(event)] }
+  }
 }
 
 pub fn Grip.drag(edit self, event: PointerEvent) {
-  if @pointers.move(event) is some(motion) and not @is_dabbing {
+  (from, to) = (@place(), @place_of(event))
+  moved = @pointers.move(event)
+  if edit @stroke is some(stroke) {
+    if stroke.pointer_id != event.id { return }
+    stroke.path.append(tools.stroke(from else to, to))
+  } else if moved is some(motion) {
     @magnification = @view_of(event).zoom_after(motion)
   }
 
-  at = @view_of(event).place_under(event.x, event.y)
-  if @is_dabbing { @path.append(tools.stroke(@last_place else at, at)) }
-  @last_place = at
+  @pointer = event
 }
 
-pub fn Grip.lift(edit self, event: PointerEvent) { @cancel(event) }
+pub fn Grip.lift(edit self, event: PointerEvent) {
+  if @stroke is some(stroke) and stroke.pointer_id == event.id { @finished.extend(stroke.path) }
+  @cancel(event)
+}
 
 pub fn Grip.cancel(edit self, event: PointerEvent) {
   @pointers.cancel(event)
-  @is_dabbing = false
+  if @stroke?.pointer_id == event.id { @stroke = none }
 }
 
-pub fn Grip.leave(edit self) { @last_place = none }
+pub fn Grip.leave(edit self) {
+  if @stroke is none { @pointer = none }
+}
 
 pub fn Grip.turn_wheel(edit self, event: PointerEvent) {
   @magnification = @view_of(event).zoom_after(gestures.wheel(event, always_zooms: true))
@@ -63,8 +85,16 @@ pub fn Grip.zoom_by(edit self, scale: F64) {
 
 // A pointer that's held still goes on dabbing, whenever this is called.
 pub fn Grip.keep_dabbing(edit self) {
-  if @is_dabbing and @last_place is some(at) { @path.push(at) }
+  at = @place() else return
+  if edit @stroke is some(stroke) { stroke.path.push(at) }
 }
 
 // The places to dab in the frame that's drawn at this time, in milliseconds.
-pub fn Grip.take_path(edit self, _now: F64) -> List<Vec2> { replace(edit @path, []) }
+pub fn Grip.take_path(edit self, now: F64) -> List<Vec2> {
+  var due = replace(edit @finished, [])
+  if edit @stroke is some(stroke) and now >= stroke.starts {
+    due.append(replace(edit stroke.path, []))
+  }
+
+  due
+}
