@@ -408,3 +408,24 @@ test "a slug is no longer described once a zoom has moved it from under the poin
   wait(50ms)
   expect tab.count(css(".specimen")) == 0
 }
+
+test "the keyboard alone can point at a slug, and sow beside it" {
+  set_time_limit(8m)
+  (tab, crawler) = (open_dish(), opening.new(1).slugs[1])
+  tab.set_gpu_drawing(false)
+  tab.press("4")
+  tab.press_in("Guide", "tab")
+  expect tab.is_focused(css("canvas"))
+
+  looking.aim_by(tab, -2, 15)
+  tab.key_down("space")
+  wait(50ms)
+  expect tab.texts(css(".specimen strong")) == ["A slug of {crawler.crew.aboard.size} cells"]
+
+  // The tool is let go when the focus leaves, since the canvas won't hear the key come up.
+  tab.press("tab")
+  wait(1s)
+  tab.press("p")
+  wait(50ms)
+  expect stage_bars(tab)[5] == "0.06" and tab.count(css(".specimen")) == 0
+}
