@@ -429,3 +429,35 @@ test "the keyboard alone can point at a slug, and sow beside it" {
   wait(50ms)
   expect stage_bars(tab)[5] == "0.06" and tab.count(css(".specimen")) == 0
 }
+
+// Makes a stroke with each tool in a paused dish, from where the last one ended. Returns what the
+// notebook then shows, and the picture's colors around there.
+fn after_every_tool(by_keyboard: Bool) -> (List<Text>, List<test_tabs.TestColor>) {
+  var tab = open_dish(), at = vec2(5, 0)
+  tab.set_gpu_drawing(false)
+  tab.press("p")
+  tab.click("Zoom in")
+  if by_keyboard { looking.aim_by(tab, 1, 0) } else { looking.point_at(tab, at) }
+  for k, (right, down) in [(-1, 0), (0, 1), (1, 0), (0, -1), (1, 0)] {
+    tab.press("{k + 1}")
+    if by_keyboard { tab.key_down("space") } else { tab.pointer_down() }
+    for _ in 0..8 {
+      at += vec2(F32(right), F32(down)) * 5
+      if by_keyboard { looking.aim_by(tab, right, down) } else { looking.point_at(tab, at) }
+    }
+
+    if by_keyboard { tab.key_up("space") } else { tab.pointer_up() }
+    wait(50ms)
+  }
+
+  looking.skip(tab, 1)
+  places = List.filled_by(9, k => vec2(F32(k % 3), F32(k / 3)) * 30 - 10)
+  seen = (stage_bars(tab), places.map(place => color_at(tab, place)))
+  tab.close()
+  seen
+}
+
+test "each tool does by keyboard just what it does by mouse" {
+  set_time_limit(12m)
+  expect after_every_tool(true) == after_every_tool(false)
+}
