@@ -15,6 +15,8 @@ main { display: grid; grid-template-columns: auto minmax(0, 1fr) auto; height: 1
 .stage { position: relative; overflow: hidden; }
 .stage canvas { position: absolute; inset: 0; width: 100%; height: 100%; touch-action: none; cursor: crosshair; }
 .stage canvas.movable { cursor: grab; }
+.stage canvas:focus-visible { outline-offset: -2px; }
+.sight { position: absolute; width: 0.9rem; height: 0.9rem; translate: -50% -50%; border: 2px solid white; border-radius: 50%; box-shadow: 0 0 0 2px black; pointer-events: none; }
 .stage [role=alert] { position: absolute; inset: 45% 1rem auto; text-align: center; }
 
 .specimen { position: absolute; left: 1rem; top: 1rem; max-width: 16rem; margin: 0; padding: 0.5rem 0.75rem; border: 1px solid var(--line); border-radius: 8px; color: #aebbd0; background: #080b12d9; pointer-events: none; }
@@ -22,6 +24,7 @@ main { display: grid; grid-template-columns: auto minmax(0, 1fr) auto; height: 1
 
 .hint { position: absolute; left: 1rem; bottom: 1rem; pointer-events: none; }
 .hint p { max-width: 12rem; margin: 0.5rem 0 0; color: #aebbd0; text-shadow: 0 0 4px black, 0 0 8px black; }
+canvas:not(:focus-visible) ~ .hint .by-keys { display: none; }
 .hint .segmented { pointer-events: auto; }
 
 .toolbar { display: flex; flex-direction: column; justify-content: space-between; padding: 0.5rem; overflow: auto; border-right: 1px solid var(--line); }

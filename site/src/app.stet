@@ -10,6 +10,7 @@ import ./life/dish
 import ./life/mound { Mound }
 import ./life/opening
 import ./life/world { World }
+import ./page/aim
 import ./page/controls
 import ./page/guide
 import ./page/hand
@@ -126,17 +127,25 @@ view Page() {
 view Stage() {
   <div class="stage">
     <canvas
-      role="img"
+      role="application"
+      tabindex="0"
       aria-label="A dish of social amoebas, which gather into slugs and rise as stalks"
       class.movable={hand.tool == :move}
       on.mount={@screen = element}
-      on.pointerdown={hand.press(event)}
+      on.pointerdown={
+        aim.put_away()
+        hand.press(event)
+      }
       on.pointermove={hand.drag(event)}
       on.pointerup={hand.lift(event)}
       on.pointercancel={hand.cancel(event)}
       on.pointerleave={hand.leave()}
       on.wheel={hand.turn_wheel(event)}
+      on.keydown={aim.key_down(event)}
+      on.keyup={aim.key_up(event)}
+      on.blur={aim.put_away()}
     ></canvas>
+    <aim.Sight/>
     if @has_gpu == false {
       <p role="alert">"This page needs a browser that has WebGPU."</p>
     }

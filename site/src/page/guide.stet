@@ -28,6 +28,7 @@ pub view Guide() {
       "Each new lawn also brings a few wild spores, most of them generous, so no strain is lost for good."
     </p>
     <h3>"Keys"</h3>
+    <p>"Tab to the dish, aim with the arrow keys, and hold Space to use the tool."</p>
     <shortcuts.Sheet commands={controls.commands}/>
     <footer>
       <button class="primary" on.click={controls.perform(:guide)}>"Back to the dish"</button>

@@ -57,5 +57,6 @@ pub view Hint() {
       </div>
     }
     <p>{hand.tool.hint}</p>
+    <p class="by-keys">"Aim with the arrow keys, and hold Space to press."</p>
   </div>
 }
