@@ -461,3 +461,17 @@ test "each tool does by keyboard just what it does by mouse" {
   set_time_limit(12m)
   expect after_every_tool(true) == after_every_tool(false)
 }
+
+test "the sliders reach the dish that's running, and its next mound has their willingness" {
+  set_time_limit(12m)
+  var tab = open_dish(), world = opening.new(1)
+  tab.set_gpu_drawing(false)
+  for strain in Strain.all { tab.type("{strain.label} willingness", "100") }
+  while not world.mounds.any(heap => heap.seats.size > 50) { world.tick() }
+
+  tab.click("Faster")
+  looking.point_at(tab, world.mounds[0].at)
+  wait(50ms * (world.ticks / 3))
+  expect tab.has_text(css(".specimen"), "A mound")
+    and tab.has_text(css(".specimen"), "100% will serve")
+}

@@ -87,3 +87,12 @@ test "a held tool is under its own pointer, whatever else moves" (first: Point, 
     expect hold.take_path(0) == [under(hold, at)]
   }
 }
+
+test "the wheel zooms about the pointer" (at: Point) {
+  var hold = Grip()
+  event = PointerEvent { ..mouse(at), width: 600, dy: -200 }
+  hold.drag(event)
+  before = hold.place_of(event)
+  hold.turn_wheel(event)
+  expect hold.magnification.scale > 1 and (hold.place_of(event) - before).length() < 0.01
+}
