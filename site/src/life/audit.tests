@@ -1,19 +1,23 @@
 // The proofs take a tick one step at a time. These tests watch whole ticks from outside, and follow
-// each cell of the first dish until its generation is over.
+// each cell of the first dish until its generation is over, with and without a viewer's meddling.
+import random
 import shading { Vec2 }
+import ../page/tools { Dab, Tool }
 import ../rules/fates { Cell }
 import ../rules/ledger { Fates }
 import ../rules/relay { Relay }
 import ../rules/strains { Strain, by_strain }
 import ./amoeba { Amoeba }
+import ./dish
 import ./field
 import ./opening
 import ./stalk { Stalk }
 import ./world { World }
 
 // Shows `check` the world before and after each tick, and returns it once the last stalk has gone.
-fn watch_generation(check: fn(World, World)) -> World {
-  var now = opening.new(1)
+// Until the tick `meddles_until`, it uses the tools at random between ticks.
+fn watch_generation(meddles_until: Int, check: fn(World, World)) -> World {
+  var now = opening.new(1), rng = random.new(1)
   now.refills_itself = false
 
   // With fewer servers than usual, some stalks buckle even in the first generation.
@@ -21,6 +25,11 @@ fn watch_generation(check: fn(World, World)) -> World {
   now.willingness.of(:fair) = 28
   while now.amoebas.size + now.mounds.size + now.slugs.size + now.stalks.size > 0 {
     expect now.ticks < 3000
+    if now.ticks < meddles_until and rng.chance(0.2) {
+      (tool, strain) = (Tool.all[rng.below(5)], Strain.all[rng.below(3)])
+      Dab { tool, strain, at: dish.random_within(edit rng, 110) }.apply(edit now)
+    }
+
     before = copy now
     now.tick()
     check(before, now)
@@ -50,7 +59,7 @@ fn will_pour(source: Relay) -> Bool { 33 <= source.rest_left <= 36 }
 test "through a generation, every rest runs its course, and all signal comes from pulses" {
   set_time_limit(5m)
   var relays = 0, calls = 0, chances_to_call = 0
-  _ = watch_generation((before, now) => {
+  _ = watch_generation(each(0, 600), (before, now) => {
     var model = copy before.agar
     for (cell, later) in changes(before, now).followed {
       square = field.square_at(cell.at)
@@ -105,7 +114,7 @@ test "through a generation, each cell that leaves the agar alive meets one fate"
   fallen = opening.new(1).amoebas.filter(cell => cell.hunger > 700)
   var stragglers = by_strain(strain => fallen.count(cell => cell.strain == strain))
   var flown = by_strain(_ => 0), bodies = List<Stalk>()
-  last = watch_generation((before, now) => {
+  last = watch_generation(each(0, 600), (before, now) => {
     Changes { followed, new } = changes(before, now)
     joiners = followed.filter(((cell, later)) => later is none and not is_dying(cell))
     for strain in Strain.all {
