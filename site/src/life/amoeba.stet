@@ -108,6 +108,12 @@ pub fn Amoeba.divide(edit self, edit rng: Rng) -> Amoeba? {
   claim @strain == old @strain and @relay == old @relay
   claim if result is some(daughter) { daughter.strain == @strain }
 
+  // A daughter is born silent, and is too well fed to listen until her mother's rest has ended.
+  claim if result is some(daughter) {
+    daughter.relay.rest_left == 0
+      and daughter.hunger + @relay.rest_left < min(starves_after, calls_after)
+  }
+
   if @eaten < food_to_divide { return none }
   @eaten = 0
   Amoeba(@strain, @at, edit rng)
