@@ -9,12 +9,20 @@ Three colored strains differ in their willingness to serve in the stalk. Cheats 
 - **Sow** any strain, and set how willing each one is.
 - **Zoom** in to single cells, or point at a mound, a slug or a stalk to see who's in it.
 - Read the charts and the table of fates, pause, run at triple speed, or start a new dish.
+- With no mouse, tab to the dish, aim with the arrow keys, and hold Space to press.
 
 To run it:
 
     stet run      # serves it at http://127.0.0.1:8080
     stet test     # takes a few minutes, since the page's tests draw in software
     stet prove
+
+## Questions for the owner
+
+- **Should a slug with too few servers leave any spores?** The brief says that each slug becomes a stalk topped with spores. Here one buckles if under a quarter serve, and its spores rot, though the table still counts them as spores. It could make a short stalk, or the table could have a column for them.
+- **Should wild spores favor the generous?** Each lawn brings 30 generous, 12 fair and 3 cheats. That tilts the guide's experiment with equal willingness: in the first three dishes, the generous were at 40% to 45% after 15 minutes. They could come in equal numbers.
+- **Should a crowded dish stop spores from hatching?** Cells stop dividing at 14,000, but spores still hatch. Sowing and feeding flat out reached 40,000 in 80 seconds, and each cell slows the page.
+- **Should the picture leave more room above the dish?** In a wide window, a tall stalk that the lamp has led to the top wall has its head out of sight. Showing it would make the dish about a sixth smaller.
 
 ## The rules
 
@@ -27,16 +35,17 @@ These are proved:
 - The ledger has the fates from every slug that has fruited, whether its stalk stood or buckled, and no others. Each strain's cells that joined are its stalk cells, spores and stragglers added up. (life/world.stet, rules/ledger.stet)
 - No strain gains or loses a cell in the steps that pass cells from the agar to a mound, to a slug, and on to the trail or a fruiting body. A cell joins with its own strain's willingness. (life/world.stet, life/mound.stet)
 - A stalk stands just when at least a quarter of its cells serve. One that stands releases each of its spores once, in its own strain, before it's gone. One that can't stand releases none. (rules/fates.stet, life/stalk.stet, life/world.stet)
-- A loose cell keeps its strain as it crawls, is towed and divides, and so does its daughter. Hatching never adds to a strain's numbers. (life/amoeba.stet, life/world.stet)
+- A loose cell keeps its strain as it crawls, is towed and divides, and so does its daughter. (life/amoeba.stet)
+- A loose spore stays one, or hatches as one amoeba of its own strain, unless it dries out in the air or sleeps for five minutes. (life/world.stet)
 
-The proofs follow loose amoebas and spores through those steps one at a time, and not through a whole tick. So it's only tested that none is lost between the steps, that a spore on food does hatch, and that every slug fruits in the end.
+The proofs follow loose amoebas and spores through those steps one at a time, and not through a whole tick. So it's only tested that none is lost between the steps, that a spore lands inside the wall and hatches on food, how many dry out, and that every slug fruits in the end.
 
 ### A cell relays a pulse only when the signal is strong enough and its own rest has ended
 
 These are proved:
 
 - In its tick, a rested amoeba begins a pulse for just two reasons. Either it's starving, and the signal under it is rising and has reached the threshold. Or it's very hungry, and makes a rare random draw in which the signal has no say. (life/amoeba.stet)
-- A pulse begins a full rest. Nothing that the cell hears or eats shortens that, and nor does dividing or being towed. A slug sheds no straggler until it's more than a full rest old. (rules/relay.stet, life/amoeba.stet, life/slug.stet)
+- A pulse begins a full rest. Nothing that the cell hears or eats shortens that, and nor does dividing or being towed. A daughter is born silent, and more than her mother's rest away from starving. A slug sheds no straggler until it's more than a full rest old. (rules/relay.stet, life/amoeba.stet, life/slug.stet)
 - An amoeba or a mound adds signal where it stands in each tick of its pulse, and at no other time or place. (life/amoeba.stet, life/mound.stet)
 - The compiler checks that nothing else on the page pours signal, or has a relay hear or call. (app.stet, life/agar.stet)
 
@@ -44,10 +53,10 @@ These proofs are about one tick of one cell. It's only tested that the world giv
 
 ### Only tested
 
-- Both rules through whole ticks: life/audit.tests follows every cell of one generation, and works out all of the signal on the agar from their pulses.
+- Both rules through whole ticks: life/audit.tests follows every cell of one generation, with and without the viewer's tools, and works out all of the signal on the agar from their pulses.
 - Waves run one way, and keep turning when they're cut. Cells crawl toward pulses, and slugs toward the lamp.
 - Cheats prosper and then run short of stalks. That's tested on the first six minutes of the first dish.
-- The tools, the zoom buttons, pinching, the wheel and the refill switch. A page test can only turn the wheel at the middle of the canvas.
+- The tools, by mouse, finger and keyboard, and in a paused dish. The zoom buttons, pinching, the wheel, the sliders and the refill switch, and which body the pointer is on.
 - The census, the page's text, charts and table, and the picture. Tests look on the canvas for the wall, food, waves, dew, amoebas, mounds, slugs, trails, standing and fallen stalks, spores, the lamp and the brush. The shaders have run only on a software GPU.
 
 ### Checked at run time
@@ -59,9 +68,10 @@ Neither rule rests on a check at run time. But the page isn't proved never to pa
 - A wave has to start somewhere, so a mound or a very hungry cell may pulse unprompted. That isn't a relay, but it's proved to wait for the end of the rest too.
 - A daughter or a hatchling is a new cell, and starts rested. The cells of a new dish start partway through their rests and pulses, so that its spirals are already turning.
 - Dew is aimed at the first waves of each famine, to cut them into spirals.
-- More spores survive from a taller stalk. A starving cell that joins nothing dies, as does a straggler that finds no food.
+- The larger the share that served in a stalk, the fewer of its spores dry out, and none does from 52% up. A starving cell that joins nothing dies, as does a straggler that finds no food.
 - When a generation is over, the dish gets fresh food and 45 wild spores, most of them generous. So part of the servers' recovery is immigration. A switch turns both off.
-- A tool acts as soon as a finger lands, so the first finger of a pinch leaves a dab unless the tool is Move.
+- A finger's tool waits a fifth of a second, or until it's lifted, in case it's the start of a pinch. A second finger that comes later than that still zooms, but the first has left a dab.
+- A frame runs at most three ticks, so Faster is less than triple speed below 20 frames a second.
 - The numbers are chosen to tell the story in minutes, and aren't measurements.
 
 ## The code

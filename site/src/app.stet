@@ -25,7 +25,7 @@ import ./picture/scene { Scene }
 import ./rules/relay { Relay }
 
 // The claims of these two ticks say when a pulse may begin, and when it reaches the agar. Nothing
-// else on the page can do either.
+// else on the page has a relay hear, call or pour. That doesn't stop code from replacing a relay.
 claim never uses Relay.hear except [Amoeba.tick, Mound.tick]
 claim never uses Relay.call except [Amoeba.tick, Mound.tick]
 claim never uses Agar.pour except [Amoeba.tick, Mound.tick]

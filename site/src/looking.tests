@@ -95,8 +95,13 @@ pub fn tap(tab: BrowserTab, tool: Str, at: Vec2) {
 
 // Presses arrow keys on the canvas. Each moves the aim by five units, as the dish is first drawn.
 pub fn aim_by(tab: BrowserTab, right: Int, down: Int) {
-  for _ in 0..right.abs() { tab.press_in(css("canvas"), if right > 0 { "right" } else { "left" }) }
-  for _ in 0..down.abs() { tab.press_in(css("canvas"), if down > 0 { "down" } else { "up" }) }
+  for _ in 0..right.abs() {
+    tab.press_in(css("canvas"), if right > 0 { "right" } else { "left" })
+  }
+
+  for _ in 0..down.abs() {
+    tab.press_in(css("canvas"), if down > 0 { "down" } else { "up" })
+  }
 }
 
 pub fn finger_down(tab: BrowserTab, finger: Int, at: Vec2) {

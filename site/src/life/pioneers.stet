@@ -9,7 +9,7 @@ import ./mound { Mound }
 import ./slug { Slug }
 import ./stalk { Stalk }
 
-// A new slug, with a cell of each of these strains.
+// A new slug, with a cell of each of these strains, or as many of them as its mound has room for.
 pub fn slug_of(cells: [Strain], willingness: ByStrain<Percent>, at: Vec2, edit rng: Rng) -> Slug {
   var heap = Mound(at, edit rng), loose = List<Amoeba>()
   for strain in cells {

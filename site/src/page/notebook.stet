@@ -48,7 +48,7 @@ table caption(stage: Stage) -> Str {
   :streaming  => "Cells crawl toward each wave, join into streams, and heap up where the streams meet."
   :crawling   => "Slugs set off to look for light. The cells that will serve ride at the front."
   :fruiting   => "The willing become a stalk and lift the rest. If fewer than a quarter serve, it buckles."
-  :dispersing => "Spores drift, settle and wait for food. More of them survive from a taller stalk."
+  :dispersing => "Spores drift, settle and wait for food. The larger the share that served, the better their odds."
 }
 
 view LifeCycle() {
