@@ -20,7 +20,7 @@ To run it:
 ## Questions for the owner
 
 - **Should a slug with too few servers leave any spores?** The brief says that each slug becomes a stalk topped with spores. Here one buckles if under a quarter serve, and its spores rot, though the table still counts them as spores. It could make a short stalk, or the table could have a column for them.
-- **Should wild spores favor the generous?** Each lawn brings 30 generous, 12 fair and 3 cheats. That tilts the guide's experiment with equal willingness: in the first three dishes, the generous were at 40% to 45% after 15 minutes. They could come in equal numbers.
+- **Should wild spores favor the generous?** Each lawn brings 30 generous, 12 fair and 3 cheats. That tilts the guide's experiment with equal willingness: in the first three dishes, the generous gained four to six points between 90 seconds and 15 minutes. They could come in equal numbers.
 - **Should a crowded dish stop spores from hatching?** Cells stop dividing at 14,000, but spores still hatch. Sowing and feeding flat out reached 40,000 in 80 seconds, and each cell slows the page.
 - **Should the picture leave more room above the dish?** In a wide window, a tall stalk that the lamp has led to the top wall has its head out of sight. Showing it would make the dish about a sixth smaller.
 
