@@ -475,3 +475,31 @@ test "the sliders reach the dish that's running, and its next mound has their wi
   expect tab.has_text(css(".specimen"), "A mound")
     and tab.has_text(css(".specimen"), "100% will serve")
 }
+
+test "the first dish opens with two stalks that stood, so nothing has rotted" {
+  set_time_limit(8m)
+  expect open_dish().texts(css("table tr")) == [
+    "Strain Joined = Stalk + Spores (of which Rotted) + Trail",
+    "Generous 224 138 86 (0) 0",
+    "Fair 412 182 230 (0) 0",
+    "Cheat 213 4 209 (0) 0",
+  ]
+}
+
+test "if none will serve, every spore is counted as rotted, in a table that fits a phone" {
+  set_time_limit(8m)
+  tab = open_dish()
+  tab.set_gpu_drawing(false)
+  tab.resize(360, 740)
+  for strain in Strain.all { tab.type("{strain.label} willingness", "0") }
+  tab.click("New dish")
+  wait(200ms)
+
+  for row in 1..=3 {
+    [_, _, stalk, spores, rotted, _] =
+      tab.texts(css("tbody tr:nth-child({row}) td")) else panic("a row has six cells")
+    expect stalk == "0" and spores != "0" and rotted == "({spores})"
+  }
+
+  expect not tab.overflows_horizontally(css("html, .notebook, .notebook div"))
+}

@@ -44,3 +44,20 @@ test "each cell that a slug loses turns up on its trail, in its own strain" {
     expect lost > 0 and crawler.crew.aboard.count(cell => cell.strain == strain) == 100 - lost
   }
 }
+
+// A slug that's ready to fruit. It was joined by 30 generous cells, of which this many are willing,
+// and by 76 cheats, of which none is. It has left 6 of the cheats on its trail.
+pub fn with_volunteers(volunteers: Int) -> Slug {
+  var rng = random.new(1), crawler = Slug(Mound(Vec2.zero(), edit rng), edit rng)
+  for k in 0..106 {
+    crawler.crew.join(
+      if k < 30 { :generous } else { :cheat },
+      if k < volunteers { 100 } else { 0 },
+      0,
+    )
+    crawler.seats.push(Seat(Vec2.zero(), k))
+  }
+
+  for _ in 0..6 { _ = crawler.crew.leave(30) }
+  Slug { ..crawler, wanderlust: 0 }
+}

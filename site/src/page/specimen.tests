@@ -2,6 +2,7 @@ import random
 import shading { vec2 }
 import ../life/opening
 import ../life/pioneers
+import ../life/slug
 import ../picture/motes
 import ../rules/strains { Strain, by_strain }
 
@@ -61,4 +62,23 @@ test "through a generation, any part of a body that's clear of the others is des
   }
 
   expect tried > 1000
+}
+
+fn fruited(volunteers: Int) -> Specimen? {
+  var source = World(1)
+  source.let_loose(slug.with_volunteers(volunteers))
+  source.tick()
+  at(source, source.stalks[0].foot)
+}
+
+test "a failed stalk says that its spores rot, and one that stands doesn't" {
+  expect fruited(24) == Specimen {
+    title: "A failed stalk in which 24% served",
+    detail: "106 joined: 24 in the stalk, 76 as spores, 6 on the trail. Its 76 spores rot.",
+  }
+
+  expect fruited(25) == Specimen {
+    title: "A stalk in which 25% served",
+    detail: "106 joined: 25 in the stalk, 75 as spores, 6 on the trail.",
+  }
 }
