@@ -142,7 +142,10 @@ test "through a generation, each cell that leaves the agar alive meets one fate"
     spores = bodies.sum(body => tally(body.outcome.spores, strain))
     left = stragglers.of(strain)
     expect left > 0
-    expect last.ledger.of(strain) == Fates { joined: stalk + spores + left, stalk, spores, left }
+
+    // Whatever the table doesn't call rotted really did leave on the wind.
+    (joined, rotted) = (stalk + spores + left, spores - flown.of(strain))
+    expect last.ledger.of(strain) == Fates { joined, stalk, spores, left, rotted }
     expect flown.of(strain) == standing.sum(body => tally(body.outcome.spores, strain))
   }
 }

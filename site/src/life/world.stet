@@ -58,12 +58,21 @@ pub type World {
       @ledger.total(strain, fate) == fated(@withered, strain, fate) + fated(@stalks, strain, fate)
     }
   }
+  // A strain's rotted spores are exactly its spores from the stalks that have buckled.
+  claim every strain: Strain {
+    @ledger.of(strain).rotted == doomed(@withered, strain) + doomed(@stalks, strain)
+  }
   // No stalk goes before its time, or while it stands and still has a spore.
   claim every body in @withered { body.is_gone() and body.spores_to_come().is_empty() }
 
 // The number of a strain's cells that met this fate, in the slugs that made these bodies.
 spec fn fated(bodies: [Stalk], strain: Strain, fate: Fate) -> Int {
   bodies.sum(body => body.outcome.total(strain, fate))
+}
+
+// The number of a strain's spores in those of these bodies that can't stand.
+spec fn doomed(bodies: [Stalk], strain: Strain) -> Int {
+  bodies.sum(body => if body.outcome.can_stand() { 0 } else { body.outcome.total(strain, :spore) })
 }
 
 pub fn World.new(seed: Int) -> World { World { rng: random.new(seed) } }
@@ -185,6 +194,12 @@ fn plant(
       fated(stalks, strain, fate) == fated(old stalks, strain, fate) + added
         and book.total(strain, fate) == (old book).total(strain, fate) + added
     }
+  }
+
+  claim every strain: Strain {
+    added = doomed([body], strain)
+    doomed(stalks, strain) == doomed(old stalks, strain) + added
+      and book.of(strain).rotted == (old book).of(strain).rotted + added
   }
 
   book.record(body.outcome)

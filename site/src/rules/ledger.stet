@@ -2,11 +2,13 @@
 import ./fates { Cell, Fate, Outcome }
 import ./strains { ByStrain, Strain, by_strain }
 
-pub data Fates { joined: Int = 0, stalk: Int = 0, spores: Int = 0, left: Int = 0 }
+// `rotted` isn't a fourth fate, but those of the `spores` whose stalks buckled.
+pub data Fates { joined: Int = 0, stalk: Int = 0, spores: Int = 0, left: Int = 0, rotted: Int = 0 }
 
 // No strain gains or loses a cell by passing through a slug.
 pub type Ledger { totals: ByStrain<Fates> }
   claim every row in @totals.values { row.joined == row.stalk + row.spores + row.left }
+  claim every row in @totals.values { 0 <= row.rotted <= row.spores }
 
 pub fn Ledger.new() -> Ledger { Ledger { totals: by_strain(_ => Fates {}) } }
 
