@@ -19,7 +19,6 @@ To run it:
 
 ## Questions for the owner
 
-- **Should a slug with too few servers leave any spores?** The brief says that each slug becomes a stalk topped with spores. Here one buckles if under a quarter serve, and its spores rot, though the table still counts them as spores. It could make a short stalk, or the table could have a column for them.
 - **Should wild spores favor the generous?** Each lawn brings 30 generous, 12 fair and 3 cheats. That tilts the guide's experiment with equal willingness: in the first three dishes, the generous gained four to six points between 90 seconds and 15 minutes. They could come in equal numbers.
 - **Should a crowded dish stop spores from hatching?** Cells stop dividing at 14,000, but spores still hatch. Sowing and feeding flat out reached 40,000 in 80 seconds, and each cell slows the page.
 - **Should the picture leave more room above the dish?** In a wide window, a tall stalk that the lamp has led to the top wall has its head out of sight. Showing it would make the dish about a sixth smaller.
@@ -28,11 +27,14 @@ To run it:
 
 ### Every cell that joins a slug becomes exactly one stalk cell or one spore, unless it's left on the trail
 
+A stalk buckles if under a quarter of its cells serve. The rest are still its spores, but they rot where they fall. So the table has Joined = Stalk + Spores + Trail, and Rotted is a part of Spores. It's counted with the slug's other fates, and a spore that dries out or sleeps too long isn't in it.
+
 These are proved:
 
 - When a slug fruits, each cell that joined it has exactly one of those three fates, and nothing is made from a cell that didn't join. The stalk has only cells that were willing, and the spores only those that weren't. (rules/fates.stet)
 - At every point in any run, each strain's cells that have ever joined are all counted by a mound, a slug or the ledger of fates. So a slug can't vanish. (the claims on `World`, in life/world.stet)
 - The ledger has the fates from every slug that has fruited, whether its stalk stood or buckled, and no others. Each strain's cells that joined are its stalk cells, spores and stragglers added up. (life/world.stet, rules/ledger.stet)
+- Each strain's Rotted is exactly its spores from the stalks that have buckled, and so is never more than its Spores. (life/world.stet, rules/ledger.stet)
 - No strain gains or loses a cell in the steps that pass cells from the agar to a mound, to a slug, and on to the trail or a fruiting body. A cell joins with its own strain's willingness. (life/world.stet, life/mound.stet)
 - A stalk stands just when at least a quarter of its cells serve. One that stands releases each of its spores once, in its own strain, before it's gone. One that can't stand releases none. (rules/fates.stet, life/stalk.stet, life/world.stet)
 - A loose cell keeps its strain as it crawls, is towed and divides, and so does its daughter. (life/amoeba.stet)

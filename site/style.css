@@ -60,7 +60,11 @@ canvas:not(:focus-visible) ~ .hint .by-keys { display: none; }
 .slider input { --primary: var(--strain); --primary-text: var(--strain); accent-color: var(--strain); grid-column: auto; min-height: 1.5rem; height: 1.5rem; }
 .percent { text-align: right; font-variant-numeric: tabular-nums; }
 
-.notebook table :is(th, td) { height: auto; padding: 0.25rem 0.5rem; background: none; }
+/* Six columns have to fit a phone, even once the counts are in the millions. */
+.notebook table :is(th, td) { height: auto; padding: 0.25rem 0.2rem; font-size: 0.75rem; background: none; }
+.notebook th { vertical-align: bottom; }
+.notebook th:nth-child(5) { white-space: normal; }
+.notebook .footnote { font-size: 0.8rem; }
 
 .guide { width: 38rem; background: #0e1522; }
 .guide p:not(.muted) { color: inherit; }

@@ -204,7 +204,7 @@ test "the notebook names the stage of life, and gives each strain's fates" {
   for strain in Strain.all {
     stalk = world.stalks.sum(body => body.outcome.stalk.count(cell => cell.strain == strain))
     spores = world.stalks.sum(body => body.outcome.spores.count(cell => cell.strain == strain))
-    expected.append(["{strain.label}", "{stalk + spores}", "{stalk}", "{spores}", "0"])
+    expected.append(["{strain.label}", "{stalk + spores}", "{stalk}", "{spores}", "(0)", "0"])
   }
 
   expect tab.texts(css("tbody td")) == expected

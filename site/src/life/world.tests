@@ -1,4 +1,5 @@
 import shading { vec2 }
+import ../rules/ledger { Fates }
 import ../rules/relay { Relay }
 import ./pioneers
 
@@ -159,4 +160,25 @@ fn spores_held_and_landed(lamp_at: Vec2, seed: Int) -> (Int, Int) {
 test "a stalk by the top wall keeps all of its spores, as one by the bottom wall does" {
   (held, landed) = spores_held_and_landed(vec2(0, each(94, -94)), 1)
   expect landed == held > 0
+}
+
+test "a stalk's spores are counted as rotted as it fruits, if it buckles, and never otherwise" {
+  (volunteers, generous, cheat) = each(
+    (
+      24,
+      Fates { joined: 30, stalk: 24, spores: 6, rotted: 6 },
+      Fates { joined: 76, spores: 70, left: 6, rotted: 70 },
+    ),
+    (25, Fates { joined: 30, stalk: 25, spores: 5 }, Fates { joined: 76, spores: 70, left: 6 }),
+  )
+  var world = untended()
+  world.let_loose(slug.with_volunteers(volunteers))
+
+  // By the end, every spore that flew has dried out or slept too long.
+  for _ in 0..7000 {
+    world.tick()
+    expect Strain.all.map(strain => world.ledger.of(strain)) == [generous, Fates {}, cheat]
+  }
+
+  expect world.stalks.is_empty() and world.spores.is_empty()
 }

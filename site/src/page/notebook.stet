@@ -93,7 +93,7 @@ view Willingness() {
   </section>
 }
 
-data FateRow { strain: Strain, joined: Int, stalk: Int, spores: Int, left: Int }
+data FateRow { strain: Strain, joined: Int, stalk: Int, spores: Int, rotted: Int, left: Int }
 FateRow is fields.Fields
 
 fn row_for(strain: Strain) -> FateRow {
@@ -103,6 +103,7 @@ fn row_for(strain: Strain) -> FateRow {
     joined: totals.joined,
     stalk: totals.stalk,
     spores: totals.spores,
+    rotted: totals.rotted,
     left: totals.left,
   }
 }
@@ -113,6 +114,7 @@ view FateTable() {
     data_table.column("joined", "Joined", sortable: false, numeric: true),
     data_table.column("stalk", "= Stalk", sortable: false, numeric: true),
     data_table.column("spores", "+ Spores", sortable: false, numeric: true),
+    data_table.column("rotted", "(of which Rotted)", sortable: false, numeric: true),
     data_table.column("left", "+ Trail", sortable: false, numeric: true),
   ]
   live rows = data_table.table(Strain.all.map(row_for), row => row.strain.name, @columns)
@@ -123,10 +125,13 @@ view FateTable() {
       view cell(row, field) {
         if field == "strain" {
           <span class="strain-{row.strain.name}">{row.strain.label}</span>
+        } else if field == "rotted" {
+          <span class="muted">"({@rows.cell_text(row, field)})"</span>
         } else {
           {@rows.cell_text(row, field)}
         }
       }
     </data_table.Table>
+    <p class="footnote">"Rotted is the part of Spores whose stalks buckled, so they never left."</p>
   </section>
 }

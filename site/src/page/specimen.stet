@@ -55,8 +55,14 @@ fn percent_of(cells: [Cell], matches: fn(Cell) -> Bool) -> Int {
 fn of_stalk(body: Stalk) -> Specimen {
   outcome = body.outcome
   kind = if outcome.can_stand() { "A stalk" } else { "A failed stalk" }
+  ending = if outcome.can_stand() {
+    ""
+  } else {
+    " Its {outcome.spores.size.with_noun("spore rots", "spores rot")}."
+  }
+
   Specimen {
     title: "{kind} in which {outcome.service()}% served",
-    detail: "{outcome.joined.size} joined: {outcome.stalk.size} in the stalk, {outcome.spores.size} as spores, {outcome.left.size} on the trail.",
+    detail: "{outcome.joined.size} joined: {outcome.stalk.size} in the stalk, {outcome.spores.size} as spores, {outcome.left.size} on the trail.{ending}",
   }
 }

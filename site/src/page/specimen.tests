@@ -20,7 +20,7 @@ test "a slug and its stalk are described by their cells, and bare agar isn't des
   source.raise(Stalk(crawler, edit rng))
   expect at(source, vec2(25, 0)) == Specimen {
     title: "A failed stalk in which 20% served",
-    detail: "5 joined: 1 in the stalk, 4 as spores, 0 on the trail.",
+    detail: "5 joined: 1 in the stalk, 4 as spores, 0 on the trail. Its 4 spores rot.",
   }
 }
 

@@ -34,11 +34,13 @@ pub fn Ledger.record(edit self, outcome: Outcome) {
 }
 
 fn Fates.plus(self, outcome: Outcome, strain: Strain) -> Fates {
+  spores = tally(outcome.spores, strain)
   Fates {
     joined: @joined + tally(outcome.joined, strain),
     stalk: @stalk + tally(outcome.stalk, strain),
-    spores: @spores + tally(outcome.spores, strain),
+    spores: @spores + spores,
     left: @left + tally(outcome.left, strain),
+    rotted: @rotted + (if outcome.can_stand() { 0 } else { spores }),
   }
 }
 
