@@ -1,6 +1,7 @@
 import shading { vec2 }
 import ../rules/ledger { Fates }
 import ../rules/relay { Relay }
+import ./opening
 import ./pioneers
 
 test "a wave runs down a line of cells in order, and doesn't come back" {
@@ -181,4 +182,35 @@ test "a stalk's spores are counted as rotted as it fruits, if it buckles, and ne
   }
 
   expect world.stalks.is_empty() and world.spores.is_empty()
+}
+
+fn spores_by_strain(world: World) -> List<Int> {
+  Strain.all.map(strain => world.spores.count(flier => flier.strain == strain))
+}
+
+test "a fresh lawn brings 15 wild spores of each strain, however many the viewer has sown" {
+  (sown, lying) = each((0, 0), (9980, 9980), (20_000, 10_000))
+  var world = World(1)
+  world.sow(:fair, sown, vec2(0, 0), 50)
+  world.tick()
+  expect spores_by_strain(world) == [15, lying + 15, 15]
+}
+
+test "if none will serve, all spores rot, and each lawn starts again from 15 of each strain" {
+  set_time_limit(5m)
+  var world = opening.new(2, willingness: strains.by_strain(_ => 0)), lawns = 0
+  for _ in 0..5 * 60 * dish.ticks_per_second {
+    had_lawn = world.refill is not none
+    world.tick()
+    if world.refill is not none and not had_lawn {
+      expect spores_by_strain(world) == [15, 15, 15]
+      lawns += 1
+    }
+  }
+
+  expect lawns >= 2
+  for strain in Strain.all {
+    row = world.ledger.of(strain)
+    expect row.stalk == 0 and row.rotted == row.spores > 1000
+  }
 }
