@@ -305,6 +305,12 @@ fn World.tick_spores(edit self) {
 // When a generation is over, the dish gets a fresh lawn. A few wild spores of each strain come with
 // it, so that none is gone for good.
 fn World.tick_refill(edit self) {
+  // No strain is favored, and no lawn goes without, however many spores the dish already has.
+  claim every strain: Strain {
+    is_fresh = old @refill is none and @refill is not none
+    @single_cells(strain) == (old self).single_cells(strain) + (if is_fresh { 15 } else { 0 })
+  }
+
   if edit @refill is some(lawn) {
     lawn.tick(edit @agar)
     if lawn.is_done() { @refill = none }

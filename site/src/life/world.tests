@@ -214,3 +214,34 @@ test "if none will serve, all spores rot, and each lawn starts again from 15 of 
     expect row.stalk == 0 and row.rotted == row.spores > 1000
   }
 }
+
+// The strain that takes this one's part, when they've all moved on by this many places.
+fn stand_in(strain: Strain, places: Int) -> Strain { Strain.all[(Int(strain) + places) % 3] }
+
+// Runs a dish through a generation, and stops as its next lawn comes. Each strain's cells and
+// willingness are given to its stand-in. Returns all that then became of each part.
+fn generation_played_by(places: Int, seed: Int) -> List<(Fates, Int)> {
+  var world = World(seed)
+  for strain in Strain.all {
+    world.willingness.of(stand_in(strain, places)) = strain.willingness
+  }
+
+  for cell in opening.new(seed).amoebas {
+    world.add(Amoeba { ..cell, strain: stand_in(cell.strain, places) })
+  }
+
+  // This is enough food and sowing to crowd the dish.
+  world.agar.feed(vec2(0, 0), 100)
+  for strain in Strain.all { world.sow(stand_in(strain, places), 2000, vec2(0, 0), 90) }
+  while world.refill is none { world.tick() }
+
+  cast = Strain.all.map(strain => stand_in(strain, places))
+  cast.map(strain => (world.ledger.of(strain), spores_by_strain(world)[Int(strain)]))
+}
+
+test "strains that swap their willingness and their start swap all that becomes of them" {
+  set_time_limit(5m)
+  usual = generation_played_by(0, 1)
+  expect usual.all(((row, spores)) => row.joined > 1000 and spores > 100)
+  for places in 1..=2 { expect generation_played_by(places, 1) == usual }
+}
