@@ -2,7 +2,7 @@
 
 A dish of some ten thousand social amoebas, written in Stet and drawn by WebGPU. They graze alone until the food runs out. Then they relay spiral waves of signal, stream into mounds, and crawl off as slugs. Each slug rises as a stalk with a head of spores, which found the next generation about a minute and a half after the last.
 
-Three colored strains differ in their willingness to serve in the stalk. Cheats gain in the first two generations. From the third or so, many slugs have too few servers and buckle, and the cheats' rise is checked.
+Three colored strains differ in their willingness to serve in the stalk. Cheats gain in the first two generations. From the third or so, many slugs have too few servers and buckle, and the cheats' rise is checked. They go on at about half of the living, and the generous mostly stay at a tenth to a quarter.
 
 - **Feed** or **starve** any part of the dish. Wiping through a wave cuts it, and its ends curl into spirals.
 - Lead slugs with the **lamp**. They fruit sooner beneath it.
@@ -19,7 +19,6 @@ To run it:
 
 ## Questions for the owner
 
-- **Should wild spores favor the generous?** Each lawn brings 30 generous, 12 fair and 3 cheats. That tilts the guide's experiment with equal willingness: in the first three dishes, the generous gained four to six points between 90 seconds and 15 minutes. They could come in equal numbers.
 - **Should a crowded dish stop spores from hatching?** Cells stop dividing at 14,000, but spores still hatch. Sowing and feeding flat out reached 40,000 in 80 seconds, and each cell slows the page.
 - **Should the picture leave more room above the dish?** In a wide window, a tall stalk that the lamp has led to the top wall has its head out of sight. Showing it would make the dish about a sixth smaller.
 
@@ -53,11 +52,17 @@ These are proved:
 
 These proofs are about one tick of one cell. It's only tested that the world gives each cell one tick at a time, never swaps its relay for a fresh one, and spreads and wipes the signal as it should. The claims share the code's numbers, so tests fix the threshold, the lengths of a rest and a pulse, and how rare an unprompted call is.
 
+### Strains differ in nothing but their willingness to serve, and how the dish starts or is sown
+
+When a generation is over, the dish gets fresh food and 15 wild spores of each strain, however many spores it already has. A switch turns both off. If the strains are equally willing, those spores draw their shares toward a third each, and chance moves them about. At 30% each, in the first six dishes, every share was between 23% and 45% after 15 minutes.
+
+It's proved that each fresh lawn adds exactly 15 of each strain. (life/world.stet) That nothing else favors a strain is only tested: one crowded generation is played with the strains in each other's parts, and ends just the same.
+
 ### Only tested
 
 - Both rules through whole ticks: life/audit.tests follows every cell of one generation, with and without the viewer's tools, and works out all of the signal on the agar from their pulses.
 - Waves run one way, and keep turning when they're cut. Cells crawl toward pulses, and slugs toward the lamp.
-- Cheats prosper and then run short of stalks. That's tested on the first six minutes of the first dish.
+- Cheats prosper and then run short of stalks. That's tested on the first six minutes of the first three dishes.
 - The tools, by mouse, finger and keyboard, and in a paused dish. The zoom buttons, pinching, the wheel, the sliders and the refill switch, and which body the pointer is on.
 - The census, the page's text, charts and table, and the picture. Tests look on the canvas for the wall, food, waves, dew, amoebas, mounds, slugs, trails, standing and fallen stalks, spores, the lamp and the brush. The shaders have run only on a software GPU.
 
@@ -71,7 +76,6 @@ Neither rule rests on a check at run time. But the page isn't proved never to pa
 - A daughter or a hatchling is a new cell, and starts rested. The cells of a new dish start partway through their rests and pulses, so that its spirals are already turning.
 - Dew is aimed at the first waves of each famine, to cut them into spirals.
 - The larger the share that served in a stalk, the fewer of its spores dry out, and none does from 52% up. A starving cell that joins nothing dies, as does a straggler that finds no food.
-- When a generation is over, the dish gets fresh food and 45 wild spores, most of them generous. So part of the servers' recovery is immigration. A switch turns both off.
 - A finger's tool waits a fifth of a second, or until it's lifted, in case it's the start of a pinch. A second finger that comes later than that still zooms, but the first has left a dab.
 - A frame runs at most three ticks, so Faster is less than triple speed below 20 frames a second.
 - The numbers are chosen to tell the story in minutes, and aren't measurements.

@@ -21,6 +21,9 @@ import ./stalk { Stalk }
 const most_amoebas = 14_000
 const most_spores = 10_000
 
+// This many of each strain drift in with a fresh lawn.
+const wild_spores = 15
+
 // No mound starts this near to another.
 const mound_spacing: F32 = 22
 
@@ -316,10 +319,23 @@ fn World.tick_refill(edit self) {
     if lawn.is_done() { @refill = none }
   } else if @refills_itself and @is_quiet() {
     @refill = Refill(edit @rng)
-    for strain in Strain.all {
-      @sow(strain, strain.wild_spores, Vec2.zero(), dish.radius - 10)
-    }
+    for strain in Strain.all { @spores.append(wild(strain, edit @rng)) }
   }
+}
+
+// They aren't sown, since the limit on sowing would leave out the strains that come last.
+fn wild(strain: Strain, edit rng: Rng) -> List<Spore> {
+  claim every other: Strain {
+    result.count(flier => flier.strain == other) == (if other == strain { wild_spores } else { 0 })
+  }
+
+  var fliers = List<Spore>()
+  for _ in 0..wild_spores {
+    at = dish.random_within(edit rng, dish.radius - 10)
+    fliers.push(Spore { strain, at, was: at })
+  }
+
+  fliers
 }
 
 fn World.is_quiet(self) -> Bool {

@@ -13,19 +13,22 @@ pub view Guide() {
     <p>
       "Inside any one slug, cheats do best, because nearly all of them become spores. "
       "But a slug with too many cheats can't hold its head up. "
-      "When few spores survive, each founds a patch of close kin, and serving pays again."
+      "When few spores survive, each founds a patch of close kin, and serving pays again. "
+      "That holds the cheats at about half of the dish, though the generous stay scarce."
     </p>
     <h3>"Things to try"</h3>
     <ul>
       <li>"Sow nothing but cheats on a patch of food, and see what their slug builds."</li>
       <li>"Feed the core of a spiral, or cut a wave in two."</li>
       <li>"Zoom in on a slug. The cells that will serve ride at the front."</li>
-      <li>"Make every strain equally willing. Does any of them still take over?"</li>
+      <li>
+        "Make every strain equally willing. None is favored then, and their shares wander around a third each."
+      </li>
     </ul>
     <p class="muted">
       "This is a toy. A real cycle takes about a day, a real slug has up to 100,000 cells, "
       "and about a fifth of them serve. Here the strains differ far more, so that a few generations tell. "
-      "Each new lawn also brings a few wild spores, most of them generous, so no strain is lost for good."
+      "Each new lawn also brings 15 wild spores of each strain, so none is lost for good."
     </p>
     <h3>"Keys"</h3>
     <p>"Tab to the dish, aim with the arrow keys, and hold Space to use the tool."</p>

@@ -3,11 +3,10 @@
 pub type Percent = Int where 0 <= it <= 100
 
 // `willingness` is the share of a strain's cells that will serve, until the viewer changes it.
-// `wild_spores` is how many drift in with each new lawn. Cheats need a lift, so few of them do.
-pub table Strain | label: Str | willingness: Percent | wild_spores: Int {
-  generous       | "Generous" | 65                   | 30
-  fair           | "Fair"     | 40                   | 12
-  cheat          | "Cheat"    | 2                    | 3
+pub table Strain | label: Str | willingness: Percent {
+  generous       | "Generous" | 65
+  fair           | "Fair"     | 40
+  cheat          | "Cheat"    | 2
 }
 
 // One value for each strain.
