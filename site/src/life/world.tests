@@ -3,6 +3,7 @@ import ../rules/ledger { Fates }
 import ../rules/relay { Relay }
 import ./opening
 import ./pioneers
+import ./samples
 
 test "a wave runs down a line of cells in order, and doesn't come back" {
   var world = World(1), pulsed = List<Int>()
@@ -244,4 +245,57 @@ test "strains that swap their willingness and their start swap all that becomes 
   usual = generation_played_by(0, 1)
   expect usual.all(((row, spores)) => row.joined > 1000 and spores > 100)
   for places in 1..=2 { expect generation_played_by(places, 1) == usual }
+}
+
+// A dish with this many well-fed amoebas, and 100 fresh spores among them.
+fn crowded(amoebas: Int, seed: Int = 1) -> World {
+  var world = World { ..World(seed), refills_itself: false }
+  for k in 0..amoebas {
+    world.add(Amoeba(Strain.all[k % 3], dish.random_within(edit world.rng, 90), edit world.rng))
+  }
+
+  world.sow(:cheat, 100, vec2(0, 0), 90)
+  world
+}
+
+fn run_on_food(edit world: World, ticks: Int) {
+  for _ in 0..ticks {
+    world.agar.feed(vec2(0, 0), 200)
+    world.tick()
+  }
+}
+
+test "spores stay asleep in a crowded dish, and hatch once there's room" {
+  var world = crowded(13_990)
+  for _ in 0..5 * dish.ticks_per_second {
+    run_on_food(edit world, 1)
+    expect world.amoebas.size <= 14_000
+  }
+
+  asleep = world.spores.size
+  expect world.amoebas.size == 14_000 and asleep >= 90
+
+  // These fifty die in the next tick, even if they eat.
+  for edit cell in world.amoebas[..50] { cell.hunger = 2 * amoeba.dies_after }
+  run_on_food(edit world, 1)
+  expect 0 < asleep - world.spores.size == world.amoebas.size - 13_950
+}
+
+test "a slug leaves its stragglers in a crowded dish, and nothing is removed to make room" {
+  var world = crowded(14_000)
+  world.let_loose(samples.slug_with(40, edit world.rng))
+  while world.slugs[0].crew.left.is_empty() { run_on_food(edit world, 1) }
+  expect world.amoebas.size == 14_001
+
+  run_on_food(edit world, 50)
+  expect world.amoebas.size == 14_000 + world.slugs[0].crew.left.size and world.spores.size == 100
+}
+
+test "a spore that waits for room still lasts just five minutes" {
+  var world = crowded(14_000)
+  world.agar.feed(vec2(0, 0), 200)
+  for _ in 0..5 * 60 * dish.ticks_per_second { world.tick_spores() }
+  expect world.spores.size == 100
+  world.tick_spores()
+  expect world.spores.is_empty() and world.amoebas.size == 14_000
 }
