@@ -11,6 +11,8 @@ import ./amoeba { Amoeba }
 import ./dish
 import ./field
 import ./opening
+import ./pioneers
+import ./samples
 import ./stalk { Stalk }
 import ./world { World }
 
@@ -147,5 +149,41 @@ test "through a generation, each cell that leaves the agar alive meets one fate"
     (joined, rotted) = (stalk + spores + left, spores - flown.of(strain))
     expect last.ledger.of(strain) == Fates { joined, stalk, spores, left, rotted }
     expect flown.of(strain) == standing.sum(body => tally(body.outcome.spores, strain))
+  }
+}
+
+type Excess = Int where -40 <= it <= 40
+type Sown = Int where 0 <= it <= 400
+
+test "in a crowd, only stragglers take the count past 14,000, and no cell is removed or changed" (
+  seed: u8,
+  excess: Excess,
+  sown: Sown,
+) {
+  set_time_limit(5m)
+  var now = World(seed), rng = random.new(seed)
+  for _ in 0..14_000 + excess {
+    cell = Amoeba(Strain.all[rng.below(3)], dish.random_within(edit rng, 90), edit rng)
+
+    // A few are about to die, and a few to divide.
+    hunger = if rng.chance(0.002) { 900 + rng.below(100) } else { 0 }
+    now.add(Amoeba { ..cell, hunger, eaten: F32(rng.float()) * 1.2 })
+  }
+
+  var crawler = samples.slug_with(40, edit rng)
+  pioneers.lead(edit crawler, Vec2.zero(), edit now.agar)
+  now.let_loose(crawler)
+  now.agar.feed(Vec2.zero(), 70)
+  now.sow(Strain.all[rng.below(3)], sown, Vec2.zero(), 90)
+  for _ in 0..20 {
+    before = copy now
+    now.tick()
+    Changes { followed, new } = changes(before, now)
+    for (cell, later) in followed {
+      if later is some(next) { expect next.strain == cell.strain } else { expect is_dying(cell) }
+    }
+
+    stragglers = now.slugs[0].crew.left.size - before.slugs[0].crew.left.size
+    if new.size > stragglers { expect now.amoebas.size - stragglers <= 14_000 }
   }
 }

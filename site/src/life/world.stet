@@ -108,6 +108,8 @@ pub fn World.tick(edit self) {
 }
 
 fn World.tick_amoebas(edit self) {
+  claim @amoebas.size <= max(old @amoebas.size, 14_000)
+
   room = most_amoebas - @amoebas.size
   var born = List<Amoeba>()
   for edit cell in @amoebas {
@@ -288,6 +290,10 @@ fn World.tick_spores(edit self) {
   claim every strain: Strain {
     @single_cells(strain) == (old self).single_cells(strain) - dying(old @spores, strain)
   }
+
+  // Hatching never takes the dish past its limit, and no amoeba is touched to make room.
+  claim @amoebas.size <= max(old @amoebas.size, 14_000)
+  claim (old @amoebas).is_prefix_of(@amoebas)
 
   for k in reverse 0..@spores.size {
     invariant k <= @spores.size and identical(@spores[..k], (old @spores)[..k])
