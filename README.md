@@ -19,7 +19,6 @@ To run it:
 
 ## Questions for the owner
 
-- **Should a crowded dish stop spores from hatching?** Cells stop dividing at 14,000, but spores still hatch. Sowing and feeding flat out reached 40,000 in 80 seconds, and each cell slows the page.
 - **Should the picture leave more room above the dish?** In a wide window, a tall stalk that the lamp has led to the top wall has its head out of sight. Showing it would make the dish about a sixth smaller.
 
 ## The rules
@@ -57,6 +56,12 @@ These proofs are about one tick of one cell. It's only tested that the world giv
 When a generation is over, the dish gets fresh food and 15 wild spores of each strain, however many spores it already has. A switch turns both off. If the strains are equally willing, those spores draw their shares toward a third each, and chance moves them about. At 30% each, in the first six dishes, every share was between 23% and 45% after 15 minutes.
 
 It's proved that each fresh lawn adds exactly 15 of each strain. (life/world.stet) That nothing else favors a strain is only tested: one crowded generation is played with the strains in each other's parts, and ends just the same.
+
+### Crowding only holds back hatching and dividing
+
+While there are 14,000 loose amoebas or more, no spore hatches and no cell divides. A spore that has to wait stays asleep, under the usual limit of five minutes. A slug still leaves its stragglers, so they can take the count higher.
+
+It's proved that neither hatching nor dividing takes the count past 14,000, and that hatching leaves every amoeba that was there as it was. (life/world.stet) It's only tested that no other part of a crowded tick removes an amoeba or changes a strain, and that a waiting spore hatches once there's room.
 
 ### Only tested
 

@@ -1,4 +1,4 @@
-// A spore, which rides the air, lands, and sleeps until there's food under it.
+// A spore, which rides the air, lands, and sleeps until there's food under it and room to hatch.
 import random { Rng }
 import shading { Vec2, direction, noise }
 import ../rules/strains { Strain }

@@ -17,8 +17,10 @@ import ./slug { Slug }
 import ./spore { Spore }
 import ./stalk { Stalk }
 
-// Beyond these the dish is too crowded for a cell to divide, or for a spore to be sown.
+// With this many loose amoebas, no cell divides and no spore hatches.
 const most_amoebas = 14_000
+
+// With this many spores, no more can be sown.
 const most_spores = 10_000
 
 // This many of each strain drift in with a fresh lawn.
@@ -304,7 +306,7 @@ fn World.tick_spores(edit self) {
     @spores[k].tick()
     if @spores[k].is_lost() {
       _ = @spores.swap_remove(k)
-    } else if @spores[k].hatches(@agar, edit @rng) {
+    } else if @amoebas.size < most_amoebas and @spores[k].hatches(@agar, edit @rng) {
       hatched = @spores.swap_remove(k)
       @amoebas.push(Amoeba(hatched.strain, hatched.at, edit @rng))
     }
