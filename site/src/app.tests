@@ -504,3 +504,52 @@ test "if none will serve, every spore is counted as rotted, in a table that fits
 
   expect not tab.overflows_horizontally(css("html, .notebook, .notebook div"))
 }
+
+test "Show all brings the heads at the top wall into sight, and tools stay under the pointer" {
+  set_time_limit(12m)
+  (width, height) = each((1280, 720), (360, 740))
+  tab = open_dish()
+  tab.set_gpu_drawing(false)
+  tab.resize(width, height)
+  tab.click("Faster")
+  looking.point_at(tab, vec2(0, -94))
+  tab.pointer_down()
+  wait(40s / 3)
+  tab.pointer_up()
+  tab.click("Pause")
+  tab.click("Show all")
+  looking.skip(tab, 1)
+  expect tab.is_disabled("Show all") and tab.is_disabled("Zoom out")
+  for k in 0..4 {
+    outward = direction(F32(k) * 1.57 + 0.9)
+    expect color_at(tab, from_afar(outward * 97.4)).b
+      > color_at(tab, from_afar(outward * 103)).b + 15
+  }
+
+  // Going down from the canvas's top, the first flesh is a head that's beyond the first picture.
+  var top: Vec2? = none
+  for k in 0..200 {
+    at = vec2(F32(k % 20) * 4 - 40, F32(k / 20) * 3 - 134)
+    if is_flesh(color_at(tab, from_afar(at))) {
+      top = at
+      break
+    }
+  }
+
+  head = top else panic("a stalk has risen past the top wall")
+  expect -134 < head.y < -105
+  tab.set_gpu_drawing(false)
+  looking.point_at(tab, from_afar(head))
+  wait(50ms)
+  expect tab.has_text(css(".specimen"), "A stalk in which")
+
+  (place, beside) = (vec2(-60, 60), [vec2(-76, 44), vec2(-44, 76)])
+  looking.tap(tab, "Feed", from_afar(place))
+  expect [vec2(-7, 0), vec2(7, 0), vec2(0, -7), vec2(0, 7)].count(
+    offset => is_lawn(color_at(tab, from_afar(place + offset)))
+  ) >= 3
+  expect not beside.any(at => is_lawn(color_at(tab, from_afar(at))))
+}
+
+// Where a place is drawn once the picture is zoomed all the way out.
+fn from_afar(at: Vec2) -> Vec2 { at * 210 / 270 }

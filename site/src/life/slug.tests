@@ -61,3 +61,15 @@ pub fn with_volunteers(volunteers: Int) -> Slug {
   for _ in 0..6 { _ = crawler.crew.leave(30) }
   Slug { ..crawler, wanderlust: 0 }
 }
+
+// A slug of as many cells as a mound can hold, with just enough servers for the longest stem. So no
+// stalk that's as tall has a larger head.
+pub fn of_tallest_stalk(at: Vec2) -> Slug {
+  var rng = random.new(1), crawler = Slug(Mound(at, edit rng), edit rng)
+  for k in 0..750 {
+    crawler.crew.join(:fair, if k < 405 { 100 } else { 0 }, 0)
+    crawler.seats.push(Seat(at, k))
+  }
+
+  crawler
+}

@@ -1,3 +1,12 @@
+import random
+import shading { vec2 }
+import ../life/field
+import ../life/pioneers
+import ../life/slug
+import ../life/world { World }
+import ./specimen
+import ./tools { Dab }
+
 type Pixel = Int where 0 <= it <= 600
 data Point { x: Pixel, y: Pixel }
 type Points = List<Point> where it.size <= 8
@@ -95,4 +104,41 @@ test "the wheel zooms about the pointer" (at: Point) {
   before = hold.place_of(event)
   hold.turn_wheel(event)
   expect hold.magnification.scale > 1 and (hold.place_of(event) - before).length() < 0.01
+}
+
+// The mouse, where the picture has this place.
+fn over(hold: Grip, place: Vec2, width: F64, height: F64) -> PointerEvent {
+  camera = Viewport { zoom: hold.magnification, width, height }.camera()
+  share = (place - camera.top_left) / camera.size
+  PointerEvent { x: F64(share.x) * width, y: F64(share.y) * height, width, height }
+}
+
+fn shows(hold: Grip, center: Vec2, reach: Vec2, width: F64, height: F64) -> Bool {
+  (first, last) =
+    (over(hold, center - reach, width, height), over(hold, center + reach, width, height))
+  0 <= first.x and last.x <= width and 0 <= first.y and last.y <= height
+}
+
+test "after Show all, the tallest stalk at the top wall can be seen and pointed at" {
+  // These are the canvas's sizes in windows of 1280 by 720, and of 360 by 740.
+  (width, height) = each((811.0, 720.0), (360.0, 440.0))
+  var hold = Grip(), source = World(1), rng = random.new(1)
+  source.raise(pioneers.grown_stalk(slug.of_tallest_stalk(vec2(0, -92)), edit rng))
+  body = copy source.stalks[0]
+  head = body.stem().point(1)
+  expect body.stem().length == 32
+
+  hold.zoom_by(0)
+  expect shows(hold, head, body.head_size() + 1, width, height)
+  expect shows(hold, vec2(0, 0), vec2(99, 99), width, height)
+
+  hold.drag(over(hold, head, width, height))
+  place = hold.place() else panic("the mouse is on the canvas")
+  expect specimen.at(source, place)?.title == "A stalk in which 54% served"
+
+  hold.press(over(hold, vec2(-80, 30), width, height), true)
+  for at in hold.take_path(0) { Dab { tool: :feed, at, strain: :fair }.apply(edit source) }
+  for x in [-94, -92, -80, -68, -66] {
+    expect (source.agar.food.at(field.square_at(vec2(F32(x), 30))) > 0) == (-93 < x < -67)
+  }
 }
