@@ -1,9 +1,12 @@
 import random
-import shading { vec2 }
+import shading { direction, vec2 }
+import ../life/dish
 import ../life/field
 import ../life/pioneers
 import ../life/slug
+import ../life/stalk { Stalk }
 import ../life/world { World }
+import ../rules/strains { Percent, Strain, by_strain }
 import ./specimen
 import ./tools { Dab }
 
@@ -141,4 +144,83 @@ test "after Show all, the tallest stalk at the top wall can be seen and pointed 
   for x in [-94, -92, -80, -68, -66] {
     expect (source.agar.food.at(field.square_at(vec2(F32(x), 30))) > 0) == (-93 < x < -67)
   }
+}
+
+type Side = Int where 200 <= it <= 4000
+type Degrees = Int where 0 <= it < 360
+type WayOut = show_all | button | wheel | pinch
+
+// The stalk of a full mound, as near to the wall as any cell can get.
+fn stalk_at_wall(bearing: Degrees, willingness: Percent, seed: Int) -> Stalk {
+  var rng = random.new(seed)
+  foot = direction(F32(bearing) * 0.01745) * (dish.radius - 1)
+  Stalk(
+    pioneers.slug_of([Strain.fair; 2000], by_strain(_ => willingness), foot, edit rng),
+    edit rng,
+  )
+}
+
+// Drags the picture so as to bring a place to the middle of the canvas.
+fn drag_toward(edit hold: Grip, place: Vec2, width: F64, height: F64) {
+  middle = PointerEvent { x: width / 2.0, y: height / 2.0, width, height }
+  hold.press(over(hold, place, width, height), false)
+  hold.drag(middle)
+  hold.lift(middle)
+}
+
+fn zoom_out(edit hold: Grip, way: WayOut, width: F64, height: F64) {
+  corner = PointerEvent { x: 10, y: 10, width, height }
+  match way {
+    :show_all => hold.zoom_by(0)
+    :button => for _ in 0..4 { hold.zoom_by(0.5) }
+    :wheel => for _ in 0..20 { hold.turn_wheel(PointerEvent { ..corner, dy: 200 }) }
+    :pinch => {
+      for id in [1, 2] {
+        hold.press(PointerEvent { ..corner, id, x: F64(id) * 90.0, touch: true }, true)
+      }
+
+      hold.drag(PointerEvent { ..corner, id: 2, x: 95, touch: true })
+    }
+  }
+}
+
+test "in any window, zooming out by any means shows the dish and all of any stalk, all its life" (
+  across: Side,
+  down: Side,
+  way: WayOut,
+  bearing: Degrees,
+  willingness: Percent,
+  seed: u8,
+) {
+  (width, height) = (F64(across), F64(down))
+  var hold = Grip(), body = stalk_at_wall(bearing, willingness, seed)
+  hold.zoom_by(8)
+  drag_toward(edit hold, vec2(60, 60), width, height)
+  zoom_out(edit hold, way, width, height)
+  expect shows(hold, vec2(0, 0), vec2(99, 99), width, height)
+
+  // The drop is drawn a little larger than the heap of spores in it.
+  while not body.is_gone() {
+    body.tick()
+    expect shows(hold, body.stem().point(1), body.head_size() + 1, width, height)
+    expect shows(hold, body.stem().point(0.5), vec2(2, 2), width, height)
+  }
+}
+
+type Doublings = Int where 0 <= it <= 3
+
+test "at any zoom, a drag reaches the head of any stalk, standing or fallen" (
+  across: Side,
+  down: Side,
+  doublings: Doublings,
+  bearing: Degrees,
+  willingness: Percent,
+  seed: u8,
+) {
+  (width, height) = (F64(across), F64(down))
+  var hold = Grip(), body = stalk_at_wall(bearing, willingness, seed)
+  for _ in 0..200 { body.tick() }
+  for _ in 0..doublings { hold.zoom_by(2) }
+  drag_toward(edit hold, body.stem().point(1), width, height)
+  expect shows(hold, body.stem().point(1), body.head_size() + 1, width, height)
 }
