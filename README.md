@@ -17,10 +17,6 @@ To run it:
     stet test     # takes a few minutes, since the page's tests draw in software
     stet prove
 
-## Questions for the owner
-
-- **Should the picture leave more room above the dish?** In a wide window, a tall stalk that the lamp has led to the top wall has its head out of sight. Showing it would make the dish about a sixth smaller.
-
 ## The rules
 
 ### Every cell that joins a slug becomes exactly one stalk cell or one spore, unless it's left on the trail
@@ -62,6 +58,10 @@ It's proved that each fresh lawn adds exactly 15 of each strain. (life/world.ste
 While there are 14,000 loose amoebas or more, no spore hatches and no cell divides. A spore that has to wait stays asleep, under the usual limit of five minutes. A slug still leaves its stragglers, so they can take the count higher.
 
 It's proved that neither hatching nor dividing takes the count past 14,000, and that hatching leaves every amoeba that was there as it was. (life/world.stet) It's only tested that no other part of a crowded tick removes an amoeba or changes a strain, and that a waiting spore hatches once there's room.
+
+### Any stalk can be seen whole
+
+The page opens with the dish filling the picture. Show all, or zooming out by any means, pulls back far enough for the whole dish and the whole of any stalk, in a window of any shape. When it's zoomed in, dragging reaches those heads. That's only tested, on drawn stalks at the wall and drawn windows.
 
 ### Only tested
 

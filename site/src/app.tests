@@ -384,6 +384,9 @@ test "a pinch sows nothing, and a finger that taps or rests does" {
   looking.finger_move(tab, 2, vec2(60, 0))
   for finger in [1, 2] { tab.finger_up(finger: finger) }
   wait(500ms)
+
+  // Had the pinch not zoomed in, this would go all the way out.
+  tab.click("Zoom out")
   expect tab.is_enabled("Zoom out") and stage_bars(tab)[5] == "0.00"
 
   // Each dab is three spores, among some ten thousand cells.

@@ -25,7 +25,7 @@ pub fn skip(tab: BrowserTab, ticks: Int) {
   wait(50ms)
 }
 
-// Where a place in the dish is drawn. The canvas's shorter side shows 210 of the dish's units.
+// Where a place in the dish is first drawn. The canvas's shorter side shows 210 of its units.
 pub fn on_screen(tab: BrowserTab, at: Vec2) -> (F64, F64) {
   box = tab.bounding_box(css("canvas"))
   scale = min(box.width, box.height) / 210.0

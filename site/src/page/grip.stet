@@ -15,7 +15,7 @@ data Stroke { pointer_id: Int, starts: F64, path: List<Vec2> }
 // `pointer` is kept in the screen's pixels, since a zoom changes what's under it. `finished` has
 // the strokes that have ended since the last frame, so that even the quickest tap counts.
 pub type Grip {
-  pub readonly magnification: Zoom = Zoom(),
+  pub readonly magnification: Zoom = viewport.opening_zoom,
   pointers: Pointers = Pointers(),
   pointer: PointerEvent? = none,
   stroke: Stroke? = none,

@@ -106,7 +106,8 @@ test "the wheel zooms about the pointer" (at: Point) {
   hold.drag(event)
   before = hold.place_of(event)
   hold.turn_wheel(event)
-  expect hold.magnification.scale > 1 and (hold.place_of(event) - before).length() < 0.01
+  expect hold.magnification.scale > Grip().magnification.scale
+  expect (hold.place_of(event) - before).length() < 0.01
 }
 
 // The mouse, where the picture has this place.
@@ -139,10 +140,10 @@ test "after Show all, the tallest stalk at the top wall can be seen and pointed 
   place = hold.place() else panic("the mouse is on the canvas")
   expect specimen.at(source, place)?.title == "A stalk in which 54% served"
 
-  hold.press(over(hold, vec2(-80, 30), width, height), true)
+  hold.press(over(hold, vec2(-70, 30), width, height), true)
   for at in hold.take_path(0) { Dab { tool: :feed, at, strain: :fair }.apply(edit source) }
-  for x in [-94, -92, -80, -68, -66] {
-    expect (source.agar.food.at(field.square_at(vec2(F32(x), 30))) > 0) == (-93 < x < -67)
+  for x in [-84, -82, -70, -58, -56] {
+    expect (source.agar.food.at(field.square_at(vec2(F32(x), 30))) > 0) == (-83 < x < -57)
   }
 }
 

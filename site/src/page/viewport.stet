@@ -3,9 +3,13 @@ import shading { Camera2d, Vec2, vec2 }
 import extra/gestures { Motion }
 import extra/zoomable/zoom { Extent, Zoom, point_at }
 
-// When it's zoomed out, the canvas's shorter side shows this many of the dish's units.
-const span = 210.0
-pub const closest = 8.0
+// When it's zoomed all the way out, the canvas's shorter side shows this many of the dish's units.
+// That has room for the tallest stalk at the wall, whose head is nearly 37 units above its foot.
+const span = 270.0
+
+// The page opens nearer than that, with the dish filling the canvas.
+pub const opening_zoom = Zoom(scale: span / 210.0)
+pub const closest = 8.0 * opening_zoom.scale
 
 // `width` and `height` are the canvas's, in the same pixels that the methods are given.
 pub data Viewport { zoom: Zoom, width: F64, height: F64 }
@@ -15,7 +19,7 @@ fn Viewport.extent(self, side: F64) -> Extent { Extent(side, min(@width, @height
 pub fn Viewport.place_under(self, x: F64, y: F64) -> Vec2 {
   across = point_at(x, @zoom.x, @zoom.scale, @extent(@width))
   down = point_at(y, @zoom.y, @zoom.scale, @extent(@height))
-  (vec2(F32(across), F32(down)) - 0.5) * span
+  vec2(F32((across - 0.5) * span), F32((down - 0.5) * span))
 }
 
 pub fn Viewport.camera(self) -> Camera2d {
