@@ -57,6 +57,11 @@ class Tab:
         while not self.run("!!document.querySelector('td')"):
             time.sleep(0.1)
 
+    def right_drag(self, start, end):
+        for kind, (x, y), held in [("Pressed", start, 2), ("Moved", end, 2), ("Released", end, 0)]:
+            self.call("Input.dispatchMouseEvent",
+                      type=f"mouse{kind}", x=x, y=y, button="right", buttons=held, clickCount=1)
+
     def close(self):
         self.chromium.stdin.close()
         self.chromium.wait()
@@ -78,6 +83,19 @@ def table_fits_after_hours(tab, address):
         assert spilling == [] and tab.run("innerWidth") == width, (width, spilling)
 
 
+def opens_menu(tab, x, y):
+    """Whether the page lets the browser open its menu for a right-drag that starts here."""
+    tab.run("window.asked = null; oncontextmenu = event => { asked = event }")
+    tab.right_drag((x, y), (x + 20, y + 10))
+    assert tab.run("!!asked"), (x, y)
+    return not tab.run("asked.defaultPrevented")
+
+
+def dish_has_no_menu(tab, address):
+    tab.visit(address, 1280, 720)
+    assert not opens_menu(tab, 480, 200)
+
+
 def main():
     signal.alarm(120)
     site = functools.partial(Site, directory=os.environ["SITE"])
@@ -88,6 +106,7 @@ def main():
         tab = Tab(profile)
         try:
             table_fits_after_hours(tab, address)
+            dish_has_no_menu(tab, address)
         finally:
             tab.close()
 
