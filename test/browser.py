@@ -19,9 +19,9 @@ class Site(http.server.SimpleHTTPRequestHandler):
 class Tab:
     """A tab in a Chromium that reads DevTools commands from its file 3, and answers on its file 4."""
 
-    def __init__(self, profile):
+    def __init__(self, *options):
         program = os.environ.get("CHROME_PATH") or os.environ.get("CHROME") or "chromium"
-        flags = ["--headless", "--no-sandbox", "--remote-debugging-pipe", f"--user-data-dir={profile}"]
+        flags = ["--headless", "--no-sandbox", "--remote-debugging-pipe", *options]
         self.chromium = subprocess.Popen(
             ["sh", "-c", 'exec "$@" 3<&0 4>&1 >/dev/null 2>&1', "sh", program, *flags],
             stdin=subprocess.PIPE, stdout=subprocess.PIPE,
@@ -83,17 +83,24 @@ def table_fits_after_hours(tab, address):
         assert spilling == [] and tab.run("innerWidth") == width, (width, spilling)
 
 
-def opens_menu(tab, x, y):
-    """Whether the page lets the browser open its menu for a right-drag that starts here."""
+def opens_menu(tab, start, end):
+    """Whether the page lets the browser open its menu for this drag with the right button."""
+    time.sleep(0.2)
     tab.run("window.asked = null; oncontextmenu = event => { asked = event }")
-    tab.right_drag((x, y), (x + 20, y + 10))
-    assert tab.run("!!asked"), (x, y)
+    tab.right_drag(start, end)
+    assert tab.run("!!asked"), (start, end)
     return not tab.run("asked.defaultPrevented")
 
 
-def dish_has_no_menu(tab, address):
+def only_the_dish_has_no_menu(tab, address):
     tab.visit(address, 1280, 720)
-    assert not opens_menu(tab, 480, 200)
+    middle, hint, corner = (480, 360), (150, 680), (85, 5)
+    toolbar, zoom_in, notebook = (40, 380), (792, 696), (1000, 30)
+    for start in [middle, hint, corner]:
+        for end in [start, (500, 300), toolbar, zoom_in, notebook]:
+            assert not opens_menu(tab, start, end), (start, end)
+    for place in [toolbar, zoom_in, notebook]:
+        assert not opens_menu(tab, middle, middle) and opens_menu(tab, place, place), place
 
 
 def main():
@@ -102,13 +109,16 @@ def main():
     server = http.server.ThreadingHTTPServer(("127.0.0.1", 0), site)
     threading.Thread(target=server.serve_forever, daemon=True).start()
     address = f"http://127.0.0.1:{server.server_port}/"
-    with tempfile.TemporaryDirectory(ignore_cleanup_errors=True) as profile:
-        tab = Tab(profile)
-        try:
-            table_fits_after_hours(tab, address)
-            dish_has_no_menu(tab, address)
-        finally:
-            tab.close()
+
+    # Windows asks for the menu as the button comes up, and other systems as it goes down.
+    for on_release in ["false", "true"]:
+        with tempfile.TemporaryDirectory(ignore_cleanup_errors=True) as profile:
+            tab = Tab(f"--user-data-dir={profile}", f"--blink-settings=showContextMenuOnMouseUp={on_release}")
+            try:
+                table_fits_after_hours(tab, address)
+                only_the_dish_has_no_menu(tab, address)
+            finally:
+                tab.close()
 
 
 main()

@@ -556,3 +556,20 @@ test "Show all brings the heads at the top wall into sight, and tools stay under
 
 // Where a place is drawn once the picture is zoomed all the way out.
 fn from_afar(at: Vec2) -> Vec2 { at * 210 / 270 }
+
+test "the right button spreads no food in a paused dish, where the left does" {
+  set_time_limit(8m)
+  (tab, place) = (open_dish(), close_up(vec2(-60, 62)))
+  tab.set_gpu_drawing(false)
+  for label in ["Pause", "Zoom in"] { tab.click(label) }
+  stroke(tab, "Move", vec2(-35, 35), vec2(35, -35))
+  tab.set_gpu_drawing(false)
+  tab.click("Feed")
+  looking.point_at(tab, place)
+  tab.right_click(css("canvas"))
+  looking.skip(tab, 1)
+  expect not is_lawn(color_at(tab, place))
+
+  looking.tap(tab, "Feed", place)
+  expect is_lawn(color_at(tab, place))
+}

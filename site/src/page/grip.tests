@@ -225,3 +225,32 @@ test "at any zoom, a drag reaches the head of any stalk, standing or fallen" (
   drag_toward(edit hold, body.stem().point(1), width, height)
   expect shows(hold, body.stem().point(1), body.head_size() + 1, width, height)
 }
+
+test "the right button drags the picture and uses no tool, even if the left was down first" (
+  moves: Points,
+  was_dabbing: Bool,
+) {
+  var hold = Grip()
+  hold.zoom_by(8)
+  first = Point { x: 300, y: 300 }
+  grabbed = under(hold, first)
+  right = PointerEvent { ..mouse(first), button: 2 }
+
+  // A browser reports a mouse's second button as a move.
+  if was_dabbing {
+    hold.press(mouse(first), true)
+    hold.drag(right)
+    expect not hold.take_path(0).is_empty()
+  } else {
+    hold.press(right, true)
+  }
+
+  for at in [Point { x: 400, y: 200 }] + moves {
+    hold.drag(PointerEvent { ..mouse(at), button: -1 })
+    hold.keep_dabbing()
+    expect hold.take_path(0).is_empty() and (under(hold, at) - grabbed).length() < 0.01
+  }
+
+  hold.lift(right)
+  expect hold.take_path(0).is_empty()
+}
