@@ -8,13 +8,14 @@ Three colored strains differ in their willingness to serve in the stalk. Cheats 
 - Lead slugs with the **lamp**. They fruit sooner beneath it.
 - **Sow** any strain, and set how willing each one is.
 - **Zoom** in to single cells, or point at a mound, a slug or a stalk to see who's in it.
+- Drag with the right button to look around, whatever the tool. On the dish it opens no menu, and elsewhere the browser's menu is left alone.
 - Read the charts and the table of fates, pause, run at triple speed, or start a new dish.
 - With no mouse, tab to the dish, aim with the arrow keys, and hold Space to press.
 
 To run it:
 
     stet run      # serves it at http://127.0.0.1:8080
-    stet test     # takes a few minutes, since the page's tests draw in software
+    stet test     # takes a few minutes, since the page's tests draw in software. Add --scripts for test/
     stet prove
 
 ## The rules
@@ -68,7 +69,8 @@ The page opens with the dish filling the picture. Show all, or zooming out by an
 - Both rules through whole ticks: life/audit.tests follows every cell of one generation, with and without the viewer's tools, and works out all of the signal on the agar from their pulses.
 - Waves run one way, and keep turning when they're cut. Cells crawl toward pulses, and slugs toward the lamp.
 - Cheats prosper and then run short of stalks. That's tested on the first six minutes of the first three dishes.
-- The tools, by mouse, finger and keyboard, and in a paused dish. The zoom buttons, pinching, the wheel, the sliders and the refill switch, and which body the pointer is on.
+- The tools, by mouse, finger and keyboard, and in a paused dish. The right button, the zoom buttons, pinching, the wheel, the sliders and the refill switch, and which body the pointer is on.
+- test/browser.py drives the built page in Chromium. It checks where the right button may open a menu, and that the table fits a phone 360 pixels wide with counts in the millions.
 - The census, the page's text, charts and table, and the picture. Tests look on the canvas for the wall, food, waves, dew, amoebas, mounds, slugs, trails, standing and fallen stalks, spores, the lamp and the brush. The shaders have run only on a software GPU.
 
 ### Checked at run time

@@ -116,6 +116,7 @@ view Page() {
       if event.repeat { return }
       if @keys.press(event, controls.commands) is some(wanted) { controls.perform(wanted) }
     }
+    on.contextmenu={hand.stop_own_menu(event)}
   >
     <toolbar.Toolbar/>
     <Stage/>
@@ -140,6 +141,7 @@ view Stage() {
       on.pointerup={hand.lift(event)}
       on.pointercancel={hand.cancel(event)}
       on.pointerleave={hand.leave()}
+      on.contextmenu={event.prevent_default()}
       on.wheel={hand.turn_wheel(event)}
       on.keydown={aim.key_down(event)}
       on.keyup={aim.key_up(event)}

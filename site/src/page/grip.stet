@@ -8,6 +8,11 @@ import ./viewport { Viewport }
 // A finger may be the first of a pinch, so its dabs wait this long for a second one.
 const pinch_ms = 200.0
 
+const right_button = 2
+
+// A menu that's asked for this soon after the right button comes up is that button's.
+const menu_ms = 100.0
+
 // One pointer's use of a tool. The places in `path` aren't dabbed before the time `starts`, unless
 // the pointer is lifted.
 data Stroke { pointer_id: Int, starts: F64, path: List<Vec2> }
@@ -20,6 +25,7 @@ pub type Grip {
   pointer: PointerEvent? = none,
   stroke: Stroke? = none,
   finished: List<Vec2> = [],
+  right_lifted_at: F64? = none,
 }
 
 pub fn Grip.new() -> Grip { Grip {} }
@@ -47,6 +53,9 @@ pub fn Grip.press(edit self, event: PointerEvent, has_brush: Bool) {
 }
 
 pub fn Grip.drag(edit self, event: PointerEvent) {
+  // A browser reports a mouse's second button as a move.
+  if event.button == right_button { @finish_stroke(event) }
+
   (from, to) = (@place(), @place_of(event))
   moved = @pointers.move(event)
   if edit @stroke is some(stroke) {
@@ -60,8 +69,22 @@ pub fn Grip.drag(edit self, event: PointerEvent) {
 }
 
 pub fn Grip.lift(edit self, event: PointerEvent) {
-  if @stroke is some(stroke) and stroke.pointer_id == event.id { @finished.extend(stroke.path) }
+  if event.button == right_button { @right_lifted_at = event.time_stamp }
+  @finish_stroke(event)
   @cancel(event)
+}
+
+fn Grip.finish_stroke(edit self, event: PointerEvent) {
+  if @stroke is some(stroke) and stroke.pointer_id == event.id {
+    @finished.extend(stroke.path)
+    @stroke = none
+  }
+}
+
+// Windows asks for a menu as the right button comes up, wherever a drag has taken the mouse by
+// then.
+pub fn Grip.has_caused(self, menu: PointerEvent) -> Bool {
+  @right_lifted_at is some(lifted) and menu.time_stamp - lifted < menu_ms
 }
 
 pub fn Grip.cancel(edit self, event: PointerEvent) {

@@ -26,6 +26,10 @@ pub fn turn_wheel(event: PointerEvent) {
   @hold.turn_wheel(event)
 }
 
+pub fn stop_own_menu(event: PointerEvent) {
+  if @hold.has_caused(event) { event.prevent_default() }
+}
+
 pub fn take_dabs(now: F64) -> List<Dab> {
   @hold.take_path(now).map(at => Dab { tool: @tool, at, strain: @strain_to_sow })
 }
