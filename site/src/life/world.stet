@@ -177,6 +177,10 @@ fn World.tick_slugs(edit self) {
     + @stalks.map(body => body.foot)
   for edit crawler in @slugs {
     invariant every strain: Strain { @head_count(strain) == (old self).head_count(strain) }
+    invariant every strain: Strain {
+      @slugs.sum(one => number_of(strain, one.crew.joined))
+        == (old @slugs).sum(one => number_of(strain, one.crew.joined))
+    }
 
     crawler.tick(edit @agar, @lamp, obstacles)
     if crawler.shed(edit @rng) is some(straggler) { @amoebas.push(straggler) }
@@ -201,6 +205,10 @@ fn plant(
       fated(stalks, strain, fate) == fated(old stalks, strain, fate) + added
         and book.total(strain, fate) == (old book).total(strain, fate) + added
     }
+  }
+
+  claim every strain: Strain {
+    book.of(strain).joined == (old book).of(strain).joined + number_of(strain, body.outcome.joined)
   }
 
   claim every strain: Strain {
