@@ -74,3 +74,20 @@ test "a slug fruits sooner beneath the lamp, and later if it's far off" {
   unlit = fruited_with(none).ticks
   expect fruited_with(Vec2.zero()).ticks < unlit < fruited_with(vec2(300, 0)).ticks
 }
+
+test "sowing and feeding flat out for 80 seconds leaves 14,000 amoebas, and some stragglers" {
+  set_time_limit(5m)
+  var target = opening.new(1), rng = random.new(1), most = 0
+  for _ in 0..80 * dish.ticks_per_second {
+    for tool in [Tool.feed, :sow, :sow, :sow, :sow, :sow] {
+      Dab { tool, strain: :cheat, at: dish.random_within(edit rng, 90) }.apply(edit target)
+    }
+
+    target.tick()
+    most = max(most, target.amoebas.size)
+  }
+
+  stragglers = Strain.all.sum(strain => target.ledger.of(strain).left)
+    + target.slugs.sum(crawler => crawler.crew.left.size)
+  expect 14_000 <= most <= 14_000 + stragglers
+}
