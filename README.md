@@ -58,15 +58,15 @@ It's proved that each fresh lawn adds exactly 15 of each strain. (life/world.ste
 
 While there are 14,000 loose amoebas or more, no spore hatches and no cell divides. A spore that has to wait stays asleep, under the usual limit of five minutes. A slug still leaves its stragglers, so they can take the count higher.
 
-It's proved that neither hatching nor dividing takes the count past 14,000, and that hatching leaves every amoeba that was there as it was. (life/world.stet) It's only tested that no other part of a crowded tick removes an amoeba or changes a strain, and that a waiting spore hatches once there's room.
+It's proved that neither hatching nor dividing takes the count past 14,000, and that hatching leaves every amoeba that was there as it was. (life/world.stet) It's only tested that a whole crowded tick keeps to that limit and removes or changes no living cell, and that cells do divide and hatch while there's room.
 
 ### Any stalk can be seen whole
 
-The page opens with the dish filling the picture. Show all, or zooming out by any means, pulls back far enough for the whole dish and the whole of any stalk, in a window of any shape. When it's zoomed in, dragging reaches those heads. That's only tested, on drawn stalks at the wall and drawn windows.
+The page opens with the dish filling the picture. Show all, or zooming out by any means, pulls back far enough for the whole dish and the whole of any stalk, in a window of any shape. When it's zoomed in, dragging reaches those heads. That's only tested, with random windows, and random stalks at the wall.
 
 ### Only tested
 
-- Both rules through whole ticks: life/audit.tests follows every cell of one generation, with and without the viewer's tools, and works out all of the signal on the agar from their pulses.
+- The first two rules through whole ticks: life/audit.tests follows every cell of one generation, with and without the viewer's tools, and works out all of the signal on the agar from their pulses.
 - Waves run one way, and keep turning when they're cut. Cells crawl toward pulses, and slugs toward the lamp.
 - Cheats prosper and then run short of stalks. That's tested on the first six minutes of the first three dishes.
 - The tools, by mouse, finger and keyboard, and in a paused dish. The right button, the zoom buttons, pinching, the wheel, the sliders and the refill switch, and which body the pointer is on.
@@ -75,7 +75,7 @@ The page opens with the dish filling the picture. Show all, or zooming out by an
 
 ### Checked at run time
 
-Neither rule rests on a check at run time. But the page isn't proved never to panic: indexes, such as a cell's seat, and sums are guarded as it runs, and the proofs are about calls that return.
+No rule rests on a check at run time. But the page isn't proved never to panic: indexes, such as a cell's seat, and sums are guarded as it runs, and the proofs are about calls that return.
 
 ## Where the brief was silent
 
@@ -89,6 +89,6 @@ Neither rule rests on a check at run time. But the page isn't proved never to pa
 
 ## The code
 
-It's all in site/src. rules/ has the proved rules, life/ the simulation, picture/ the shaders, and page/ the controls and the panel. Start with life/world.stet, which moves everything on the CPU 20 times a second, and picture/scene.stet, which draws it. app.stet joins the two.
+It's all in site/src, but for one script in test/. rules/ has the proved rules, life/ the simulation, picture/ the shaders, and page/ the controls and the panel. Start with life/world.stet, which moves everything on the CPU 20 times a second, and picture/scene.stet, which draws it. app.stet joins the two.
 
 The page uses Stet's look, icons, dialog, shortcuts, data table and gestures, and extra/zoomable's rules and buttons. It leaves out the `Zoomable` view, since a drag there moves the picture and here it uses a tool, and since the camera has to zoom for cells to stay sharp. It has no tooltips, because each button has a label and the tool's hint always shows. Stet has no part for charts, so they're plain SVG.
