@@ -48,9 +48,27 @@ These are proved:
 
 These proofs are about one tick of one cell. It's only tested that the world gives each cell one tick at a time, never swaps its relay for a fresh one, and spreads and wipes the signal as it should. The claims share the code's numbers, so tests fix the threshold, the lengths of a rest and a pulse, and how rare an unprompted call is.
 
+### A generation ends once all is still, and an experiment runs for a set number of them
+
+A generation ends when its lawn has grown, no amoeba, mound or slug is left, every stalk is spent, and no spore is in the air or on enough food to hatch. The next begins at once, with its lawn. While fresh food is switched off, none ends.
+
+An experiment starts from a clean dish with a growing lawn and exactly its founders, as scattered spores: 0 to 1,000 of each strain, and at least one in all. Its dish number, from 1 to 9,999, fixes the luck. It finishes when the last of its 1 to 30 generations ends, or sooner if one ends with no survivor and wild spores are off. Then no lawn comes, the dish stands still, and tools do nothing. The opening dish and New dish keep their wild spores, and never finish.
+
+### The record adds up
+
+For each generation and strain, the record has the willingness and the founders at the start, the fates from the slugs that fruited, and the survivors, which are its spores alive at the end. It also has how many stalks stood and buckled, and whether Feed, Starve, Lamp, Sow, a slider or the food switch touched the generation. A dish's generations, with the unfinished one, sum to its table of fates. Each generation's founders are the last one's survivors plus its wild spores.
+
+### An untouched run can be repeated
+
+The same setup and willingness give the same record, whatever the speed, pauses, zoom, frame rate or earlier runs. The opening dish is run 1, and each Start, Run again or New dish begins the next. Save downloads every generation that has ended since the page opened, in order of run, generation and strain.
+
+### With wild spores off, a strain that has died out stays out
+
+It never appears again unless it's sown.
+
 ### Strains differ in nothing but their willingness to serve, and how the dish starts or is sown
 
-When a generation is over, the dish gets fresh food and 15 wild spores of each strain, however many spores it already has. A switch turns both off. If the strains are equally willing, those spores draw their shares toward a third each, and chance moves them about. At 30% each, in the first six dishes, every share was between 23% and 45% after 15 minutes.
+When a generation is over, the dish gets fresh food and 15 wild spores of each strain, however many spores it already has. A switch turns both off, and an experiment can do without the spores. If the strains are equally willing, those spores draw their shares toward a third each, and chance moves them about. At 30% each, in the first six dishes, every share was between 23% and 45% after 15 minutes.
 
 It's proved that each fresh lawn adds exactly 15 of each strain. (life/world.stet) That nothing else favors a strain is only tested: one crowded generation is played with the strains in each other's parts, and ends just the same.
 
