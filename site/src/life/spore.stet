@@ -50,6 +50,11 @@ pub fn Spore.is_lost(self) -> Bool {
   not @will_survive or @flight_left < -longest_sleep
 }
 
+fn Spore.is_on_food(self, ground: Agar) -> Bool { ground.food.at(field.square_at(@at)) > 0.5 }
+
+// Whether it has landed where it can't hatch until more food comes.
+pub fn Spore.is_settled(self, ground: Agar) -> Bool { not @is_flying() and not @is_on_food(ground) }
+
 pub fn Spore.hatches(self, ground: Agar, edit rng: Rng) -> Bool {
-  not @is_flying() and ground.food.at(field.square_at(@at)) > 0.5 and rng.chance(hatching_chance)
+  not @is_flying() and @is_on_food(ground) and rng.chance(hatching_chance)
 }

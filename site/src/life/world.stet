@@ -359,6 +359,7 @@ fn World.is_quiet(self) -> Bool {
     and @mounds.is_empty()
     and @slugs.is_empty()
     and @stalks.all(body => body.is_spent())
+    and @spores.all(flier => flier.is_settled(@agar))
 }
 
 // Scatters spores over a circle. Those that miss the dish are lost.

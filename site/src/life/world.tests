@@ -197,6 +197,24 @@ test "a fresh lawn brings 15 wild spores of each strain, however many the viewer
   expect spores_by_strain(world) == [15, lying + 15, 15]
 }
 
+test "the next lawn waits for a spore that's in the air" {
+  var world = World(1)
+  world.spores.push(Spore { strain: :fair, at: vec2(5, 5), was: vec2(5, 5), flight_left: 50 })
+  run(edit world, 49)
+  expect world.refill is none
+  world.tick()
+  expect world.refill is not none
+}
+
+test "the next lawn waits for a spore that has enough food to hatch, and not for one on a crumb" {
+  (food, waits) = each((F32(0.5), false), (F32(0.51), true))
+  var world = World(1)
+  world.sow(:fair, 1, vec2(5.5, 5.5), 0)
+  world.agar.food.brush(vec2(5, 5), 3, (_, _) => food)
+  world.tick()
+  expect world.amoebas.is_empty() and (world.refill is none) == waits
+}
+
 test "if none will serve, all spores rot, and each lawn starts again from 15 of each strain" {
   set_time_limit(5m)
   var world = opening.new(2, willingness: strains.by_strain(_ => 0)), lawns = 0
