@@ -8,7 +8,7 @@ pub type Stage = grazing | pulsing | streaming | crawling | fruiting | dispersin
 
 pub type Census {
   pub readonly tick: Int = 0,
-  strains: ByStrain<Int> = by_strain(_ => 0),
+  pub readonly strains: ByStrain<Int> = by_strain(_ => 0),
   stages: [Int; 6] = [0; 6],
 }
 

@@ -41,6 +41,7 @@ pub fn new(seed: Int, willingness: ByStrain<Percent> = strains.usual_willingness
   start.agar.feed(last_food, last_food_reach + 4)
   for journey in journeys { add_pioneer(edit start, journey, edit rng) }
   for _ in 0..population { add_amoeba(edit start, edit rng) }
+  start.count_founders()
 
   // The signal needs a moment to build up behind the cells that are pulsing.
   for _ in 0..12 { start.tick() }

@@ -3,7 +3,8 @@ import random { Rng }
 import shading { Vec2 }
 import ../rules/fates { Cell, Fate, number_of }
 import ../rules/ledger { Ledger }
-import ../rules/strains { ByStrain, Percent, Strain }
+import ../rules/record { Record, wild_spores }
+import ../rules/strains { ByStrain, Percent, Strain, by_strain }
 import ./agar { Agar }
 import ./amoeba { Amoeba }
 import ./census { Census }
@@ -23,9 +24,6 @@ const most_amoebas = 14_000
 // With this many spores, no more can be sown.
 const most_spores = 10_000
 
-// This many of each strain drift in with a fresh lawn.
-const wild_spores = 15
-
 // No mound starts this near to another.
 const mound_spacing: F32 = 22
 
@@ -43,6 +41,7 @@ pub type World {
   pub readonly spores: List<Spore> = [],
   pub readonly dewdrops: List<Dew> = [],
   pub readonly ledger: Ledger = Ledger(),
+  pub readonly record: Record = Record(),
   pub readonly history: History = History(),
   pub readonly ticks: Int = 0,
   refill: Refill? = none,
@@ -67,6 +66,8 @@ pub type World {
   claim every strain: Strain {
     @ledger.of(strain).rotted == doomed(@withered, strain) + doomed(@stalks, strain)
   }
+  // The generations, with the unfinished one, sum to the ledger.
+  claim every strain: Strain { @record.sums_to(@ledger.of(strain), strain) }
   // No stalk goes before its time, or while it stands and still has a spore.
   claim every body in @withered { body.is_gone() and body.spores_to_come().is_empty() }
 
@@ -91,8 +92,11 @@ pub fn World.let_loose(edit self, take crawler: Slug) {
 
 pub fn World.raise(edit self, take body: Stalk) {
   @joined = proof_only(@joined + body.outcome.joined)
-  plant(body, @ticks, edit @stalks, edit @ledger, edit @history)
+  plant(body, @ticks, edit @stalks, edit @ledger, edit @record, edit @history)
 }
+
+// Takes all that's alive in a new dish as the founders of its first generation.
+pub fn World.count_founders(edit self) { @record.found(Census(self).strains, @willingness) }
 
 pub fn World.tick(edit self) {
   if @ticks % history.ticks_between_counts == 0 { @history.add_count(Census(self)) }
@@ -187,7 +191,8 @@ fn World.tick_slugs(edit self) {
   }
 
   if @slugs.find_where(crawler => crawler.is_ready()) is some(k) {
-    plant(Stalk(@slugs.remove(k), edit @rng), @ticks, edit @stalks, edit @ledger, edit @history)
+    body = Stalk(@slugs.remove(k), edit @rng)
+    plant(body, @ticks, edit @stalks, edit @ledger, edit @record, edit @history)
   }
 }
 
@@ -197,6 +202,7 @@ fn plant(
   tick: Int,
   edit stalks: List<Stalk>,
   edit book: Ledger,
+  edit generations: Record,
   edit past: History,
 ) {
   claim every strain: Strain {
@@ -218,6 +224,7 @@ fn plant(
   }
 
   book.record(body.outcome)
+  generations.add_fruiting(body.outcome)
   past.add_fruiting(tick, body.outcome)
   stalks.push(body)
 
@@ -334,6 +341,8 @@ fn World.tick_refill(edit self) {
     lawn.tick(edit @agar)
     if lawn.is_done() { @refill = none }
   } else if @refills_itself and @is_quiet() {
+    survivors = by_strain(strain => @spores.count(flier => flier.strain == strain))
+    @record.end_generation(survivors, @ticks, @willingness)
     @refill = Refill(edit @rng)
     for strain in Strain.all { @spores.append(wild(strain, edit @rng)) }
   }
