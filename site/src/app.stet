@@ -54,6 +54,7 @@ task play {
 
   // The world is kept on the CPU, so it outlives a GPU that's lost.
   var world = opening.new(controls.seed, willingness: controls.willingness)
+  world.refills_itself = controls.refills
   loop {
     if @has_gpu == true { await show(edit world, canvas) } else { await sleep(100ms) }
   }
@@ -81,8 +82,7 @@ fn show(edit world: World, canvas: HTMLCanvasElement) {
 
 // Runs the ticks that are due, and applies the viewer's tool. Returns whether anything changed.
 fn advance(edit world: World, ticks: Int, now: F64) -> Bool {
-  world.willingness = controls.willingness
-  world.refills_itself = controls.refills
+  world.set_controls(controls.willingness, controls.refills)
   for _ in 0..ticks { world.tick() }
   if ticks > 0 { hand.keep_dabbing() }
 

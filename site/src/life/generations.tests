@@ -84,3 +84,20 @@ test "a generation waits for its lawn to grow, even if its spores are wiped clea
 
   expect now.record.latest.began == 1 + 45 + 1
 }
+
+test "every tool but Move touches the generation that it's used in, and not the next" {
+  tool = each(Tool.all)
+  var now = World(1)
+  Dab { tool, strain: :fair, at: Vec2.zero() }.apply(edit now)
+  run_to_generation(edit now, 2)
+  expect now.record.generations().map(one => one.is_touched) == [tool != :move, false]
+}
+
+test "a slider or the food switch touches a generation, even if it's put back" {
+  (cheat, refills, is_touched) = each((2, true, false), (3, true, true), (2, false, true))
+  var now = World(1), moved = strains.usual_willingness
+  moved.of(:cheat) = cheat
+  now.set_controls(moved, refills)
+  now.set_controls(strains.usual_willingness, true)
+  expect now.record.latest.is_touched == is_touched
+}

@@ -98,6 +98,16 @@ pub fn World.raise(edit self, take body: Stalk) {
 // Takes all that's alive in a new dish as the founders of its first generation.
 pub fn World.count_founders(edit self) { @record.found(Census(self).strains, @willingness) }
 
+// Marks the generation as one that the viewer has had a hand in.
+pub fn World.touch(edit self) { @record.touch() }
+
+// Follows the sliders and the food switch.
+pub fn World.set_controls(edit self, willingness: ByStrain<Percent>, refills: Bool) {
+  if willingness != @willingness or refills != @refills_itself { @touch() }
+  @willingness = willingness
+  @refills_itself = refills
+}
+
 pub fn World.tick(edit self) {
   if @ticks % history.ticks_between_counts == 0 { @history.add_count(Census(self)) }
   @ticks += 1

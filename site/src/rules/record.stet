@@ -15,6 +15,7 @@ pub data Generation {
   fates: Ledger = Ledger(),
   stood: Int = 0,
   buckled: Int = 0,
+  is_touched: Bool = false,
   survivors: ByStrain<Int>? = none,
 }
 
@@ -57,6 +58,8 @@ pub fn Record.found(edit self, founders: ByStrain<Int>, willingness: ByStrain<Pe
   @latest.founders = founders
   @latest.willingness = willingness
 }
+
+pub fn Record.touch(edit self) { @latest.is_touched = true }
 
 pub fn Record.add_fruiting(edit self, outcome: Outcome) {
   @latest.fates.record(outcome)
