@@ -3,7 +3,7 @@ import random { Rng }
 import shading { Vec2 }
 import ../rules/fates { Cell, Fate, number_of }
 import ../rules/ledger { Ledger }
-import ../rules/record { Record, wild_spores }
+import ../rules/record { Plan, Record }
 import ../rules/strains { ByStrain, Percent, Strain, by_strain }
 import ./agar { Agar }
 import ./amoeba { Amoeba }
@@ -83,6 +83,21 @@ spec fn doomed(bodies: [Stalk], strain: Strain) -> Int {
 
 pub fn World.new(seed: Int) -> World { World { rng: random.new(seed) } }
 
+// A clean dish with a growing lawn, and these founders scattered over it as spores.
+pub fn World.founded(
+  seed: Int,
+  plan: Plan,
+  founders: ByStrain<Size>,
+  willingness: ByStrain<Percent>,
+) -> World {
+  var start = World { rng: random.new(seed), record: Record(plan: plan), willingness }
+  start.lay_lawn(founders)
+  start.count_founders()
+  start
+}
+
+pub fn World.is_finished(self) -> Bool { @record.ending() is not none }
+
 pub fn World.add(edit self, take cell: Amoeba) { @amoebas.push(cell) }
 
 pub fn World.let_loose(edit self, take crawler: Slug) {
@@ -109,6 +124,7 @@ pub fn World.set_controls(edit self, willingness: ByStrain<Percent>, refills: Bo
 }
 
 pub fn World.tick(edit self) {
+  if @is_finished() { return }
   if @ticks % history.ticks_between_counts == 0 { @history.add_count(Census(self)) }
   @ticks += 1
   @tick_amoebas()
@@ -338,13 +354,14 @@ fn World.tick_spores(edit self) {
   }
 }
 
-// When a generation is over, the dish gets a fresh lawn. A few wild spores of each strain come with
-// it, so that none is gone for good.
+// When a generation is over, the dish gets a fresh lawn, unless it has finished. A few wild spores
+// of each strain may come with it, so that none is gone for good.
 fn World.tick_refill(edit self) {
   // No strain is favored, and no lawn goes without, however many spores the dish already has.
   claim every strain: Strain {
     is_fresh = old @refill is none and @refill is not none
-    @single_cells(strain) == (old self).single_cells(strain) + (if is_fresh { 15 } else { 0 })
+    wild = if is_fresh and @record.plan.has_wild_spores { 15 } else { 0 }
+    @single_cells(strain) == (old self).single_cells(strain) + wild
   }
 
   if edit @refill is some(lawn) {
@@ -353,19 +370,23 @@ fn World.tick_refill(edit self) {
   } else if @refills_itself and @is_quiet() {
     survivors = by_strain(strain => @spores.count(flier => flier.strain == strain))
     @record.end_generation(survivors, @ticks, @willingness)
-    @refill = Refill(edit @rng)
-    for strain in Strain.all { @spores.append(wild(strain, edit @rng)) }
+    if not @is_finished() { @lay_lawn(by_strain(_ => @record.plan.wild_spores())) }
   }
 }
 
+fn World.lay_lawn(edit self, spores: ByStrain<Size>) {
+  @refill = Refill(edit @rng)
+  for strain in Strain.all { @spores.append(scattered(strain, spores.of(strain), edit @rng)) }
+}
+
 // They aren't sown, since the limit on sowing would leave out the strains that come last.
-fn wild(strain: Strain, edit rng: Rng) -> List<Spore> {
+fn scattered(strain: Strain, count: Size, edit rng: Rng) -> List<Spore> {
   claim every other: Strain {
-    result.count(flier => flier.strain == other) == (if other == strain { wild_spores } else { 0 })
+    result.count(flier => flier.strain == other) == (if other == strain { count } else { 0 })
   }
 
   var fliers = List<Spore>()
-  for _ in 0..wild_spores {
+  for _ in 0..count {
     at = dish.random_within(edit rng, dish.radius - 10)
     fliers.push(Spore { strain, at, was: at })
   }

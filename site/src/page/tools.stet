@@ -16,6 +16,7 @@ pub table Tool | label: Str | reach: F32 | hint: Str {
 pub data Dab { tool: Tool, at: Vec2, strain: Strain }
 
 pub fn Dab.apply(self, edit target: World) {
+  if target.is_finished() { return }
   if @tool != :move { target.touch() }
   match @tool {
     :feed => target.agar.feed(@at, @tool.reach)

@@ -4,7 +4,17 @@ import ./ledger { Fates, Ledger }
 import ./strains { ByStrain, Percent, Strain, by_strain }
 
 // This many of each strain drift in with a fresh lawn.
-pub const wild_spores = 15
+const wild_spores = 15
+
+pub type Generations = Int where 1 <= it <= 30, "Enter a whole number from 1 to 30."
+
+// A dish with no set number of `generations` goes on for as long as it has life or wild spores.
+pub data Plan { generations: Generations? = none, has_wild_spores: Bool = true }
+
+// How many of each strain come with each lawn after the first.
+pub fn Plan.wild_spores(self) -> Size { if @has_wild_spores { wild_spores } else { 0 } }
+
+pub type Ending = completed | died_out
 
 // `willingness` and `founders` are as they were at the tick when it `began`. It has no `survivors`
 // until it has ended.
@@ -19,24 +29,33 @@ pub data Generation {
   survivors: ByStrain<Int>? = none,
 }
 
+// The `latest` generation is unfinished, until the dish has finished.
 pub type Record {
+  pub readonly plan: Plan,
   pub readonly earlier: List<Generation> = [],
   pub readonly latest: Generation = Generation {},
 }
   // Each generation's founders are the last one's survivors plus its wild spores.
-  claim every k in 1..@earlier.size { follows(@earlier[k], @earlier[k - 1], 15) }
-  claim if @earlier.last() is some(last) { follows(@latest, last, 15) }
+  claim every k in 1..@earlier.size { follows(@earlier[k], @earlier[k - 1], @plan) }
+  claim if @earlier.last() is some(last) { follows(@latest, last, @plan) }
 
-spec fn follows(next: Generation, last: Generation, wild: Int) -> Bool {
+spec fn follows(next: Generation, last: Generation, plan: Plan) -> Bool {
+  wild = if plan.has_wild_spores { 15 } else { 0 }
   last.survivors is some(survivors)
     and (every strain: Strain { next.founders.of(strain) == survivors.of(strain) + wild })
 }
 
-pub fn Record.new() -> Record { Record {} }
+pub fn Record.new(plan: Plan = Plan {}) -> Record { Record { plan } }
 
 // The number of the latest generation.
 pub fn Record.number(self) -> Int { @earlier.size + 1 }
 pub fn Record.generations(self) -> List<Generation> { @earlier + [@latest] }
+
+// Why the dish has finished, if it has.
+pub fn Record.ending(self) -> Ending? {
+  if @latest.survivors is none { return none }
+  if @plan.generations == @number() { :completed } else { :died_out }
+}
 
 // Whether a strain's fates in every generation add up to these.
 pub spec fn Record.sums_to(self, all: Fates, strain: Strain) -> Bool {
@@ -59,14 +78,17 @@ pub fn Record.found(edit self, founders: ByStrain<Int>, willingness: ByStrain<Pe
   @latest.willingness = willingness
 }
 
-pub fn Record.touch(edit self) { @latest.is_touched = true }
+pub fn Record.touch(edit self) {
+  if @ending() is none { @latest.is_touched = true }
+}
 
 pub fn Record.add_fruiting(edit self, outcome: Outcome) {
   @latest.fates.record(outcome)
   if outcome.can_stand() { @latest.stood += 1 } else { @latest.buckled += 1 }
 }
 
-// Ends the latest generation, and begins the next at this tick and with this willingness.
+// Ends the latest generation. Unless that finishes the dish, the next begins at this tick and with
+// this willingness.
 pub fn Record.end_generation(
   edit self,
   survivors: ByStrain<Int>,
@@ -74,6 +96,7 @@ pub fn Record.end_generation(
   willingness: ByStrain<Percent>,
 ) {
   @latest.survivors = survivors
-  founders = by_strain(strain => survivors.of(strain) + wild_spores)
+  founders = by_strain(strain => survivors.of(strain) + @plan.wild_spores())
+  if @plan.generations == @number() or founders.values.all(count => count == 0) { return }
   @earlier.push(replace(edit @latest, Generation { began: tick, willingness, founders }))
 }

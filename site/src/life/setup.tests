@@ -1,0 +1,114 @@
+import shading { Vec2 }
+import ../page/tools { Dab, Tool }
+import ../rules/ledger { Fates }
+import ../rules/record { Ending, Generation }
+import ../rules/strains { Strain, by_strain }
+import ./census { Census }
+import ./dish
+
+fn started(
+  founders: [Founders; 3],
+  generations: Generations,
+  wild: Bool = false,
+  number: DishNumber = 1,
+) -> World {
+  design = Experiment {
+    founders: ByStrain { values: founders },
+    dish: number,
+    generations,
+    has_wild_spores: wild,
+  }
+
+  Setup.experiment(design).start(strains.usual_willingness)
+}
+
+fn finished(take now: World) -> World {
+  while not now.is_finished() { now.tick() }
+  now
+}
+
+fn survivors_of(one: Generation) -> ByStrain<Int> { one.survivors else panic("it has ended") }
+
+test "an experiment starts with a growing lawn, and just its founders, scattered as spores" {
+  founders = each([Founders(1000), 1000, 1000], [Founders(270), 0, 30])
+  var now = started(founders, 5, wild: true)
+  expect now.record.latest.founders.values == founders.map(count => Int(count))
+  expect Census(now).strains == now.record.latest.founders
+    and Census(now).share_at(:dispersing) == 1
+  expect now.spores.all(flier => dish.has(flier.at) and not flier.is_flying())
+  for (right, down) in [(true, true), (true, false), (false, true), (false, false)] {
+    quarter = now.spores.count(flier => (flier.at.x > 0, flier.at.y > 0) == (right, down))
+    expect quarter * 6 > now.spores.size
+  }
+
+  expect now.agar.food.amounts.all(amount => amount == 0)
+  for _ in 0..20 { now.tick() }
+  expect now.agar.food.amounts.count(amount => amount == 1) > 1000
+}
+
+test "the dish number fixes the luck" {
+  places =
+    [1, 1, 2].map(number => started([5, 5, 5], 1, number: number).spores.map(flier => flier.at))
+  expect places[0] == places[1] and places[0] != places[2]
+}
+
+test "a few cheats invade the generous, and then stalks buckle" {
+  set_time_limit(5m)
+  last = finished(started([270, 0, 30], 4))
+  generations = last.record.generations()
+  expect last.record.ending() == :completed and generations.size == 4
+  expect generations[0].founders.values == [270, 0, 30]
+  for one in generations {
+    expect one.founders.of(:fair) == 0 and survivors_of(one).of(:fair) == 0
+    expect one.fates.of(:fair) == Fates {}
+  }
+
+  shares =
+    generations.map(one => F64(survivors_of(one).of(:cheat)) / F64(survivors_of(one).values.sum()))
+  expect 0.1 < shares[0] < shares[1] < shares[2] and shares[2] > 0.5
+  expect generations[3].buckled > generations[0].buckled
+}
+
+test "cheats alone build no stalk and die out, and then nothing changes the dish" {
+  set_time_limit(5m)
+  last = finished(started([0, 0, 300], 10))
+  expect last.record.ending() == :died_out and last.record.number() <= 3
+  for one in last.record.generations() {
+    expect one.stood == 0 and one.fates.of(:cheat).rotted == one.fates.of(:cheat).spores > 0
+  }
+
+  var later = copy last
+  for tool in Tool.all {
+    Dab { tool, strain: :fair, at: Vec2.zero() }.apply(edit later)
+  }
+
+  for _ in 0..60 * dish.ticks_per_second { later.tick() }
+  later.set_controls(by_strain(_ => 50), false)
+  expect later.record == last.record and later.ticks == last.ticks and later.lamp == last.lamp
+  expect later.agar == last.agar and later.spores.is_empty()
+}
+
+test "wild spores come with each lawn after the first, so cheats alone don't die out" {
+  set_time_limit(5m)
+  last = finished(started([0, 0, 300], 2, wild: true))
+  expect last.record.generations().map(one => one.founders.values) == [[0, 0, 300], [15, 15, 15]]
+
+  // No lawn comes after the last generation, and so no wild spores do.
+  expect last.record.ending() == :completed
+  expect Census(last).strains == survivors_of(last.record.latest)
+}
+
+test "an experiment whose last generation leaves no survivor has still run its course" {
+  set_time_limit(5m)
+  last = finished(started([0, 0, 300], 1))
+  expect survivors_of(last.record.latest).values == [0, 0, 0] and last.record.ending() == :completed
+}
+
+test "one spore fills the dish, and its generation ends once its own spores have landed" {
+  set_time_limit(5m)
+  last = finished(started([1, 0, 0], 1))
+  only = last.record.latest
+  expect 100 < last.ticks / dish.ticks_per_second < 140
+  expect only.stood > 10 and survivors_of(only).of(:generous) == last.spores.size > 1000
+  expect not last.spores.any(flier => flier.is_flying())
+}
