@@ -22,6 +22,9 @@ main { display: grid; grid-template-columns: auto minmax(0, 1fr) auto; height: 1
 .specimen { position: absolute; left: 1rem; top: 1rem; max-width: 16rem; margin: 0; padding: 0.5rem 0.75rem; border: 1px solid var(--line); border-radius: 8px; color: #aebbd0; background: #080b12d9; pointer-events: none; }
 .specimen strong { display: block; color: #f5ecd7; }
 
+.progress { position: absolute; right: 1rem; top: 1rem; display: grid; justify-items: end; color: #aebbd0; text-shadow: 0 0 4px black, 0 0 8px black; pointer-events: none; }
+.progress strong { color: #f5ecd7; }
+
 .hint { position: absolute; left: 1rem; bottom: 1rem; pointer-events: none; }
 .hint p { max-width: 12rem; margin: 0.5rem 0 0; color: #aebbd0; text-shadow: 0 0 4px black, 0 0 8px black; }
 canvas:not(:focus-visible) ~ .hint .by-keys { display: none; }
@@ -29,7 +32,7 @@ canvas:not(:focus-visible) ~ .hint .by-keys { display: none; }
 
 .toolbar { display: flex; flex-direction: column; justify-content: space-between; padding: 0.5rem; overflow: auto; border-right: 1px solid var(--line); }
 .toolbar > div { display: flex; flex-direction: column; gap: 2px; }
-.toolbar button { flex-direction: column; gap: 0.2rem; height: auto; min-width: 3.75rem; padding: 0.55rem 0; font-size: 0.75rem; }
+.toolbar button { flex-direction: column; gap: 0.2rem; height: auto; width: 3.75rem; padding: 0.55rem 0; font-size: 0.75rem; }
 .toolbar button svg { width: 1.25rem; height: 1.25rem; }
 .toolbar button[aria-pressed=true] { color: #ffe2a8; background: #ffc8451f; }
 
@@ -71,11 +74,15 @@ canvas:not(:focus-visible) ~ .hint .by-keys { display: none; }
 .guide h2 { outline: none; }
 .guide dl.shortcuts { display: block; columns: 2; column-gap: 2rem; }
 
+.bench { width: 28rem; background: #0e1522; }
+.bench .fields { display: grid; grid-auto-flow: column; grid-auto-columns: minmax(0, 1fr); align-items: start; gap: 0.75rem; }
+
 @media (max-width: 900px) {
   main { display: flex; flex-direction: column; height: auto; }
   .stage { order: -1; height: min(100vw + 5rem, 75dvh); }
   .hint { left: 0.75rem; top: 0.4rem; bottom: auto; }
-  .specimen { left: 0.5rem; top: auto; bottom: 0.5rem; }
+  .specimen { left: 0.5rem; top: auto; bottom: 3rem; }
+  .progress { inset: auto auto 0.4rem 0.75rem; justify-items: start; font-size: 0.8rem; }
   .hint p { max-width: none; margin-top: 0.2rem; font-size: 0.8rem; }
   .notebook { width: auto; border-left: 0; }
   .toolbar { border-right: 0; border-block: 1px solid var(--line); }

@@ -8,14 +8,15 @@ import ./life/agar { Agar }
 import ./life/amoeba { Amoeba }
 import ./life/dish
 import ./life/mound { Mound }
-import ./life/opening
 import ./life/world { World }
 import ./page/aim
+import ./page/bench
 import ./page/controls
 import ./page/guide
 import ./page/hand
 import ./page/notebook
 import ./page/pace { Pace }
+import ./page/progress
 import ./page/readings
 import ./page/toolbar
 import ./page/viewport { Viewport }
@@ -50,11 +51,11 @@ task find_gpu {
 
 task play {
   run while @gpus_found > 0 and @screen is some(canvas)
-  restart on controls.seed
+  restart on controls.this_run
 
   // The world is kept on the CPU, so it outlives a GPU that's lost.
-  var world = opening.new(controls.seed, willingness: controls.willingness)
-  world.refills_itself = controls.refills
+  var world = controls.this_run.start(controls.willingness)
+  readings.begin(controls.this_run, world)
   loop {
     if @has_gpu == true { await show(edit world, canvas) } else { await sleep(100ms) }
   }
@@ -62,7 +63,6 @@ task play {
 
 // Moves the world on and draws it, for as long as this GPU lasts.
 fn show(edit world: World, canvas: HTMLCanvasElement) {
-  readings.read_from(world)
   this_gpu = @gpus_found
   var shown = Scene(world), clock = Pace()
   var last_frame = await Window.next_frame()
@@ -121,6 +121,7 @@ view Page() {
     <toolbar.Toolbar/>
     <Stage/>
     <notebook.Notebook/>
+    if controls.shows_form { <bench.Form/> }
     if controls.shows_guide { <guide.Guide/> }
   </main>
 }
@@ -154,6 +155,7 @@ view Stage() {
     if readings.pointed_at is some(found) {
       <p class="specimen"><strong>{found.title}</strong>{found.detail}</p>
     }
+    <progress.Progress/>
     <toolbar.Hint/>
     <buttons.Buttons
       can_zoom_in={hand.magnification.scale < viewport.closest}

@@ -1,6 +1,7 @@
 import shading { Vec2, direction, vec2 }
 import test_tabs { css, open_tab, wait }
 import ./life/census { Census }
+import ./life/opening
 import ./looking {
   color_at, is_flesh, is_lawn, open_dish, places_with, strain_of, stroke, typical_blue,
 }

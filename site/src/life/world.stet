@@ -376,7 +376,9 @@ fn World.tick_refill(edit self) {
 
 fn World.lay_lawn(edit self, spores: ByStrain<Size>) {
   @refill = Refill(edit @rng)
-  for strain in Strain.all { @spores.append(scattered(strain, spores.of(strain), edit @rng)) }
+  for strain in Strain.all {
+    @spores.append(scattered(strain, spores.of(strain), edit @rng))
+  }
 }
 
 // They aren't sown, since the limit on sowing would leave out the strains that come last.

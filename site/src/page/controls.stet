@@ -1,24 +1,51 @@
 // How the viewer has set the experiment up, and the commands that change it.
 import widgets/shortcuts { Command }
+import ../life/setup { Experiment, Setup }
 import ../rules/strains { Percent, Strain }
 import ./hand
+import ./run { Run }
 import ./tools { Tool }
 
 pub var is_paused = false
 pub var is_fast = false
 pub var shows_guide = false
+pub var shows_form = false
 pub var refills = true
 pub var willingness = strains.usual_willingness
 
-// Everyone gets the same dishes in the same order, so an experiment can be repeated.
-pub var seed = 1
+// The form's sliders follow the notebook's, but reach no dish until Start. So setting up the next
+// experiment doesn't touch the one that's running.
+pub var planned_willingness = strains.usual_willingness
+
+pub var this_run = Run {}
+
+// Everyone gets the same dishes from New dish, in the same order.
+var opening_dishes = 1
 
 pub live speed = if @is_paused { 0.0 } else if @is_fast { 3.0 } else { 1.0 }
 
 pub fn set_refills(is_on: Bool) { @refills = is_on }
-pub fn set_willingness(strain: Strain, percent: Percent) { @willingness.of(strain) = percent }
 
-pub type Action = pick(Tool) | pause | hurry | start_over | guide
+pub fn set_willingness(strain: Strain, percent: Percent) {
+  @willingness.of(strain) = percent
+  plan_willingness(strain, percent)
+}
+
+pub fn plan_willingness(strain: Strain, percent: Percent) {
+  @planned_willingness.of(strain) = percent
+}
+
+pub fn start(design: Experiment) {
+  @willingness = @planned_willingness
+  (@shows_form, @is_paused, @refills) = (false, false, true)
+  begin_run(:experiment(design))
+}
+
+fn begin_run(next: Setup) {
+  @this_run = Run { number: @this_run.number + 1, setup: next, refills: @refills }
+}
+
+pub type Action = pick(Tool) | pause | hurry | start_over | set_up | guide
 
 pub const commands: List<Command<Action>> = [
   Command { id: :pick(:feed), label: "Feed", keys: "1" },
@@ -36,7 +63,11 @@ pub fn perform(wanted: Action) {
     :pick(tool) => hand.pick(tool)
     :pause => @is_paused = not @is_paused
     :hurry => @is_fast = not @is_fast
-    :start_over => @seed += 1
+    :start_over => {
+      @opening_dishes += 1
+      begin_run(:opening(@opening_dishes))
+    }
+    :set_up => @shows_form = not @shows_form
     :guide => @shows_guide = not @shows_guide
   }
 }

@@ -7,6 +7,7 @@ import ../rules/strains { Strain }
 import ./chart
 import ./controls
 import ./readings
+import ./slider { Slider }
 
 pub view Notebook() {
   <aside class="notebook">
@@ -77,18 +78,11 @@ view Willingness() {
   <section>
     <h2>"Willingness to serve"</h2>
     for strain in Strain.all {
-      <label class="slider strain-{strain.name}">
-        <span>{strain.label}</span>
-        <input
-          type="range"
-          min="0"
-          max="100"
-          aria-label="{strain.label} willingness"
-          value={controls.willingness.of(strain)}
-          on.input={controls.set_willingness(strain, value)}
-        />
-        <span class="percent">"{controls.willingness.of(strain)}%"</span>
-      </label>
+      <Slider
+        strain={strain}
+        percent={controls.willingness.of(strain)}
+        on.slide={controls.set_willingness(strain, value)}
+      />
     }
   </section>
 }
@@ -119,7 +113,7 @@ view FateTable() {
   ]
   live rows = data_table.table(Strain.all.map(row_for), row => row.strain.name, @columns)
 
-  <section>
+  <section class="fates">
     <h2>"Fates in the slugs that have fruited"</h2>
     <data_table.Table table={@rows} label="Fates by strain" cards={false}>
       view cell(row, field) {

@@ -4,20 +4,30 @@ import ../life/census { Census }
 import ../life/history { History }
 import ../life/world { World }
 import ../rules/ledger { Ledger }
+import ../rules/record { Record }
 import ./controls
 import ./hand
+import ./run { Run }
 import ./specimen { Specimen }
 
 const ticks_between_readings = 10
 
+pub var shown_run = Run {}
 pub var living = Census.empty()
 pub var fates = Ledger()
+pub var generations = Record()
 pub var past = History()
 pub var pointed_at: Specimen? = none
 
-pub fn read_from(source: World) {
+pub fn begin(fresh: Run, source: World) {
+  @shown_run = fresh
+  read_from(source)
+}
+
+fn read_from(source: World) {
   @living = Census(source)
   @fates = source.ledger
+  @generations = source.record
   @past = source.history
 }
 

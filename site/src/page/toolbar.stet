@@ -33,6 +33,9 @@ pub view Toolbar() {
       <button class="ghost" on.click={controls.perform(:start_over)}>
         <Icon name={icons.rotate_ccw}/>"New dish"
       </button>
+      <button class="ghost" on.click={controls.perform(:set_up)}>
+        <Icon name={icons.flask_conical}/>"Experiment"
+      </button>
       <button class="ghost" on.click={controls.perform(:guide)}>
         <Icon name={icons.book_open}/>"Guide"
       </button>

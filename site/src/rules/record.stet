@@ -12,7 +12,9 @@ pub type Generations = Int where 1 <= it <= 30, "Enter a whole number from 1 to 
 pub data Plan { generations: Generations? = none, has_wild_spores: Bool = true }
 
 // How many of each strain come with each lawn after the first.
-pub fn Plan.wild_spores(self) -> Size { if @has_wild_spores { wild_spores } else { 0 } }
+pub fn Plan.wild_spores(self) -> Size {
+  if @has_wild_spores { wild_spores } else { 0 }
+}
 
 pub type Ending = completed | died_out
 

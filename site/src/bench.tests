@@ -1,0 +1,92 @@
+import test_tabs { BrowserTab, css, open_tab, wait }
+import ./student { field, open_bench, progress, start }
+
+with test_tabs
+
+const wild = "Wild spores come with each lawn after the first"
+const food = "Add fresh food after each generation"
+
+fn entries(tab: BrowserTab) -> List<Text> {
+  ["generous", "fair", "cheat", "dish", "generations"].map(name => tab.value(field(name)))
+}
+
+test "the form opens with its usual values, and remembers others whether or not it starts" {
+  tab = open_tab("/")
+  tab.click("Experiment")
+  expect entries(tab) == ["100", "100", "100", "1", "5"] and not tab.is_checked(wild)
+  expect tab.texts(css(".bench .percent")) == ["65%", "40%", "2%"]
+
+  tab.type(field("fair"), "2.5")
+  tab.type(css(".bench .strain-cheat input"), "9")
+  tab.click(wild)
+  tab.click("Cancel")
+  tab.click("Experiment")
+  expect entries(tab) == ["100", "2.5", "100", "1", "5"] and tab.is_checked(wild)
+  expect tab.texts(css(".bench .percent")) == ["65%", "40%", "9%"]
+
+  tab.click("Cancel")
+  start(tab, ["7", "8", "9"], "30", dish: "9999")
+  tab.click("Experiment")
+  expect entries(tab) == ["7", "8", "9", "9999", "30"] and tab.is_checked(wild)
+}
+
+test "the form's sliders follow the notebook's, and only reach the dish at Start" {
+  tab = open_tab("/")
+  tab.type("Fair willingness", "50")
+  tab.click("Experiment")
+  tab.type(css(".bench .strain-cheat input"), "9")
+  expect tab.texts(css(".bench .percent")) == ["65%", "50%", "9%"]
+
+  tab.press("escape")
+  expect tab.texts(css(".percent")) == ["65%", "50%", "2%"]
+  start(tab, ["1", "1", "1"], "1")
+  expect tab.texts(css(".percent")) == ["65%", "50%", "9%"]
+}
+
+test "a bad number is explained beside its field, and the dish that was running goes on" {
+  set_time_limit(8m)
+  tab = open_bench()
+  tab.click("Experiment")
+  for (name, typed, why) in [
+    ("cheat", "1,001", "Enter a whole number from 0 to 1,000."),
+    ("generous", "-1", "Enter a whole number from 0 to 1,000."),
+    ("fair", "2.5", "Enter a whole number."),
+    ("generous", "", "This is required."),
+    ("dish", "0", "Enter a whole number from 1 to 9,999."),
+    ("dish", "10000", "Enter a whole number from 1 to 9,999."),
+    ("generations", "0", "Enter a whole number from 1 to 30."),
+    ("generations", "31", "Enter a whole number from 1 to 30."),
+  ] {
+    tab.type(field(name), typed)
+    tab.click("Start")
+    expect tab.texts(css(".field-error")) == [why] and tab.is_focused(field(name))
+    expect tab.texts(css("label:has([name={name}]) + .field-error")) == [why]
+    tab.type(field(name), "1")
+  }
+
+  for name in ["generous", "fair", "cheat"] { tab.type(field(name), "0") }
+  tab.click("Start")
+  expect tab.texts(css("[name=founders] .field-error"))
+    == ["There has to be at least one founder in all."]
+
+  tab.click("Cancel")
+  wait(300ms)
+  expect progress(tab) == ["Generation 1", "Run 1, dish 1"]
+  expect tab.texts(css(".fates tbody tr"))[0] == "Generous 224 138 86 (0) 0"
+}
+
+test "Start gives a clean dish, unpaused and with fresh food on, and New dish counts its own" {
+  set_time_limit(8m)
+  tab = open_bench()
+  tab.click("Pause")
+  tab.click(food)
+  start(tab, ["1,000", "1000", "1000"], "4", dish: "57")
+  expect progress(tab) == ["Generation 1 of 4", "Run 2, dish 57"]
+  expect tab.attribute("Pause", "aria-pressed") == "false" and tab.is_checked(food)
+  expect tab.texts(css(".shares li")) == ["Generous 33%", "Fair 33%", "Cheat 33%"]
+  expect tab.texts(css(".fates tbody tr"))[0] == "Generous 0 0 0 (0) 0"
+
+  tab.click("New dish")
+  wait(300ms)
+  expect progress(tab) == ["Generation 1", "Run 3, dish 2"]
+}

@@ -1,0 +1,29 @@
+// Helpers for tests that run experiments through the page.
+import test_tabs { BrowserTab, css, open_blank_tab, wait }
+import ./rules/strains { Strain }
+
+// Opens the page with a GPU that draws nothing, since drawing is slow in a test.
+pub fn open_bench(frames_a_second: Int = 7) -> BrowserTab {
+  tab = open_blank_tab()
+  tab.add_gpu()
+  tab.set_gpu_drawing(false)
+  tab.resize(1280, 720)
+  tab.set_frame_rate(frames_a_second)
+  tab.visit("/")
+  wait(300ms)
+  tab
+}
+
+pub fn field(name: Str) -> Text { css("[name={name}]") }
+
+// Fills in the form and presses Start.
+pub fn start(tab: BrowserTab, founders: [Str], generations: Str, dish: Str = "1") {
+  tab.click("Experiment")
+  for k, strain in Strain.all { tab.type(field(strain.name), founders[k]) }
+  tab.type(field("dish"), dish)
+  tab.type(field("generations"), generations)
+  tab.click("Start")
+  wait(300ms)
+}
+
+pub fn progress(tab: BrowserTab) -> List<Text> { tab.texts(css(".progress :is(strong, span)")) }
