@@ -24,6 +24,7 @@ main { display: grid; grid-template-columns: auto minmax(0, 1fr) auto; height: 1
 
 .progress { position: absolute; right: 1rem; top: 1rem; display: grid; justify-items: end; color: #aebbd0; text-shadow: 0 0 4px black, 0 0 8px black; pointer-events: none; }
 .progress strong { color: #f5ecd7; }
+.progress button { pointer-events: auto; }
 
 .hint { position: absolute; left: 1rem; bottom: 1rem; pointer-events: none; }
 .hint p { max-width: 12rem; margin: 0.5rem 0 0; color: #aebbd0; text-shadow: 0 0 4px black, 0 0 8px black; }
@@ -66,8 +67,19 @@ canvas:not(:focus-visible) ~ .hint .by-keys { display: none; }
 /* Six columns have to fit a phone, even once the counts are in the millions. */
 .notebook table :is(th, td) { height: auto; padding: 0.25rem 0.2rem; font-size: 0.75rem; background: none; }
 .notebook th { vertical-align: bottom; }
-.notebook th:nth-child(5) { white-space: normal; }
+.fates th:nth-child(5) { white-space: normal; }
 .notebook .footnote { font-size: 0.8rem; }
+
+/* The record has nine, so their names stand on end. */
+.record { outline: none; }
+.record .data-table { max-height: 70dvh; margin-inline: -0.6rem; }
+.record table :is(th, td) { padding-inline: 0.15rem; font-size: 0.7rem; }
+.record table th { background: var(--ink); }
+.record th:not(:first-child) > * { display: inline-block; writing-mode: vertical-rl; rotate: 180deg; }
+.record .generation td { padding-top: 0.6rem; white-space: normal; color: #aebbd0; }
+.record .generation strong { color: #f5ecd7; }
+.record .unfinished strong { color: #6fb1ff; }
+.record .generation em { color: #ffe2a8; }
 
 .guide { width: 38rem; background: #0e1522; }
 .guide p:not(.muted) { color: inherit; }

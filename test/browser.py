@@ -72,8 +72,11 @@ def table_fits_after_hours(tab, address):
     for width, height in [(360, 740), (1280, 720)]:
         tab.visit(address, width, height)
         tab.run("""
-            for (const row of document.querySelectorAll('tbody tr'))
+            for (const row of document.querySelectorAll('.fates tbody tr'))
               ['2888888', '888888', '1888888', '(1888888)', '88888']
+                .forEach((count, k) => row.cells[k + 1].textContent = count)
+            for (const row of document.querySelectorAll('.record tbody tr:not(.generation)'))
+              ['100%', '8888', '18888', '18888', '18888', '(18888)', '888', '8888']
                 .forEach((count, k) => row.cells[k + 1].textContent = count)
         """)
         spilling = tab.run("""

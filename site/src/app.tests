@@ -57,7 +57,7 @@ test "mounds, slugs, trails, stalks and spores are drawn where they are" {
 
   (slimy, bare) = (places_with(world.agar.slime, 0.25, 1), places_with(world.agar.slime, 0, 0))
   expect typical_blue(tab, slimy) > typical_blue(tab, bare) + 8
-  expect tab.texts(css("td:last-child"))
+  expect tab.texts(css(".fates td:last-child"))
     == Strain.all.map(strain => "{world.ledger.of(strain).left}")
 }
 
@@ -209,7 +209,7 @@ test "the notebook names the stage of life, and gives each strain's fates" {
     expected.append(["{strain.label}", "{stalk + spores}", "{stalk}", "{spores}", "(0)", "0"])
   }
 
-  expect tab.texts(css("tbody td")) == expected
+  expect tab.texts(css(".fates tbody td")) == expected
 }
 
 test "if too few will serve, the stalks of a new dish buckle, and the chart says so" {
@@ -483,7 +483,7 @@ test "the sliders reach the dish that's running, and its next mound has their wi
 
 test "the first dish opens with two stalks that stood, so nothing has rotted" {
   set_time_limit(8m)
-  expect open_dish().texts(css("table tr")) == [
+  expect open_dish().texts(css(".fates tr")) == [
     "Strain Joined = Stalk + Spores (of which Rotted) + Trail",
     "Generous 224 138 86 (0) 0",
     "Fair 412 182 230 (0) 0",
@@ -502,7 +502,7 @@ test "if none will serve, every spore is counted as rotted, in a table that fits
 
   for row in 1..=3 {
     [_, _, stalk, spores, rotted, _] =
-      tab.texts(css("tbody tr:nth-child({row}) td")) else panic("a row has six cells")
+      tab.texts(css(".fates tbody tr:nth-child({row}) td")) else panic("a row has six cells")
     expect stalk == "0" and spores != "0" and rotted == "({spores})"
   }
 

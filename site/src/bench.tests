@@ -1,5 +1,5 @@
 import test_tabs { BrowserTab, css, open_tab, wait }
-import ./student { field, open_bench, progress, start }
+import ./student { field, headings, open_bench, progress, rows, start }
 
 with test_tabs
 
@@ -64,6 +64,7 @@ test "a bad number is explained beside its field, and the dish that was running 
     tab.type(field(name), "1")
   }
 
+  tab.type(css(".bench .strain-cheat input"), "9")
   for name in ["generous", "fair", "cheat"] { tab.type(field(name), "0") }
   tab.click("Start")
   expect tab.texts(css("[name=founders] .field-error"))
@@ -72,7 +73,7 @@ test "a bad number is explained beside its field, and the dish that was running 
   tab.click("Cancel")
   wait(300ms)
   expect progress(tab) == ["Generation 1", "Run 1, dish 1"]
-  expect tab.texts(css(".fates tbody tr"))[0] == "Generous 224 138 86 (0) 0"
+  expect headings(tab) == ["Generation 1, unfinished: 2 stood, 0 buckled, untouched"]
 }
 
 test "Start gives a clean dish, unpaused and with fresh food on, and New dish counts its own" {
@@ -83,7 +84,12 @@ test "Start gives a clean dish, unpaused and with fresh food on, and New dish co
   start(tab, ["1,000", "1000", "1000"], "4", dish: "57")
   expect progress(tab) == ["Generation 1 of 4", "Run 2, dish 57"]
   expect tab.attribute("Pause", "aria-pressed") == "false" and tab.is_checked(food)
-  expect tab.texts(css(".shares li")) == ["Generous 33%", "Fair 33%", "Cheat 33%"]
+  expect headings(tab) == ["Generation 1, unfinished: 0 stood, 0 buckled, untouched"]
+  expect rows(tab) == [
+    "Generous 65% 1000 0 0 0 (0) 0 …",
+    "Fair 40% 1000 0 0 0 (0) 0 …",
+    "Cheat 2% 1000 0 0 0 (0) 0 …",
+  ]
   expect tab.texts(css(".fates tbody tr"))[0] == "Generous 0 0 0 (0) 0"
 
   tab.click("New dish")

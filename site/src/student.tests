@@ -27,3 +27,21 @@ pub fn start(tab: BrowserTab, founders: [Str], generations: Str, dish: Str = "1"
 }
 
 pub fn progress(tab: BrowserTab) -> List<Text> { tab.texts(css(".progress :is(strong, span)")) }
+
+// Lets the dish run until the words over it are these.
+pub fn wait_for(tab: BrowserTab, words: Str) {
+  for _ in 0..600 {
+    if tab.is_visible(words) { return }
+    wait(1s)
+  }
+
+  panic("the page never said: {words}")
+}
+
+// The record's line for each generation, and its line for each strain in each.
+pub fn headings(tab: BrowserTab) -> List<Text> { tab.texts(css(".record .generation")) }
+pub fn rows(tab: BrowserTab) -> List<Text> { tab.texts(css(".record tbody tr:not(.generation)")) }
+
+pub fn counts_in(row: Text) -> List<Int> {
+  row.replace("%", "").replace("(", "").replace(")", "").words().list().filter_map(word => word.to_int())
+}

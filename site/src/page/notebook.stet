@@ -7,6 +7,7 @@ import ../rules/strains { Strain }
 import ./chart
 import ./controls
 import ./readings
+import ./record_table { RecordTable }
 import ./slider { Slider }
 
 pub view Notebook() {
@@ -31,6 +32,14 @@ pub view Notebook() {
       />
       "Add fresh food after each generation"
     </label>
+    <section class="record" id="record" tabindex="-1" aria-label="The record">
+      <h2>"The record of this dish"</h2>
+      <RecordTable/>
+      <p class="footnote">
+        "Founders are the living cells at a generation's start, and survivors are the spores alive at its end. "
+        "It's touched if a tool, a slider or the food switch was used in it."
+      </p>
+    </section>
   </aside>
 }
 

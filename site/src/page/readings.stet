@@ -31,9 +31,11 @@ fn read_from(source: World) {
   @past = source.history
 }
 
-// A paused dish is always read, since a tool can change it and no tick will come.
+// A paused dish is always read, since a tool can change it and no tick will come. A new
+// generation is read at once, so that one which has ended is never missed.
 pub fn keep_up_with(source: World) {
   is_due = source.ticks >= @living.tick + ticks_between_readings
-  if is_due or controls.is_paused { read_from(source) }
+  has_turned = source.record.number() != @generations.number()
+  if is_due or has_turned or controls.is_paused { read_from(source) }
   @pointed_at = if hand.place is some(place) { specimen.at(source, place) } else { none }
 }
