@@ -26,6 +26,9 @@ main { display: grid; grid-template-columns: auto minmax(0, 1fr) auto; height: 1
 .progress strong { color: #f5ecd7; }
 .progress button { pointer-events: auto; }
 
+.ending:has(strong) { position: absolute; left: 50%; top: 50%; display: grid; width: max-content; max-width: 17rem; padding: 0.75rem 1rem; translate: -50% -50%; border: 1px solid var(--line); border-radius: 8px; text-align: center; color: #aebbd0; background: #080b12d9; pointer-events: none; }
+.ending strong { color: #f5ecd7; }
+
 .hint { position: absolute; left: 1rem; bottom: 1rem; pointer-events: none; }
 .hint p { max-width: 12rem; margin: 0.5rem 0 0; color: #aebbd0; text-shadow: 0 0 4px black, 0 0 8px black; }
 canvas:not(:focus-visible) ~ .hint .by-keys { display: none; }

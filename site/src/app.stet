@@ -70,7 +70,8 @@ fn show(edit world: World, canvas: HTMLCanvasElement) {
     now = await Window.next_frame()
     if @has_gpu != true or @gpus_found != this_gpu { return }
 
-    ticks = clock.advance(now - replace(edit last_frame, now), speed: controls.speed)
+    speed = if world.is_finished() { 0.0 } else { controls.speed }
+    ticks = clock.advance(now - replace(edit last_frame, now), speed: speed)
     has_changed = advance(edit world, ticks, now)
     if ticks > 0 { shown.follow(world) } else if has_changed { shown = Scene(world) }
     readings.keep_up_with(world)
@@ -104,6 +105,7 @@ fn lens_for(canvas: HTMLCanvasElement, world: World, clock: Pace) -> Lens {
 }
 
 fn brush() -> Brush {
+  if readings.is_finished { return Brush {} }
   if hand.place is some(at) { Brush { at, reach: hand.tool.reach } } else { Brush {} }
 }
 
@@ -156,6 +158,7 @@ view Stage() {
       <p class="specimen"><strong>{found.title}</strong>{found.detail}</p>
     }
     <progress.Progress/>
+    <progress.Ending/>
     <toolbar.Hint/>
     <buttons.Buttons
       can_zoom_in={hand.magnification.scale < viewport.closest}

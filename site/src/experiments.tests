@@ -1,5 +1,7 @@
 // Whole generations, played through the page.
+import shading { vec2 }
 import test_tabs { css, wait }
+import ./looking
 import ./student { counts_in, headings, open_bench, progress, rows, start, wait_for }
 
 with test_tabs
@@ -43,8 +45,8 @@ test "a dab and a slider touch just their own generation, and the record sums to
   tab.type("Cheat willingness", "10")
   wait(300ms)
   tab.click("Pause")
-  wait_for(tab, "Generation 3 of 3")
-  wait(80s)
+  wait_for(tab, "The experiment has finished")
+  expect tab.is_visible("It ran for 3 generations.")
 
   expect headings(tab).map(line => line.words().list().last() else "")
     == ["untouched", "touched", "untouched"]
@@ -55,4 +57,42 @@ test "a dab and a slider touch just their own generation, and the record sums to
       column => record[k][column] + record[k + 3][column] + record[k + 6][column]
     )
   }
+}
+
+test "cheats alone die out, and then the dish stands still and only zooming changes the picture" {
+  set_time_limit(20m)
+  tab = open_bench()
+  start(tab, ["0", "0", "300"], "10")
+  wait_for(tab, "The dish has died out")
+  expect tab.is_visible("Generation 1 left no survivor, so the experiment has finished early.")
+  expect headings(tab).size == 1 and headings(tab)[0].starts_with("Generation 1: 0 stood, ")
+  [_, _, _, _, spores, rotted, _, survivors] = counts_in(rows(tab)[2]) else panic("it has ended")
+  expect rotted == spores > 0 and survivors == 0
+
+  tab.set_frame_rate(20)
+  wait(200ms)
+  looking.skip(tab, 1)
+  places = [vec2(-60, 50), vec2(50, 60), vec2(0, -70), vec2(97.4, 0)]
+  (picture, notebook) = (places.map(at => looking.color_at(tab, at)), tab.texts(css(".notebook")))
+  tab.set_gpu_drawing(false)
+  for k, tool in ["Feed", "Lamp", "Sow"] {
+    tab.click(tool)
+    looking.point_at(tab, places[k])
+    tab.pointer_down()
+    tab.pointer_up()
+    wait(50ms)
+  }
+
+  tab.set_frame_rate(1)
+  wait(1m)
+  tab.set_frame_rate(20)
+  wait(1s)
+  looking.skip(tab, 1)
+  expect places.map(at => looking.color_at(tab, at)) == picture
+  expect tab.texts(css(".notebook")) == notebook and progress(tab)[0] == "Generation 1 of 10"
+
+  tab.set_gpu_drawing(false)
+  tab.click("Zoom in")
+  looking.skip(tab, 1)
+  expect looking.color_at(tab, places[3]) != picture[3]
 }

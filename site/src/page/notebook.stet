@@ -74,7 +74,9 @@ view LifeCycle() {
       }
     </ol>
     <p class="caption">
-      if @main_stage is some(stage) {
+      if readings.is_finished {
+        "The dish stands still. Its record is below."
+      } else if @main_stage is some(stage) {
         {caption(stage)}
       } else {
         "Nothing is alive. Spread some food, and sow spores on it."

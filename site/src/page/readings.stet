@@ -19,6 +19,8 @@ pub var generations = Record()
 pub var past = History()
 pub var pointed_at: Specimen? = none
 
+pub live is_finished = @generations.ending() is not none
+
 pub fn begin(fresh: Run, source: World) {
   @shown_run = fresh
   read_from(source)
@@ -31,11 +33,11 @@ fn read_from(source: World) {
   @past = source.history
 }
 
-// A paused dish is always read, since a tool can change it and no tick will come. A new
-// generation is read at once, so that one which has ended is never missed.
+// A paused dish is always read, since a tool can change it and no tick will come. The end of a
+// generation is read at once, since it may be the last.
 pub fn keep_up_with(source: World) {
   is_due = source.ticks >= @living.tick + ticks_between_readings
-  has_turned = source.record.number() != @generations.number()
-  if is_due or has_turned or controls.is_paused { read_from(source) }
+  has_ended = source.record.number() != @generations.number() or source.is_finished() != @is_finished
+  if is_due or has_ended or controls.is_paused { read_from(source) }
   @pointed_at = if hand.place is some(place) { specimen.at(source, place) } else { none }
 }

@@ -3,6 +3,7 @@ import icons { Drawing, Icon }
 import ../rules/strains { Strain }
 import ./controls
 import ./hand
+import ./readings
 import ./tools { Tool }
 
 table icon(tool: Tool) -> Drawing {
@@ -59,7 +60,11 @@ pub view Hint() {
         }
       </div>
     }
-    <p>{hand.tool.hint}</p>
+    if readings.is_finished and hand.tool != :move {
+      <p>"Tools do nothing in a finished dish, but you can zoom and point."</p>
+    } else {
+      <p>{hand.tool.hint}</p>
+    }
     <p class="by-keys">"Aim with the arrow keys, and hold Space to press."</p>
   </div>
 }
