@@ -56,6 +56,9 @@ task play {
   // The world is kept on the CPU, so it outlives a GPU that's lost.
   var world = controls.this_run.start(controls.willingness)
   readings.begin(controls.this_run, world)
+
+  // Dabs that are still waiting for a frame were meant for the last dish.
+  _ = hand.take_dabs(0)
   loop {
     if @has_gpu == true { await show(edit world, canvas) } else { await sleep(100ms) }
   }

@@ -1,5 +1,5 @@
 import test_tabs { BrowserTab, css, open_tab, wait }
-import ./student { field, headings, open_bench, progress, rows, start }
+import ./student { counts_in, field, headings, open_bench, progress, rows, start }
 
 with test_tabs
 
@@ -95,4 +95,47 @@ test "Start gives a clean dish, unpaused and with fresh food on, and New dish co
   tab.click("New dish")
   wait(300ms)
   expect progress(tab) == ["Generation 1", "Run 3, dish 2"]
+}
+
+test "Run again restarts either kind of dish as it began, with the sliders as they now stand" {
+  set_time_limit(8m)
+  tab = open_bench()
+  opened = rows(tab)
+  tab.click("Pause")
+  tab.click(food)
+  tab.click("Run again")
+  wait(300ms)
+  expect progress(tab) == ["Generation 1", "Run 2, dish 1"] and rows(tab) == opened
+  expect tab.attribute("Pause", "aria-pressed") == "false" and tab.is_checked(food)
+
+  // What's typed in the form has no say until Start is pressed.
+  start(tab, ["7", "0", "9"], "2", dish: "40")
+  tab.click("Experiment")
+  tab.type(field("fair"), "500")
+  tab.click("Cancel")
+  tab.type("Cheat willingness", "10")
+  wait(1s)
+  expect headings(tab) == ["Generation 1, unfinished: 0 stood, 0 buckled, touched"]
+
+  // No frame comes between this dab and the next run.
+  tab.click(css("canvas"))
+  tab.click("Run again")
+  wait(1s)
+  expect progress(tab) == ["Generation 1 of 2", "Run 4, dish 40"]
+  expect headings(tab) == ["Generation 1, unfinished: 0 stood, 0 buckled, untouched"]
+  expect rows(tab).map(row => (counts_in(row)[0], counts_in(row)[1])) == [(65, 7), (40, 0), (10, 9)]
+}
+
+test "New dish leaves the food switch as it is, and Run again puts it back that way" {
+  set_time_limit(8m)
+  tab = open_bench()
+  tab.click(food)
+  tab.click("New dish")
+  expect not tab.is_checked(food)
+
+  tab.click(food)
+  tab.click("Run again")
+  wait(1s)
+  expect not tab.is_checked(food) and progress(tab) == ["Generation 1", "Run 3, dish 2"]
+  expect headings(tab)[0].ends_with(" untouched")
 }

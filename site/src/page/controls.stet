@@ -45,7 +45,7 @@ fn begin_run(next: Setup) {
   @this_run = Run { number: @this_run.number + 1, setup: next, refills: @refills }
 }
 
-pub type Action = pick(Tool) | pause | hurry | start_over | set_up | guide
+pub type Action = pick(Tool) | pause | hurry | start_over | run_again | set_up | guide
 
 pub const commands: List<Command<Action>> = [
   Command { id: :pick(:feed), label: "Feed", keys: "1" },
@@ -66,6 +66,10 @@ pub fn perform(wanted: Action) {
     :start_over => {
       @opening_dishes += 1
       begin_run(:opening(@opening_dishes))
+    }
+    :run_again => {
+      (@is_paused, @refills) = (false, @this_run.refills)
+      begin_run(@this_run.setup)
     }
     :set_up => @shows_form = not @shows_form
     :guide => @shows_guide = not @shows_guide

@@ -37,6 +37,9 @@ pub view Toolbar() {
       <button class="ghost" on.click={controls.perform(:set_up)}>
         <Icon name={icons.flask_conical}/>"Experiment"
       </button>
+      <button class="ghost" on.click={controls.perform(:run_again)}>
+        <Icon name={icons.repeat}/>"Run again"
+      </button>
       <button class="ghost" on.click={controls.perform(:guide)}>
         <Icon name={icons.book_open}/>"Guide"
       </button>
