@@ -2,7 +2,7 @@
 import shading { vec2 }
 import test_tabs { css, wait }
 import ./looking
-import ./student { counts_in, headings, open_bench, progress, rows, start, wait_for }
+import ./student { counts_in, headings, open_bench, progress, rows, saved_lines, start, wait_for }
 
 with test_tabs
 
@@ -18,6 +18,7 @@ test "the page opens on generation 1, whose survivors and 15 wild spores found t
     "Cheat 2% 2585 213 4 209 (0) 0 …",
   ]
 
+  expect tab.is_disabled("Save")
   wait_for(tab, "Generation 2")
   expect progress(tab) == ["Generation 2", "Run 1, dish 1"]
   expect headings(tab) == [
@@ -31,6 +32,15 @@ test "the page opens on generation 1, whose survivors and 15 wild spores found t
     "Generous 65% 629 0 0 0 (0) 0 …",
     "Fair 40% 788 0 0 0 (0) 0 …",
     "Cheat 2% 835 0 0 0 (0) 0 …",
+  ]
+
+  // The generation is still saved once its dish has gone.
+  tab.click("New dish")
+  wait(300ms)
+  expect saved_lines(tab) == [
+    "1,1,yes,1,Generous,65,3760,3950,2442,1391,0,117,614,23,0,no",
+    "1,1,yes,1,Fair,40,4045,3952,1562,2290,0,100,773,23,0,no",
+    "1,1,yes,1,Cheat,2,2585,2470,43,2350,0,77,820,23,0,no",
   ]
 }
 
@@ -95,4 +105,51 @@ test "cheats alone die out, and then the dish stands still and only zooming chan
   tab.click("Zoom in")
   looking.skip(tab, 1)
   expect looking.color_at(tab, places[3]) != picture[3]
+}
+
+test "a run that's repeated at another speed and frame rate, with a pause and a zoom, saves the same" {
+  set_time_limit(45m)
+  tab = open_bench()
+  start(tab, ["270", "0", "30"], "4")
+  wait_for(tab, "The experiment has finished")
+  finished = tab.texts(css(".notebook"))
+  tab.click("Feed")
+  tab.click(css("canvas"))
+  wait(1s)
+  expect tab.texts(css(".notebook")) == finished
+
+  tab.click("Run again")
+  tab.click("Faster")
+  tab.set_frame_rate(20)
+  wait(20s)
+  tab.click("Pause")
+  tab.click("Zoom in")
+  wait(5s)
+  tab.click("Pause")
+  wait_for(tab, "The experiment has finished")
+
+  lines = saved_lines(tab)
+  expect lines.size == 24 and lines.all(line => line.ends_with(",no"))
+  expect lines[0].starts_with("2,1,no,1,Generous,65,270,")
+  expect lines[1].starts_with("2,1,no,1,Fair,40,0,0,0,0,0,0,0,")
+  for k in 0..12 {
+    expect lines[k].starts_with("2,") and lines[k + 12] == "3{lines[k][1..]}"
+  }
+}
+
+test "no generation ends while fresh food is off, and the switch touches the one that waited" {
+  set_time_limit(20m)
+  (tab, switch) = (open_bench(), "Add fresh food after each generation")
+  start(tab, ["100", "100", "100"], "2")
+  tab.click(switch)
+  wait(3m)
+  expect headings(tab).size == 1 and headings(tab)[0].starts_with("Generation 1, unfinished")
+  expect tab.is_disabled("Save")
+
+  tab.click(switch)
+  wait(300ms)
+  expect headings(tab)[0].ends_with(" touched") and headings(tab)[1].ends_with(" untouched")
+  expect saved_lines(tab).map(line => line.ends_with(",yes")) == [true, true, true]
+  record = rows(tab).map(counts_in)
+  for k in 0..3 { expect record[k + 3][1] == record[k][7] > 0 }
 }

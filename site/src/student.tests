@@ -45,3 +45,12 @@ pub fn rows(tab: BrowserTab) -> List<Text> { tab.texts(css(".record tbody tr:not
 pub fn counts_in(row: Text) -> List<Int> {
   row.replace("%", "").replace("(", "").replace(")", "").words().list().filter_map(word => word.to_int())
 }
+
+// Presses Save, and returns the file's lines after its header.
+pub fn saved_lines(tab: BrowserTab) -> List<Text> {
+  tab.click("Save")
+  file = tab.downloads().last() else panic("Save downloads a file")
+  lines = file.text().lines().map(line => Text(line))
+  expect file.name == "who-becomes-the-stalk.csv" and lines[0].starts_with("run,dish,wild,")
+  lines[1..]
+}

@@ -7,6 +7,7 @@ import ../rules/ledger { Ledger }
 import ../rules/record { Record }
 import ./controls
 import ./hand
+import ./logbook { Logbook }
 import ./run { Run }
 import ./specimen { Specimen }
 
@@ -17,6 +18,7 @@ pub var living = Census.empty()
 pub var fates = Ledger()
 pub var generations = Record()
 pub var past = History()
+pub var log = Logbook()
 pub var pointed_at: Specimen? = none
 
 pub live is_finished = @generations.ending() is not none
@@ -34,10 +36,11 @@ fn read_from(source: World) {
 }
 
 // A paused dish is always read, since a tool can change it and no tick will come. The end of a
-// generation is read at once, since it may be the last.
+// generation is read at once, since the dish may stop or be replaced before the next reading.
 pub fn keep_up_with(source: World) {
   is_due = source.ticks >= @living.tick + ticks_between_readings
   has_ended = source.record.number() != @generations.number() or source.is_finished() != @is_finished
+  if has_ended { @log.keep(@shown_run, source.record) }
   if is_due or has_ended or controls.is_paused { read_from(source) }
   @pointed_at = if hand.place is some(place) { specimen.at(source, place) } else { none }
 }

@@ -1,4 +1,5 @@
 // The buttons beside the dish, and the hint that goes with the chosen tool.
+import browser
 import icons { Drawing, Icon }
 import ../rules/strains { Strain }
 import ./controls
@@ -13,6 +14,8 @@ table icon(tool: Tool) -> Drawing {
   :sow    => icons.sprout
   :move   => icons.hand
 }
+
+fn save() { Files.download(File([readings.log.as_csv()], "who-becomes-the-stalk.csv")) }
 
 pub view Toolbar() {
   <div class="toolbar">
@@ -39,6 +42,9 @@ pub view Toolbar() {
       </button>
       <button class="ghost" on.click={controls.perform(:run_again)}>
         <Icon name={icons.repeat}/>"Run again"
+      </button>
+      <button class="ghost" disabled={readings.log.is_empty()} on.click={save()}>
+        <Icon name={icons.download}/>"Save"
       </button>
       <button class="ghost" on.click={controls.perform(:guide)}>
         <Icon name={icons.book_open}/>"Guide"
