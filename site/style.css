@@ -54,10 +54,15 @@ canvas:not(:focus-visible) ~ .hint .by-keys { display: none; }
 .cycle [aria-current=true] { color: white; }
 .cycle [aria-current=true] > span > span { background: #6fb1ff; }
 
-.chart { display: block; width: 100%; overflow: visible; background: #0e1522; }
+.chart { display: block; width: 100%; overflow: visible; }
+.chart .ground { fill: #0e1522; }
+.chart text { fill: #8d9cb5; font-size: 11px; text-anchor: middle; }
 .chart polygon { fill: color-mix(in oklab, currentColor 82%, black); }
 .chart circle { fill: currentColor; }
 .chart line { stroke: currentColor; stroke-width: 0.6; opacity: 0.55; }
+.chart .scale line { stroke: white; opacity: 0.18; }
+.chart .scale text { text-anchor: end; dominant-baseline: central; }
+.chart .beginning line { stroke: white; stroke-width: 1; stroke-dasharray: 3 2; opacity: 0.7; }
 .chart .too-few { fill: #ff4a8620; }
 .stood { color: #f5ecd7; }
 .buckled { color: #ff7a7a; }

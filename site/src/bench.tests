@@ -139,3 +139,14 @@ test "New dish leaves the food switch as it is, and Run again puts it back that 
   expect not tab.is_checked(food) and progress(tab) == ["Generation 1", "Run 3, dish 2"]
   expect headings(tab)[0].ends_with(" untouched")
 }
+
+test "the charts' percent scales are level with what they measure" {
+  set_time_limit(8m)
+  tab = open_bench()
+  expect tab.texts(css(".chart .scale text"))[..5] == ["0%", "25%", "50%", "75%", "100%"]
+  lines = tab.bounding_boxes(css(".chart .scale line")).map(box => box.y + box.height / 2.0)
+  (all, too_few) =
+    (tab.bounding_box(css("polygon.strain-generous")), tab.bounding_box(css(".too-few")))
+  expect (lines[0] - (all.y + all.height)).abs() < 0.1 and (lines[4] - all.y).abs() < 0.1
+  expect (lines[6] - too_few.y).abs() < 0.1
+}

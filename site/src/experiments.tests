@@ -34,6 +34,8 @@ test "the page opens on generation 1, whose survivors and 15 wild spores found t
     "Cheat 2% 835 0 0 0 (0) 0 …",
   ]
 
+  expect tab.texts(css(".beginning text")) == ["1", "2", "1", "2"]
+
   // The generation is still saved once its dish has gone.
   tab.click("New dish")
   wait(300ms)

@@ -4,11 +4,13 @@ import ../life/census { Census }
 import ../life/dish
 import ../life/history { History }
 import ../rules/fates
+import ../rules/record { Record }
 import ../rules/strains { Percent, Strain }
 import ./readings
 
-const width = 340.0
-const height = 80.0
+pub const width = 340.0
+pub const height = 80.0
+pub const numbers_at = height + 15.0
 const shortest_ticks = 60 * dish.ticks_per_second
 
 // The ticks at the left edge and the right.
@@ -43,21 +45,57 @@ fn stacked_share(count: Census, strain: Strain) -> F64 {
 }
 
 // The tallest pin leaves room for its head.
-fn pin_top(service: Percent) -> F64 { height - F64(service) / 100.0 * (height - 3.0) }
+const headroom = 3.0
+
+fn pin_top(service: Percent) -> F64 { level(service, headroom) }
+
+// `top` is where 100% is.
+fn level(percent: Percent, top: F64) -> F64 { height - F64(percent) / 100.0 * (height - top) }
+
+// The number of each generation that began within the span, and how far across that was.
+fn beginnings(kept: Record, span: Span) -> List<(Int, F64)> {
+  var found = List<(Int, F64)>()
+  for k, one in kept.generations() {
+    if one.began >= span.from { found.push((k + 1, span.x(one.began))) }
+  }
+
+  found
+}
+
+// A chart with a percent scale on its left, and room for the numbers of generations beneath it.
+pub view Plot(label: Str, children: view(), top: F64 = 0.0) {
+  <svg class="chart" viewBox="-32 -4 {width + 32.0} {numbers_at + 5.0}" role="img" aria-label={label}>
+    <rect class="ground" width={width} height={height}/>
+    <text x="-18" y={numbers_at}>"Gen"</text>
+    children()
+    for percent in [Percent(0), 25, 50, 75, 100] {
+      y = level(percent, top)
+      <g class="scale">
+        <line x1="-2" x2={width} y1={y} y2={y}/>
+        <text x="-4" y={y}>"{percent}%"</text>
+      </g>
+    }
+  </svg>
+}
+
+view Beginnings() {
+  for (number, x) in beginnings(readings.generations, span_of(readings.past)) key number {
+    <g class="beginning">
+      <line x1={x} x2={x} y1="0" y2={height + 4.0}/>
+      <text x={x} y={numbers_at}>"{number}"</text>
+    </g>
+  }
+}
 
 pub view Shares() {
   <section>
     <h2>"Share of the living"</h2>
-    <svg
-      class="chart"
-      viewBox="0 0 {width} {height}"
-      role="img"
-      aria-label="Each strain's share over time"
-    >
+    <Plot label="Each strain's share over time">
       for strain in Strain.all {
         <polygon class="strain-{strain.name}" points={band(readings.past, strain)}/>
       }
-    </svg>
+      <Beginnings/>
+    </Plot>
     <ul class="legend shares">
       for strain in Strain.all {
         percent = (readings.living.share_of(strain) * 100.0).to_fixed(0)
@@ -74,12 +112,7 @@ pub view Stalks() {
 
   <section>
     <h2>"Share that served in each stalk"</h2>
-    <svg
-      class="chart"
-      viewBox="0 0 {width} {height}"
-      role="img"
-      aria-label="Service in each stalk over time"
-    >
+    <Plot label="Service in each stalk over time" top={headroom}>
       limit = pin_top(fates.least_service)
       <rect class="too-few" x="0" y={limit} width={width} height={height - limit}/>
       for k, one in readings.past.fruitings key k {
@@ -93,7 +126,8 @@ pub view Stalks() {
           <circle cx={@span.x(one.tick)} cy={pin_top(one.service)} r="2"/>
         </g>
       }
-    </svg>
+      <Beginnings/>
+    </Plot>
     <ul class="legend outcomes">
       <li class="stood">"{@stood} stood"</li>
       <li class="buckled">

@@ -26,3 +26,13 @@ test "every pin is in the chart, and its height is in proportion to the share th
   expect 0 <= pin_top(service) <= height
   expect ((height - pin_top(service)) / (height - pin_top(100)) * 100).round() == F64(service)
 }
+
+test "a generation is marked where it began, until that's off the left of the chart" {
+  var kept = Record()
+  for tick in [1000, 3000] {
+    kept.end_generation(strains.by_strain(_ => 1), tick, strains.usual_willingness)
+  }
+
+  expect beginnings(kept, Span { from: 0, to: 4000 }) == [(1, 0), (2, 85), (3, 255)]
+  expect beginnings(kept, Span { from: 2000, to: 4000 }) == [(3, 170)]
+}
