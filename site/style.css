@@ -57,12 +57,13 @@ canvas:not(:focus-visible) ~ .hint .by-keys { display: none; }
 .chart { display: block; width: 100%; overflow: visible; }
 .chart .ground { fill: #0e1522; }
 .chart text { fill: #8d9cb5; font-size: 11px; text-anchor: middle; }
-.chart polygon { fill: color-mix(in oklab, currentColor 82%, black); }
+.chart :is(polygon, .bar) { fill: color-mix(in oklab, currentColor 82%, black); }
 .chart circle { fill: currentColor; }
 .chart line { stroke: currentColor; stroke-width: 0.6; opacity: 0.55; }
 .chart .scale line { stroke: white; opacity: 0.18; }
 .chart .scale text { text-anchor: end; dominant-baseline: central; }
 .chart .beginning line { stroke: white; stroke-width: 1; stroke-dasharray: 3 2; opacity: 0.7; }
+.chart .unfinished { fill: none; stroke: #6fb1ff; stroke-dasharray: 3 2; }
 .chart .too-few { fill: #ff4a8620; }
 .stood { color: #f5ecd7; }
 .buckled { color: #ff7a7a; }
@@ -81,7 +82,8 @@ canvas:not(:focus-visible) ~ .hint .by-keys { display: none; }
 
 /* The record has nine, so their names stand on end. */
 .record { outline: none; }
-.record .data-table { max-height: 70dvh; margin-inline: -0.6rem; }
+.record h3 { margin: 0.4rem 0 0.2rem; font-size: 0.8rem; }
+.record .data-table { max-height: 70dvh; margin: 0.6rem -0.6rem 0; }
 .record table :is(th, td) { padding-inline: 0.15rem; font-size: 0.7rem; }
 .record table th { background: var(--ink); }
 .record th:not(:first-child) > * { display: inline-block; writing-mode: vertical-rl; rotate: 180deg; }

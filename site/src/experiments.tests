@@ -1,10 +1,21 @@
 // Whole generations, played through the page.
 import shading { vec2 }
-import test_tabs { css, wait }
+import test_tabs { BrowserTab, css, wait }
 import ./looking
+import ./rules/strains { Strain }
 import ./student { counts_in, headings, open_bench, progress, rows, saved_lines, start, wait_for }
 
 with test_tabs
+
+// How tall each strain's part of each bar is drawn, in percent of its chart.
+fn bars(tab: BrowserTab, chart: Str) -> List<(Int, Int, Int)> {
+  whole = tab.bounding_box(css(".{chart} .ground")).height
+  parts = Strain.all.map(
+    strain => tab.bounding_boxes(css(".{chart} .bar.strain-{strain.name}"))
+      .map(box => (box.height / whole * 100.0).round().to_int_clamped())
+  )
+  List.filled_by(parts[0].size, k => (parts[0][k], parts[1][k], parts[2][k]))
+}
 
 test "the page opens on generation 1, whose survivors and 15 wild spores found the next" {
   set_time_limit(12m)
@@ -34,6 +45,9 @@ test "the page opens on generation 1, whose survivors and 15 wild spores found t
     "Cheat 2% 835 0 0 0 (0) 0 …",
   ]
 
+  expect bars(tab, "founders") == [(36, 39, 25), (28, 35, 37)]
+    and bars(tab, "survivors") == [(28, 35, 37)]
+  expect tab.count(css(".survivors .unfinished")) == 1
   expect tab.texts(css(".beginning text")) == ["1", "2", "1", "2"]
 
   // The generation is still saved once its dish has gone.

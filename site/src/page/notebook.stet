@@ -7,6 +7,7 @@ import ../rules/strains { Strain }
 import ./chart
 import ./controls
 import ./readings
+import ./record_chart { RecordCharts }
 import ./record_table { RecordTable }
 import ./slider { Slider }
 
@@ -34,6 +35,7 @@ pub view Notebook() {
     </label>
     <section class="record" id="record" tabindex="-1" aria-label="The record">
       <h2>"The record of this dish"</h2>
+      <RecordCharts/>
       <RecordTable/>
       <p class="footnote">
         "Founders are the living cells at a generation's start, and survivors are the spores alive at its end. "
