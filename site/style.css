@@ -26,7 +26,7 @@ main { display: grid; grid-template-columns: auto minmax(0, 1fr) auto; height: 1
 .progress strong { color: #f5ecd7; }
 .progress button { pointer-events: auto; }
 
-.ending:has(strong) { position: absolute; left: 50%; top: 50%; display: grid; width: max-content; max-width: 17rem; padding: 0.75rem 1rem; translate: -50% -50%; border: 1px solid var(--line); border-radius: 8px; text-align: center; color: #aebbd0; background: #080b12d9; pointer-events: none; }
+.ending:has(strong) { position: absolute; left: 50%; top: 25%; display: grid; width: max-content; max-width: 17rem; padding: 0.75rem 1rem; translate: -50% -50%; border: 1px solid var(--line); border-radius: 8px; text-align: center; color: #aebbd0; background: #080b12d9; pointer-events: none; }
 .ending strong { color: #f5ecd7; }
 
 .hint { position: absolute; left: 1rem; bottom: 1rem; pointer-events: none; }
@@ -41,10 +41,11 @@ canvas:not(:focus-visible) ~ .hint .by-keys { display: none; }
 .toolbar button svg { width: 1.25rem; height: 1.25rem; }
 .toolbar button[aria-pressed=true] { color: #ffe2a8; background: #ffc8451f; }
 
-.notebook { display: flex; flex-direction: column; gap: 1rem; width: 24.5rem; padding: 1.1rem 1.4rem; overflow: auto; border-left: 1px solid var(--line); }
-.notebook h1 { margin: 0; font: 1.7rem/1.2 "Iowan Old Style", Palatino, Georgia, serif; color: #f5ecd7; }
-.notebook h2 { margin: 0 0 0.4rem; font-size: 0.7rem; letter-spacing: 0.09em; text-transform: uppercase; color: #8d9cb5; }
-.notebook p { margin: 0.4rem 0 0; color: #aebbd0; }
+/* All down to the table of fates has to fit a window 720 pixels high. */
+.notebook { display: flex; flex-direction: column; gap: 0.7rem; width: 24.5rem; padding: 0.6rem 1.4rem 1.1rem; overflow: auto; border-left: 1px solid var(--line); }
+.notebook h1 { margin: 0; font: 1.5rem/1.2 "Iowan Old Style", Palatino, Georgia, serif; color: #f5ecd7; }
+.notebook h2 { margin: 0 0 0.2rem; font-size: 0.7rem; letter-spacing: 0.09em; text-transform: uppercase; color: #8d9cb5; }
+.notebook p { margin: 0.2rem 0 0; line-height: 1.35; color: #aebbd0; }
 .notebook .caption { min-height: 2lh; color: #e4ebf7; }
 
 .cycle { display: flex; gap: 4px; margin: 0; padding: 0; list-style: none; font-size: 0.75rem; text-align: center; color: #8d9cb5; }
@@ -67,7 +68,7 @@ canvas:not(:focus-visible) ~ .hint .by-keys { display: none; }
 .chart .too-few { fill: #ff4a8620; }
 .stood { color: #f5ecd7; }
 .buckled { color: #ff7a7a; }
-.legend { display: flex; justify-content: space-between; margin: 0.25rem 0 0; padding: 0; list-style: none; font-size: 0.8rem; font-variant-numeric: tabular-nums; }
+.legend { display: flex; justify-content: space-between; margin: 0; padding: 0; list-style: none; font-size: 0.8rem; font-variant-numeric: tabular-nums; }
 .legend li { margin: 0; }
 
 .slider { display: grid; grid-template-columns: 4.5rem 1fr 2.5rem; align-items: center; gap: 0.5rem; }
@@ -75,15 +76,17 @@ canvas:not(:focus-visible) ~ .hint .by-keys { display: none; }
 .percent { text-align: right; font-variant-numeric: tabular-nums; }
 
 /* Six columns have to fit a phone, even once the counts are in the millions. */
-.notebook table :is(th, td) { height: auto; padding: 0.25rem 0.2rem; font-size: 0.75rem; background: none; }
+.notebook table :is(th, td) { height: auto; padding: 0.15rem 0.2rem; font-size: 0.75rem; background: none; }
 .notebook th { vertical-align: bottom; }
 .fates th:nth-child(5) { white-space: normal; }
 .notebook .footnote { font-size: 0.8rem; }
 
 /* The record has nine, so their names stand on end. */
-.record { outline: none; }
+.record { margin-top: 0.5rem; outline: none; scroll-margin-top: 0.6rem; }
+.record .legend { justify-content: start; gap: 1rem; }
+.record .legend li::before { content: ""; display: inline-block; width: 0.7em; height: 0.7em; margin-right: 0.3em; background: currentColor; }
 .record h3 { margin: 0.4rem 0 0.2rem; font-size: 0.8rem; }
-.record .data-table { max-height: 70dvh; margin: 0.6rem -0.6rem 0; }
+.record .data-table { max-height: 70dvh; margin-top: 0.6rem; }
 .record table :is(th, td) { padding-inline: 0.15rem; font-size: 0.7rem; }
 .record table th { background: var(--ink); }
 .record th:not(:first-child) > * { display: inline-block; writing-mode: vertical-rl; rotate: 180deg; }
@@ -104,11 +107,12 @@ canvas:not(:focus-visible) ~ .hint .by-keys { display: none; }
   main { display: flex; flex-direction: column; height: auto; }
   .stage { order: -1; height: min(100vw + 5rem, 75dvh); }
   .hint { left: 0.75rem; top: 0.4rem; bottom: auto; }
-  .specimen { left: 0.5rem; top: auto; bottom: 3rem; }
+  .specimen { left: 0.5rem; top: auto; bottom: 4.4rem; }
   .progress { inset: auto auto 0.4rem 0.75rem; justify-items: start; font-size: 0.8rem; }
   .hint p { max-width: none; margin-top: 0.2rem; font-size: 0.8rem; }
-  .notebook { width: auto; border-left: 0; }
+  .notebook { gap: 1rem; width: auto; padding-top: 1.1rem; border-left: 0; }
+  .record .data-table { margin-inline: -0.6rem; padding-inline: 0; }
   .toolbar { border-right: 0; border-block: 1px solid var(--line); }
-  .toolbar > div { flex-flow: row wrap; }
-  .toolbar button { flex: 1 0 auto; padding-block: 0.55rem; }
+  .toolbar > div { display: grid; grid-template-columns: repeat(auto-fit, minmax(3.75rem, 1fr)); }
+  .toolbar button { width: auto; padding-block: 0.55rem; }
 }

@@ -84,6 +84,9 @@ def table_fits_after_hours(tab, address):
               .filter(box => box.scrollWidth > box.clientWidth).map(box => box.tagName)
         """)
         assert spilling == [] and tab.run("innerWidth") == width, (width, spilling)
+        if width == 1280:
+            bottom = tab.run("document.querySelector('.fates tbody').getBoundingClientRect().bottom")
+            assert bottom <= height, bottom
 
 
 def opens_menu(tab, start, end):

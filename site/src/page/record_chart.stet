@@ -31,11 +31,11 @@ fn blocks_of(counts: ByStrain<Int>) -> List<Block> {
 pub view RecordCharts() {
   live generations = readings.generations.generations()
 
-  <Bars of="founders" counts={@generations.map(one => some(one.founders))}/>
-  <Bars of="survivors" counts={@generations.map(one => one.survivors)}/>
   <ul class="legend">
     for strain in Strain.all { <li class="strain-{strain.name}">{strain.label}</li> }
   </ul>
+  <Bars of="founders" counts={@generations.map(one => some(one.founders))}/>
+  <Bars of="survivors" counts={@generations.map(one => one.survivors)}/>
 }
 
 // `counts` has none for a generation that has yet to be counted.
