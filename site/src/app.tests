@@ -168,7 +168,7 @@ test "keys pick a tool and open the guide" {
   expect tab.attribute("Feed", "aria-pressed") == "true"
 
   tab.press("?")
-  expect tab.is_visible("Things to try")
+  expect tab.is_visible("Things to try") and tab.is_visible("Experiments to run")
   expect tab.has_text(css(".guide"), "15 wild spores of each strain")
   tab.click("Back to the dish")
   expect not tab.is_visible("Things to try")

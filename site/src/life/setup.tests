@@ -112,3 +112,11 @@ test "one spore fills the dish, and its generation ends once its own spores have
   expect only.stood > 10 and survivors_of(only).of(:generous) == last.spores.size > 1000
   expect not last.spores.any(flier => flier.is_flying())
 }
+
+test "in the guide's experiment on kin, cheats do worse from a few founders than from many" {
+  set_time_limit(5m)
+  number = each(1..=3)
+  few = survivors_of(finished(started([5, 0, 5], 1, number: number)).record.latest)
+  many = survivors_of(finished(started([1000, 0, 1000], 1, number: number)).record.latest)
+  expect few.of(:cheat) < few.of(:generous) and many.of(:cheat) > 2 * many.of(:generous)
+}

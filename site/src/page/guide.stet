@@ -16,6 +16,22 @@ pub view Guide() {
       "When few spores survive, each founds a patch of close kin, and serving pays again. "
       "That holds the cheats at about half of the dish, though the generous stay scarce."
     </p>
+    <h3>"Experiments to run"</h3>
+    <p>
+      "Press Experiment to set one up. Left untouched, the same setup always gives the same record, "
+      "and Save downloads every run's record for a spreadsheet."
+    </p>
+    <ul>
+      <li>
+        "Can a few cheats invade? Start 270 Generous, no Fair and 30 Cheats for 4 generations, and follow their share of the survivors."
+      </li>
+      <li>"Was that luck? Start it again with other dish numbers, and plot them together."</li>
+      <li>"How much may a cheat serve and still win? Move its slider, and press Run again."</li>
+      <li>"Can cheats live alone? Start 300 of them and no others, without wild spores and then with them."</li>
+      <li>
+        "Does living among kin help? Compare 5 Generous and 5 Cheats, which grow into separate patches, with 1,000 of each."
+      </li>
+    </ul>
     <h3>"Things to try"</h3>
     <ul>
       <li>"Sow nothing but cheats on a patch of food, and see what their slug builds."</li>
@@ -28,7 +44,8 @@ pub view Guide() {
     <p class="muted">
       "This is a toy. A real cycle takes about a day, a real slug has up to 100,000 cells, "
       "and about a fifth of them serve. Here the strains differ far more, so that a few generations tell. "
-      "Each new lawn also brings 15 wild spores of each strain, so none is lost for good."
+      "Each new lawn also brings 15 wild spores of each strain, so none is lost for good, "
+      "unless an experiment does without them."
     </p>
     <h3>"Keys"</h3>
     <p>"Tab to the dish, aim with the arrow keys, and hold Space to use the tool."</p>
