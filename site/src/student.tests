@@ -43,7 +43,13 @@ pub fn headings(tab: BrowserTab) -> List<Text> { tab.texts(css(".record .generat
 pub fn rows(tab: BrowserTab) -> List<Text> { tab.texts(css(".record tbody tr:not(.generation)")) }
 
 pub fn counts_in(row: Text) -> List<Int> {
-  row.replace("%", "").replace("(", "").replace(")", "").words().list().filter_map(word => word.to_int())
+  row
+    .replace("%", "")
+    .replace("(", "")
+    .replace(")", "")
+    .words()
+    .list()
+    .filter_map(word => word.to_int())
 }
 
 // Presses Save, and returns the file's lines after its header.

@@ -64,7 +64,12 @@ fn beginnings(kept: Record, span: Span) -> List<(Int, F64)> {
 
 // A chart with a percent scale on its left, and room for the numbers of generations beneath it.
 pub view Plot(label: Str, children: view(), top: F64 = 0.0) {
-  <svg class="chart" viewBox="-32 -4 {width + 32.0} {numbers_at + 5.0}" role="img" aria-label={label}>
+  <svg
+    class="chart"
+    viewBox="-32 -4 {width + 32.0} {numbers_at + 5.0}"
+    role="img"
+    aria-label={label}
+  >
     <rect class="ground" width={width} height={height}/>
     <text x="-18" y={numbers_at}>"Gen"</text>
     children()

@@ -27,7 +27,9 @@ pub view Guide() {
       </li>
       <li>"Was that luck? Start it again with other dish numbers, and plot them together."</li>
       <li>"How much may a cheat serve and still win? Move its slider, and press Run again."</li>
-      <li>"Can cheats live alone? Start 300 of them and no others, without wild spores and then with them."</li>
+      <li>
+        "Can cheats live alone? Start 300 of them and no others, without wild spores and then with them."
+      </li>
       <li>
         "Does living among kin help? Compare 5 Generous and 5 Cheats, which grow into separate patches, with 1,000 of each."
       </li>

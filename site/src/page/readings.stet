@@ -39,7 +39,8 @@ fn read_from(source: World) {
 // generation is read at once, since the dish may stop or be replaced before the next reading.
 pub fn keep_up_with(source: World) {
   is_due = source.ticks >= @living.tick + ticks_between_readings
-  has_ended = source.record.number() != @generations.number() or source.is_finished() != @is_finished
+  has_ended =
+    source.record.number() != @generations.number() or source.is_finished() != @is_finished
   if has_ended { @log.keep(@shown_run, source.record) }
   if is_due or has_ended or controls.is_paused { read_from(source) }
   @pointed_at = if hand.place is some(place) { specimen.at(source, place) } else { none }

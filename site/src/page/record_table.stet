@@ -70,7 +70,12 @@ pub view RecordTable() {
     query: one_page,
   )
 
-  <data_table.Table table={@rows} label="The record, by generation and strain" cards={false} follow={readings.shown_run.number}>
+  <data_table.Table
+    table={@rows}
+    label="The record, by generation and strain"
+    cards={false}
+    follow={readings.shown_run.number}
+  >
     view row(index, row) {
       number = row.record.generation
       if row.record.strain == :generous and @generations.get(number - 1) is some(one) {

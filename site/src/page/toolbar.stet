@@ -15,7 +15,9 @@ table icon(tool: Tool) -> Drawing {
   :move   => icons.hand
 }
 
-fn save() { Files.download(File([readings.log.as_csv()], "who-becomes-the-stalk.csv")) }
+fn save() {
+  Files.download(File([readings.log.as_csv()], "who-becomes-the-stalk.csv"))
+}
 
 pub view Toolbar() {
   <div class="toolbar">
