@@ -10,6 +10,7 @@ import ./amoeba { Amoeba }
 import ./census { Census }
 import ./dew { Dew }
 import ./dish
+import ./field
 import ./history { History }
 import ./lamp { Lamp }
 import ./mound { Mound }
@@ -90,9 +91,15 @@ pub fn World.founded(
   founders: ByStrain<Size>,
   willingness: ByStrain<Percent>,
 ) -> World {
+  claim every strain: Strain {
+    result.spores.count(flier => flier.strain == strain) == founders.of(strain)
+      and result.living(strain) == founders.of(strain)
+      and result.record.latest.founders.of(strain) == founders.of(strain)
+  }
+
   var start = World { rng: random.new(seed), record: Record(plan: plan), willingness }
   start.lay_lawn(founders)
-  start.count_founders()
+  start.record.found(by_strain<Int>(strain => founders.of(strain)), willingness)
   start
 }
 
@@ -123,7 +130,25 @@ pub fn World.set_controls(edit self, willingness: ByStrain<Percent>, refills: Bo
   @refills_itself = refills
 }
 
+// The number of a strain's cells that are alive, leaving out the spores of a stalk that can't
+// stand.
+pub spec fn World.living(self, strain: Strain) -> Int {
+  claim result >= 0
+
+  @amoebas.count(cell => cell.strain == strain)
+    + @mounds.sum(heap => number_of(strain, heap.crew.aboard))
+    + @slugs.sum(crawler => number_of(strain, crawler.crew.aboard))
+    + spore_count(@spores, @stalks, strain)
+}
+
 pub fn World.tick(edit self) {
+  claim if (old self).is_finished() { identical(self, old self) }
+
+  // With wild spores off, a strain that has no living cell never appears.
+  claim every strain: Strain {
+    if not @record.plan.has_wild_spores and (old self).living(strain) == 0 { @living(strain) == 0 }
+  }
+
   if @is_finished() { return }
   if @ticks % history.ticks_between_counts == 0 { @history.add_count(Census(self)) }
   @ticks += 1
@@ -141,16 +166,30 @@ pub fn World.tick(edit self) {
 
 fn World.tick_amoebas(edit self) {
   claim @amoebas.size <= max(old @amoebas.size, 14_000)
+  claim every strain: Strain {
+    if (old self).living(strain) == 0 { @living(strain) == 0 }
+  }
 
   room = most_amoebas - @amoebas.size
   var born = List<Amoeba>()
   for edit cell in @amoebas {
+    invariant every strain: Strain {
+      if (old @amoebas).count(one => one.strain == strain) == 0 {
+        @amoebas.count(one => one.strain == strain) + born.count(one => one.strain == strain) == 0
+      }
+    }
+
     cell.tick(edit @agar, edit @rng)
     if born.size < room and cell.divide(edit @rng) is some(daughter) { born.push(daughter) }
   }
 
   @amoebas.retain(cell => cell.reserves() > 0)
   @amoebas.append(born)
+  prove every strain: Strain {
+    if (old @amoebas).count(one => one.strain == strain) == 0 {
+      @amoebas.count(one => one.strain == strain) == 0
+    }
+  }
 }
 
 fn World.tick_dew(edit self) {
@@ -164,6 +203,8 @@ fn World.tick_dew(edit self) {
 }
 
 fn World.start_mound(edit self) {
+  claim every strain: Strain { @living(strain) == (old self).living(strain) }
+
   founder = @rng.choice(@amoebas) else return
   if @mounds.any(heap => (heap.at - founder.at).length() < mound_spacing) { return }
   if mound.site_near(founder, @amoebas) is some(site) { @mounds.push(Mound(site, edit @rng)) }
@@ -181,6 +222,7 @@ spec fn World.head_count(self, strain: Strain) -> Int {
 fn World.tick_mounds(edit self) {
   // No cell is lost, copied or changed in strain on its way into a mound, or on into a slug.
   claim every strain: Strain { @head_count(strain) == (old self).head_count(strain) }
+  claim every strain: Strain { @living(strain) == (old self).living(strain) }
 
   for edit heap in @mounds {
     invariant every strain: Strain { @head_count(strain) == (old self).head_count(strain) }
@@ -201,6 +243,7 @@ fn World.tick_mounds(edit self) {
 fn World.tick_slugs(edit self) {
   // Nor is one on its way from a slug to the trail, or to a fruiting body.
   claim every strain: Strain { @head_count(strain) == (old self).head_count(strain) }
+  claim every strain: Strain { @living(strain) <= (old self).living(strain) }
 
   obstacles = @slugs.map(crawler => crawler.middle())
     + @mounds.map(heap => heap.at)
@@ -249,9 +292,24 @@ fn plant(
       and book.of(strain).rotted == (old book).of(strain).rotted + added
   }
 
+  claim every strain: Strain {
+    if (old generations).sums_to((old book).of(strain), strain) {
+      generations.sums_to(book.of(strain), strain)
+    }
+  }
+
+  claim every strain: Strain {
+    spore_count([], stalks, strain)
+      <= spore_count([], old stalks, strain) + body.outcome.total(strain, :spore)
+  }
+
   book.record(body.outcome)
   generations.add_fruiting(body.outcome)
   past.add_fruiting(tick, body.outcome)
+  prove every strain: Strain {
+    number_of(strain, body.spores_to_come()) <= body.outcome.total(strain, :spore)
+  }
+
   stalks.push(body)
 
   // Those lower in the picture are nearer to the viewer, and are drawn last.
@@ -265,6 +323,8 @@ spec fn spore_count(fliers: [Spore], bodies: [Stalk], strain: Strain) -> Int {
 }
 
 fn World.tick_stalks(edit self) {
+  claim every strain: Strain { @living(strain) == (old self).living(strain) }
+
   // Each cell that leaves a stalk is one spore on the wind, of its own strain.
   claim every strain: Strain {
     spore_count(@spores, @stalks, strain) == spore_count(old @spores, old @stalks, strain)
@@ -334,6 +394,8 @@ fn World.tick_spores(edit self) {
     @single_cells(strain) == (old self).single_cells(strain) - dying(old @spores, strain)
   }
 
+  claim every strain: Strain { @living(strain) <= (old self).living(strain) }
+
   // Hatching never takes the dish past its limit, and no amoeba is touched to make room.
   claim @amoebas.size <= max(old @amoebas.size, 14_000)
   claim (old @amoebas).is_prefix_of(@amoebas)
@@ -357,6 +419,31 @@ fn World.tick_spores(edit self) {
 // When a generation is over, the dish gets a fresh lawn, unless it has finished. A few wild spores
 // of each strain may come with it, so that none is gone for good.
 fn World.tick_refill(edit self) {
+  proved require not @is_finished()
+  spec ends = old @refills_itself and old @refill is none and (old self).is_quiet()
+
+  // A generation ends just when all is still and fresh food is on. The next has its lawn at once.
+  claim if not ends { identical(@record, old @record) }
+  claim if ends {
+    (@refill is none) == @is_finished()
+      and @record.number() == old @record.number() + (if @is_finished() { 0 } else { 1 })
+  }
+
+  // Its survivors are the spores that were lying there, and the next one's founders are what's in
+  // the dish.
+  claim every strain: Strain {
+    if ends {
+      ended = if @is_finished() {
+        @record.latest
+      } else {
+        @record.earlier[@record.earlier.size - 1]
+      }
+
+      ended.survivors?.of(strain) == (old @spores).count(flier => flier.strain == strain)
+        and (@is_finished() or @record.latest.founders.of(strain) == @single_cells(strain))
+    }
+  }
+
   // No strain is favored, and no lawn goes without, however many spores the dish already has.
   claim every strain: Strain {
     is_fresh = old @refill is none and @refill is not none
@@ -375,6 +462,11 @@ fn World.tick_refill(edit self) {
 }
 
 fn World.lay_lawn(edit self, spores: ByStrain<Size>) {
+  claim every strain: Strain {
+    @spores.count(flier => flier.strain == strain)
+      == (old @spores).count(flier => flier.strain == strain) + spores.of(strain)
+  }
+
   @refill = Refill(edit @rng)
   for strain in Strain.all {
     @spores.append(scattered(strain, spores.of(strain), edit @rng))
@@ -397,6 +489,14 @@ fn scattered(strain: Strain, count: Size, edit rng: Rng) -> List<Spore> {
 }
 
 fn World.is_quiet(self) -> Bool {
+  // No cell is cut short, and no spore that could still hatch or dry out is taken for a survivor.
+  claim if result { @amoebas.size + @mounds.size + @slugs.size == 0 }
+  claim if result {
+    every flier in @spores {
+      flier.flight_left <= 0 and not (@agar.food.at(field.square_at(flier.at)) > 0.5)
+    }
+  }
+
   @amoebas.is_empty()
     and @mounds.is_empty()
     and @slugs.is_empty()

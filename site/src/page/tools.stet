@@ -16,6 +16,17 @@ pub table Tool | label: Str | reach: F32 | hint: Str {
 pub data Dab { tool: Tool, at: Vec2, strain: Strain }
 
 pub fn Dab.apply(self, edit target: World) {
+  claim if (old target).is_finished() {
+    identical(target, old target)
+  } else {
+    target.record.latest.is_touched == (old target.record.latest.is_touched or @tool != :move)
+  }
+
+  // No tool adds a living cell of any strain but the one that's sown.
+  claim every other: Strain {
+    if @tool != :sow or other != @strain { target.living(other) == (old target).living(other) }
+  }
+
   if target.is_finished() { return }
   if @tool != :move { target.touch() }
   match @tool {

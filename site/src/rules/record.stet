@@ -40,6 +40,21 @@ pub type Record {
   // Each generation's founders are the last one's survivors plus its wild spores.
   claim every k in 1..@earlier.size { follows(@earlier[k], @earlier[k - 1], @plan) }
   claim if @earlier.last() is some(last) { follows(@latest, last, @plan) }
+  // A dish never runs past its last generation, or past one that leaves nothing to go on with.
+  claim if @plan.generations is some(last) { @earlier.size < last }
+  claim every one in @earlier { not is_dead_end(one, @plan) }
+  // It finishes for those two reasons alone.
+  claim if @latest.survivors is not none {
+    @plan.generations == @earlier.size + 1 or is_dead_end(@latest, @plan)
+  }
+  // Once the next generation has begun, nothing changes the last one's record.
+  claim every method { (old @earlier).is_prefix_of(@earlier) and @plan == old @plan }
+
+spec fn is_dead_end(one: Generation, plan: Plan) -> Bool {
+  not plan.has_wild_spores
+    and one.survivors is some(survivors)
+    and (every strain: Strain { survivors.of(strain) == 0 })
+}
 
 spec fn follows(next: Generation, last: Generation, plan: Plan) -> Bool {
   wild = if plan.has_wild_spores { 15 } else { 0 }
@@ -55,6 +70,12 @@ pub fn Record.generations(self) -> List<Generation> { @earlier + [@latest] }
 
 // Why the dish has finished, if it has.
 pub fn Record.ending(self) -> Ending? {
+  claim (result is none) == (@latest.survivors is none)
+  claim if result == :completed { @plan.generations == @number() }
+  claim if result == :died_out {
+    is_dead_end(@latest, @plan) and @plan.generations != @number()
+  }
+
   if @latest.survivors is none { return none }
   if @plan.generations == @number() { :completed } else { :died_out }
 }
@@ -85,6 +106,9 @@ pub fn Record.touch(edit self) {
 }
 
 pub fn Record.add_fruiting(edit self, outcome: Outcome) {
+  claim @latest.stood == old @latest.stood + (if outcome.can_stand() { 1 } else { 0 })
+  claim @latest.buckled == old @latest.buckled + (if outcome.can_stand() { 0 } else { 1 })
+
   @latest.fates.record(outcome)
   if outcome.can_stand() { @latest.stood += 1 } else { @latest.buckled += 1 }
 }
@@ -97,8 +121,11 @@ pub fn Record.end_generation(
   tick: Int,
   willingness: ByStrain<Percent>,
 ) {
+  is_last = @plan.generations == @number()
+  has_died_out = not @plan.has_wild_spores and survivors.values.all(count => count == 0)
   @latest.survivors = survivors
+  if is_last or has_died_out { return }
+
   founders = by_strain(strain => survivors.of(strain) + @plan.wild_spores())
-  if @plan.generations == @number() or founders.values.all(count => count == 0) { return }
   @earlier.push(replace(edit @latest, Generation { began: tick, willingness, founders }))
 }
