@@ -10,12 +10,13 @@ Three colored strains differ in their willingness to serve in the stalk. Cheats 
 - **Zoom** in to single cells, or point at a mound, a slug or a stalk to see who's in it.
 - Drag with the right button to look around, whatever the tool. On the dish it opens no menu, and elsewhere the browser's menu is left alone.
 - Read the charts and the table of fates, pause, run at triple speed, or start a new dish.
+- Set up an **experiment** with founders of your choice, and **run it again**. The notebook has the record of each generation, and **Save** downloads them all as CSV.
 - With no mouse, tab to the dish, aim with the arrow keys, and hold Space to press.
 
 To run it:
 
     stet run      # serves it at http://127.0.0.1:8080
-    stet test     # takes a few minutes, since the page's tests draw in software. Add --scripts for test/
+    stet test     # takes about a quarter of an hour, since the page's tests draw in software. Add --scripts for test/
     stet prove
 
 ## The rules
@@ -54,23 +55,44 @@ A generation ends when its lawn has grown, no amoeba, mound or slug is left, eve
 
 An experiment starts from a clean dish with a growing lawn and exactly its founders, as scattered spores: 0 to 1,000 of each strain, and at least one in all. Its dish number, from 1 to 9,999, fixes the luck. It finishes when the last of its 1 to 30 generations ends, or sooner if one ends with no survivor and wild spores are off. Then no lawn comes, the dish stands still, and tools do nothing. The opening dish and New dish keep their wild spores, and never finish.
 
+These are proved:
+
+- The step that ends generations never does so while fresh food is off, a lawn is growing, an amoeba, a mound or a slug is left, or a spore is in the air or on enough food. A lawn comes with the next generation, and none comes if the dish has finished. (life/world.stet)
+- A dish that's founded has just the given number of each strain alive, all as spores, and its record says so. (life/world.stet)
+- A dish finishes for those two reasons alone, never goes on past either, and gives the right one. (rules/record.stet)
+- No tick or tool changes a finished dish. (life/world.stet, page/tools.stet)
+
+It's only tested that generations do end, that they wait for their stalks, and that the form refuses bad numbers and passes good ones on to the dish.
+
 ### The record adds up
 
-For each generation and strain, the record has the willingness and the founders at the start, the fates from the slugs that fruited, and the survivors, which are its spores alive at the end. It also has how many stalks stood and buckled, and whether Feed, Starve, Lamp, Sow, a slider or the food switch touched the generation. A dish's generations, with the unfinished one, sum to its table of fates. Each generation's founders are the last one's survivors plus its wild spores.
+For each generation and strain, the record has the willingness and the founders at the start, the fates from the slugs that fruited, and the survivors, which are its spores alive at the end. It also has how many stalks stood and buckled, and whether Feed, Starve, Lamp, Sow, a slider or the food switch touched the generation.
+
+These are proved:
+
+- At every point in any run, a dish's generations, with the unfinished one, sum to its ledger of fates, for each strain and each of the five counts. (the claims on `World`, in life/world.stet)
+- Each generation's founders are the last one's survivors plus its wild spores, which are 15 of each strain or none. (rules/record.stet)
+- The survivors are the spores that lie in the dish as a generation ends, and the next one's founders are the loose cells and spores that it then has. (life/world.stet)
+- A fruiting adds one to the stalks that stood or to those that buckled, whichever it did. Nothing that's done to a record changes a generation once the next has begun. (rules/record.stet)
+- Until the dish has finished, a dab of any tool but Move marks the generation as touched, and Move doesn't. (page/tools.stet)
+
+It's only tested that the opening dish's founders are counted rightly, which generation a slug's fates go to, the willingness that's recorded, and touching by a slider or the switch. So are the record's table and charts, and the saved file.
 
 ### An untouched run can be repeated
 
 The same setup and willingness give the same record, whatever the speed, pauses, zoom, frame rate or earlier runs. The opening dish is run 1, and each Start, Run again or New dish begins the next. Save downloads every generation that has ended since the page opened, in order of run, generation and strain.
 
-### With wild spores off, a strain that has died out stays out
+That's only tested: the page plays four generations twice, the second time with Faster, another frame rate, a pause and a zoom, and saves the same lines. It hasn't been compared between browsers.
 
-It never appears again unless it's sown.
+### With wild spores off, a strain with no living cell never appears unless it's sown
+
+It's proved for a whole tick, and that no tool adds a cell of any strain but the one that's sown. (life/world.stet, page/tools.stet)
 
 ### Strains differ in nothing but their willingness to serve, and how the dish starts or is sown
 
-When a generation is over, the dish gets fresh food and 15 wild spores of each strain, however many spores it already has. A switch turns both off, and an experiment can do without the spores. If the strains are equally willing, those spores draw their shares toward a third each, and chance moves them about. At 30% each, in the first six dishes, every share was between 23% and 45% after 15 minutes.
+When a generation is over, the dish gets fresh food and 15 wild spores of each strain, however many spores it already has. A switch turns both off, and an experiment can do without the spores. If the strains are equally willing, those spores draw their shares toward a third each, and chance moves them about. At 30% each, in the first six dishes, every share was between 21% and 44% after 15 minutes.
 
-It's proved that each fresh lawn adds exactly 15 of each strain. (life/world.stet) That nothing else favors a strain is only tested: one crowded generation is played with the strains in each other's parts, and ends just the same.
+It's proved that each lawn after the first adds exactly 15 of each strain, or none if wild spores are off. (life/world.stet) That nothing else favors a strain is only tested: one crowded generation is played with the strains in each other's parts, and ends just the same.
 
 ### Crowding only holds back hatching and dividing
 
@@ -88,7 +110,7 @@ The page opens with the dish filling the picture. Show all, or zooming out by an
 - Waves run one way, and keep turning when they're cut. Cells crawl toward pulses, and slugs toward the lamp.
 - Cheats prosper and then run short of stalks. That's tested on the first six minutes of the first three dishes.
 - The tools, by mouse, finger and keyboard, and in a paused dish. The right button, the zoom buttons, pinching, the wheel, the sliders and the refill switch, and which body the pointer is on.
-- test/browser.py drives the built page in Chromium. It checks where the right button may open a menu, and that the table fits a phone 360 pixels wide with counts in the millions.
+- test/browser.py drives the built page in Chromium. It checks where the right button may open a menu, and that the table of fates fits a phone 360 pixels wide, and a window of 1280 by 720, with counts in the millions. The record has to fit with five digits, and scrolls sideways past that.
 - The census, the page's text, charts and table, and the picture. Tests look on the canvas for the wall, food, waves, dew, amoebas, mounds, slugs, trails, standing and fallen stalks, spores, the lamp and the brush. The shaders have run only on a software GPU.
 
 ### Checked at run time
@@ -103,10 +125,15 @@ No rule rests on a check at run time. But the page isn't proved never to panic: 
 - The larger the share that served in a stalk, the fewer of its spores dry out, and none does from 52% up. A starving cell that joins nothing dies, as does a straggler that finds no food.
 - A finger's tool waits a fifth of a second, or until it's lifted, in case it's the start of a pinch. A second finger that comes later than that still zooms, but the first has left a dab.
 - A frame runs at most three ticks, so Faster is less than triple speed below 20 frames a second.
+- The form's sliders follow the notebook's, but reach no dish until Start. So setting up an experiment, or canceling it, doesn't touch the one that's running.
+- Run again unpauses the dish, and puts the food switch as it was when that dish began. New dish leaves both as they are.
+- If an experiment's last generation is the one that leaves no survivor, the page says that it has finished, and not that it has died out.
+- Any dab of Feed, Starve, Lamp or Sow touches a generation, even one that misses the dish. To point with a finger and leave no mark, pick Move.
+- The saved file's lines end in a line feed. The records last only until the page is closed or reloaded.
 - The numbers are chosen to tell the story in minutes, and aren't measurements.
 
 ## The code
 
 It's all in site/src, but for one script in test/. rules/ has the proved rules, life/ the simulation, picture/ the shaders, and page/ the controls and the panel. Start with life/world.stet, which moves everything on the CPU 20 times a second, and picture/scene.stet, which draws it. app.stet joins the two.
 
-The page uses Stet's look, icons, dialog, shortcuts, data table and gestures, and extra/zoomable's rules and buttons. It leaves out the `Zoomable` view, since a drag there moves the picture and here it uses a tool, and since the camera has to zoom for cells to stay sharp. It has no tooltips, because each button has a label and the tool's hint always shows. Stet has no part for charts, so they're plain SVG.
+The page uses Stet's look, icons, dialog, form checks, shortcuts, data table and gestures, and extra/zoomable's rules and buttons. It leaves out the `Zoomable` view, since a drag there moves the picture and here it uses a tool, and since the camera has to zoom for cells to stay sharp. It has no tooltips, because each button has a label and the tool's hint always shows. The record is a plain data table with headings of its own, since a `GroupedTable`'s headings keep to the columns, and a generation's stalks belong to none. Stet has no part for charts, so they're plain SVG.

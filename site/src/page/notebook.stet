@@ -39,7 +39,7 @@ pub view Notebook() {
       <RecordTable/>
       <p class="footnote">
         "Founders are the living cells at a generation's start, and survivors are the spores alive at its end. "
-        "It's touched if a tool, a slider or the food switch was used in it."
+        "It's touched if Feed, Starve, Lamp, Sow, a slider or the food switch was used in it."
       </p>
     </section>
   </aside>
