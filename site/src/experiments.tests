@@ -128,6 +128,10 @@ test "a run that's repeated at another speed and frame rate, with a pause and a 
   tab = open_bench()
   start(tab, ["270", "0", "30"], "4")
   wait_for(tab, "The experiment has finished")
+  survivors = rows(tab).map(row => F64(counts_in(row)[7]))
+  cheats = [0, 3, 6].map(k => survivors[k + 2] / (survivors[k] + survivors[k + 2]))
+  expect 0.1 < cheats[0] < cheats[1] < cheats[2] and cheats[2] > 0.5
+
   finished = tab.texts(css(".notebook"))
   tab.click("Feed")
   tab.click(css("canvas"))
