@@ -86,7 +86,7 @@ canvas:not(:focus-visible) ~ .hint .by-keys { display: none; }
 .record .legend { justify-content: start; gap: 1rem; }
 .record .legend li::before { content: ""; display: inline-block; width: 0.7em; height: 0.7em; margin-right: 0.3em; background: currentColor; }
 .record h3 { margin: 0.4rem 0 0.2rem; font-size: 0.8rem; }
-.record .data-table { max-height: 70dvh; margin-top: 0.6rem; }
+.record .data-table { max-height: max(15rem, 100dvh - 19rem); margin-top: 0.6rem; }
 .record table :is(th, td) { padding-inline: 0.15rem; font-size: 0.7rem; }
 .record table th { background: var(--ink); }
 .record th:not(:first-child) > * { display: inline-block; writing-mode: vertical-rl; rotate: 180deg; }
