@@ -16,7 +16,7 @@ Three colored strains differ in their willingness to serve in the stalk. Cheats 
 To run it:
 
     stet run      # serves it at http://127.0.0.1:8080
-    stet test     # takes about a quarter of an hour, since the page's tests draw in software. Add --scripts for test/
+    stet test     # takes about twenty minutes, since the page's tests draw in software. Add --scripts for test/
     stet prove
 
 ## The rules

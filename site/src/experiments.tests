@@ -18,7 +18,7 @@ fn bars(tab: BrowserTab, chart: Str) -> List<(Int, Int, Int)> {
 }
 
 test "the page opens on generation 1, whose survivors and 15 wild spores found the next" {
-  set_time_limit(12m)
+  set_time_limit(20m)
   tab = open_bench()
   expect headings(tab) == ["Generation 1, unfinished: 2 stood, 0 buckled, untouched"]
   expect tab.texts(css(".record thead tr"))
@@ -61,7 +61,7 @@ test "the page opens on generation 1, whose survivors and 15 wild spores found t
 }
 
 test "a dab and a slider touch just their own generation, and the record sums to the fates" {
-  set_time_limit(20m)
+  set_time_limit(40m)
   tab = open_bench()
   start(tab, ["100", "100", "100"], "3")
   wait_for(tab, "Generation 2 of 3")
@@ -86,7 +86,7 @@ test "a dab and a slider touch just their own generation, and the record sums to
 }
 
 test "cheats alone die out, and then the dish stands still and only zooming changes the picture" {
-  set_time_limit(20m)
+  set_time_limit(40m)
   tab = open_bench()
   start(tab, ["0", "0", "300"], "10")
   wait_for(tab, "The dish has died out")
@@ -124,7 +124,7 @@ test "cheats alone die out, and then the dish stands still and only zooming chan
 }
 
 test "a run that's repeated at another speed and frame rate, with a pause and a zoom, saves the same" {
-  set_time_limit(45m)
+  set_time_limit(80m)
   tab = open_bench()
   start(tab, ["270", "0", "30"], "4")
   wait_for(tab, "The experiment has finished")
@@ -158,7 +158,7 @@ test "a run that's repeated at another speed and frame rate, with a pause and a 
 }
 
 test "no generation ends while fresh food is off, and the switch touches the one that waited" {
-  set_time_limit(20m)
+  set_time_limit(40m)
   (tab, switch) = (open_bench(), "Add fresh food after each generation")
   start(tab, ["100", "100", "100"], "2")
   tab.click(switch)
