@@ -11,6 +11,7 @@ Three colored strains differ in their willingness to serve in the stalk. Cheats 
 - Drag with the right button to look around, whatever the tool. On the dish it opens no menu, and elsewhere the browser's menu is left alone.
 - Read the charts and the table of fates, pause, run at triple speed, or start a new dish.
 - Set up an **experiment** with founders of your choice, and **run it again**. The notebook has the record of each generation, and **Save** downloads them all as CSV.
+- **Harvest** the spores, to end a generation now.
 - With no mouse, tab to the dish, aim with the arrow keys, and hold Space to press.
 
 To run it:
@@ -23,7 +24,7 @@ To run it:
 
 ### Every cell that joins a slug becomes exactly one stalk cell or one spore, unless it's left on the trail
 
-A stalk buckles if under a quarter of its cells serve. The rest are still its spores, but they rot where they fall. So the table has Joined = Stalk + Spores + Trail, and Rotted is a part of Spores. It's counted with the slug's other fates, and a spore that dries out or sleeps too long isn't in it.
+A stalk buckles if under a quarter of its cells serve. The rest are still its spores, but they rot where they fall. So the table has Joined = Stalk + Spores + Trail, and Rotted is a part of Spores. It's counted with the slug's other fates, and a spore that dries out or sleeps too long isn't in it. A mound or a slug that a harvest washes away never fruits, so all of its cells count as left on the trail.
 
 These are proved:
 
@@ -64,9 +65,15 @@ These are proved:
 
 It's only tested that generations do end, that they wait for their stalks, and that the form refuses bad numbers and passes good ones on to the dish.
 
+### A harvest ends a generation at once
+
+Harvest marks the generation as touched. Its survivors are the spores that lie in the dish, are in the air, or are on a stalk that can stand, and those that haven't landed run their usual risk of drying out. The dish is washed clean, and the survivors are scattered over it as an experiment's founders are. The rest is as at any generation's end. So the only living cells are then the survivors and any wild spores, and they're exactly the next generation's founders.
+
+It works in a paused dish, which stays paused. It's disabled while a lawn is growing, while fresh food is off, and in a finished dish. A run in which it's never pressed has the same record as it had before there was a Harvest.
+
 ### The record adds up
 
-For each generation and strain, the record has the willingness and the founders at the start, the fates from the slugs that fruited, and the survivors, which are its spores alive at the end. It also has how many stalks stood and buckled, and whether Feed, Starve, Lamp, Sow, a slider or the food switch touched the generation.
+For each generation and strain, the record has the willingness and the founders at the start, the fates from the slugs that fruited or were washed away, and the survivors, which are its spores alive at the end. It also has how many stalks stood and buckled, and whether Feed, Starve, Lamp, Sow, Harvest, a slider or the food switch touched the generation. Any of its rows that are in sight have their generation's heading above them.
 
 These are proved:
 
@@ -129,6 +136,8 @@ No rule rests on a check at run time. But the page isn't proved never to panic: 
 - Run again unpauses the dish, and puts the food switch as it was when that dish began. New dish leaves both as they are.
 - If an experiment's last generation is the one that leaves no survivor, the page says that it has finished, and not that it has died out.
 - Any dab of Feed, Starve, Lamp or Sow touches a generation, even one that misses the dish. To point with a finger and leave no mark, pick Move.
+- The ticket for Harvest doesn't say what the record makes of a mound or a slug that's washed away. The brief gives every cell that joins one of three fates, so they're counted under Joined and Trail in the harvested generation, and as no stalk.
+- A harvest washes away the food, the signal and the dew too, but leaves the lamp as it is. Its survivors start their five minutes of sleep afresh.
 - The saved file's lines end in a line feed. The records last only until the page is closed or reloaded.
 - The numbers are chosen to tell the story in minutes, and aren't measurements.
 
