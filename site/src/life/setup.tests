@@ -67,6 +67,14 @@ test "a few cheats invade the generous, and then stalks buckle" {
     generations.map(one => F64(survivors_of(one).of(:cheat)) / F64(survivors_of(one).values.sum()))
   expect 0.1 < shares[0] < shares[1] < shares[2] and shares[2] > 0.5
   expect generations[3].buckled > generations[0].buckled
+
+  // These were taken before there was a Harvest, which must not change a run that doesn't use it.
+  expect generations.map(one => (one.began, survivors_of(one).values, one.stood, one.buckled)) == [
+    (0, [2880, 0, 843], 23, 0),
+    (2000, [3202, 0, 2413], 29, 0),
+    (3968, [971, 0, 1801], 32, 0),
+    (6388, [35, 0, 101], 8, 19),
+  ]
 }
 
 test "cheats alone build no stalk and die out, and then nothing changes the dish" {

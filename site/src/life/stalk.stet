@@ -119,6 +119,9 @@ pub fn Stalk.tick(edit self) {
   }
 }
 
+// Ends its life early, so that all of its spores are due.
+pub fn Stalk.cut(edit self) { @age = gone_at }
+
 // Lets go of the next spore, if one is due.
 pub fn Stalk.release(edit self, wind: Vec2, edit rng: Rng) -> Spore? {
   claim @outcome == old @outcome

@@ -29,7 +29,8 @@ const most_spores = 10_000
 const mound_spacing: F32 = 22
 
 // Only the proofs remember `joined`, which is every cell that has joined a mound or come in a
-// ready-made slug or stalk, and `withered`, which is every stalk that has gone.
+// ready-made slug or stalk, `withered`, which is every stalk that has gone, and `washed`, which is
+// every cell that had joined a mound or a slug that a harvest washed away.
 pub type World {
   pub agar: Agar = Agar(),
   pub lamp: Lamp = Lamp {},
@@ -49,6 +50,7 @@ pub type World {
   rng: Rng,
   joined: ProofOnly<List<Cell>> = proof_only([]),
   withered: ProofOnly<List<Stalk>> = proof_only([]),
+  washed: ProofOnly<List<Cell>> = proof_only([]),
 }
   // Every cell that has ever joined is in the ledger, unless its mound or slug has yet to fruit.
   claim every strain: Strain {
@@ -57,10 +59,14 @@ pub type World {
         + @slugs.sum(crawler => number_of(strain, crawler.crew.joined))
         + @ledger.of(strain).joined
   }
-  // The ledger has the fates in every stalk that has ever risen or buckled, and no others.
+  // The ledger has the fates in every stalk that has ever risen or buckled, and the washed cells as
+  // left on the trail, and no others.
   claim every strain: Strain {
     every fate: Fate {
-      @ledger.total(strain, fate) == fated(@withered, strain, fate) + fated(@stalks, strain, fate)
+      @ledger.total(strain, fate)
+        == fated(@withered, strain, fate)
+          + fated(@stalks, strain, fate)
+          + (if fate == :trail { number_of(strain, @washed) } else { 0 })
     }
   }
   // A strain's rotted spores are exactly its spores from the stalks that have buckled.
@@ -69,7 +75,7 @@ pub type World {
   }
   // The generations, with the unfinished one, sum to the ledger.
   claim every strain: Strain { @record.sums_to(@ledger.of(strain), strain) }
-  // No stalk goes before its time, or while it stands and still has a spore.
+  // No stalk goes before its life has ended, or while it stands and still has a spore.
   claim every body in @withered { body.is_gone() and body.spores_to_come().is_empty() }
 
 // The number of a strain's cells that met this fate, in the slugs that made these bodies.
@@ -455,19 +461,67 @@ fn World.tick_refill(edit self) {
     lawn.tick(edit @agar)
     if lawn.is_done() { @refill = none }
   } else if @refills_itself and @is_quiet() {
-    survivors = by_strain(strain => @spores.count(flier => flier.strain == strain))
-    @record.end_generation(survivors, @ticks, @willingness)
-    if not @is_finished() { @lay_lawn(by_strain(_ => @record.plan.wild_spores())) }
+    @end_generation()
   }
 }
 
+fn World.end_generation(edit self) {
+  survivors = by_strain(strain => @spores.count(flier => flier.strain == strain))
+  @record.end_generation(survivors, @ticks, @willingness)
+  if not @is_finished() { @lay_lawn(by_strain(_ => @record.plan.wild_spores())) }
+}
+
+pub fn World.can_harvest(self) -> Bool {
+  @refills_itself and @refill is none and not @is_finished()
+}
+
+// Ends the generation now. The spores are collected, and scattered afresh over a clean dish.
+pub fn World.harvest(edit self) {
+  if not @can_harvest() { return }
+  @touch()
+  @cut_stalks()
+
+  // Each spore drew its chance of drying out as it left its stalk.
+  survivors =
+    by_strain<Size>(strain => @spores.count(flier => flier.strain == strain and flier.will_survive))
+  @wash()
+  @scatter(survivors)
+  @end_generation()
+}
+
+// Every stalk goes, and those that can stand first let go of their spores in the usual way.
+fn World.cut_stalks(edit self) {
+  for edit body in @stalks {
+    body.cut()
+    blow_on(edit body, edit @spores, edit @rng)
+  }
+
+  @clear_withered()
+}
+
+// Every cell that has joined must have a fate. A mound or a slug that's washed away makes no stalk
+// and no spore, so its cells are left on the trail.
+fn World.wash(edit self) {
+  stranded =
+    @mounds.flat_map(heap => heap.crew.joined) + @slugs.flat_map(crawler => crawler.crew.joined)
+  @ledger.leave_on_trail(stranded)
+  @record.leave_on_trail(stranded)
+  @washed = proof_only(@washed + stranded)
+  (@amoebas, @mounds, @slugs, @spores, @dewdrops) = ([], [], [], [], [])
+  @agar = Agar()
+}
+
 fn World.lay_lawn(edit self, spores: ByStrain<Size>) {
+  @refill = Refill(edit @rng)
+  @scatter(spores)
+}
+
+fn World.scatter(edit self, spores: ByStrain<Size>) {
   claim every strain: Strain {
     @spores.count(flier => flier.strain == strain)
       == (old @spores).count(flier => flier.strain == strain) + spores.of(strain)
   }
 
-  @refill = Refill(edit @rng)
   for strain in Strain.all {
     @spores.append(scattered(strain, spores.of(strain), edit @rng))
   }

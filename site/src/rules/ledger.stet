@@ -1,4 +1,5 @@
-// The running totals of what has become of each strain's cells, in every slug that has fruited.
+// The running totals of what has become of each strain's cells, in every slug that has fruited
+// or been washed away.
 import ./fates { Cell, Fate, Outcome }
 import ./strains { ByStrain, Strain, by_strain }
 
@@ -31,6 +32,15 @@ pub fn Ledger.record(edit self, outcome: Outcome) {
   }
 
   @totals = by_strain(strain => @of(strain).plus(outcome, strain))
+}
+
+// Counts cells that joined, and whose mound or slug will never fruit.
+pub fn Ledger.leave_on_trail(edit self, cells: [Cell]) {
+  @totals = by_strain(strain => @of(strain).plus_stragglers(tally(cells, strain)))
+}
+
+fn Fates.plus_stragglers(self, count: Int) -> Fates {
+  Fates { ..self, joined: @joined + count, left: @left + count }
 }
 
 fn Fates.plus(self, outcome: Outcome, strain: Strain) -> Fates {

@@ -1,5 +1,5 @@
 // What each of a dish's generations did.
-import ./fates { Outcome }
+import ./fates { Cell, Outcome }
 import ./ledger { Fates, Ledger }
 import ./strains { ByStrain, Percent, Strain, by_strain }
 
@@ -112,6 +112,8 @@ pub fn Record.add_fruiting(edit self, outcome: Outcome) {
   @latest.fates.record(outcome)
   if outcome.can_stand() { @latest.stood += 1 } else { @latest.buckled += 1 }
 }
+
+pub fn Record.leave_on_trail(edit self, cells: [Cell]) { @latest.fates.leave_on_trail(cells) }
 
 // Ends the latest generation. Unless that finishes the dish, the next begins at this tick and with
 // this willingness.
