@@ -36,8 +36,8 @@ canvas:not(:focus-visible) ~ .hint .by-keys { display: none; }
 
 .toolbar { display: flex; flex-direction: column; justify-content: space-between; padding: 0.5rem; overflow: auto; border-right: 1px solid var(--line); }
 .toolbar > div { display: flex; flex-direction: column; gap: 2px; }
-/* The twelve buttons draw closer together in a short window. */
-.toolbar button { flex-direction: column; gap: 0.2rem; height: auto; width: 3.75rem; padding: clamp(0.1rem, (100dvh - 35rem) / 24, 0.55rem) 0; font-size: 0.75rem; }
+/* The thirteen buttons draw closer together in a short window. */
+.toolbar button { flex-direction: column; gap: 0.2rem; height: auto; width: 3.75rem; padding: clamp(0.1rem, (100dvh - 38rem) / 26, 0.55rem) 0; font-size: 0.75rem; }
 .toolbar button svg { width: 1.25rem; height: 1.25rem; }
 .toolbar button[aria-pressed=true] { color: #ffe2a8; background: #ffc8451f; }
 

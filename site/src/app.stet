@@ -57,8 +57,9 @@ task play {
   var world = controls.this_run.start(controls.willingness)
   readings.begin(controls.this_run, world)
 
-  // Dabs that are still waiting for a frame were meant for the last dish.
+  // Dabs or a harvest that are still waiting for a frame were meant for the last dish.
   _ = hand.take_dabs(0)
+  _ = controls.take_harvest()
   loop {
     if @has_gpu == true { await show(edit world, canvas) } else { await sleep(100ms) }
   }
@@ -73,10 +74,14 @@ fn show(edit world: World, canvas: HTMLCanvasElement) {
     now = await Window.next_frame()
     if @has_gpu != true or @gpus_found != this_gpu { return }
 
-    speed = if world.is_finished() { 0.0 } else { controls.speed }
+    // A harvest's frame has no tick, so it takes the dish as it was last seen, and no wave glides
+    // on into the clean one.
+    harvests = controls.take_harvest()
+    speed = if world.is_finished() or harvests { 0.0 } else { controls.speed }
     ticks = clock.advance(now - replace(edit last_frame, now), speed: speed)
     has_changed = advance(edit world, ticks, now)
-    if ticks > 0 { shown.follow(world) } else if has_changed { shown = Scene(world) }
+    if harvests { world.harvest() }
+    if ticks > 0 { shown.follow(world) } else if has_changed or harvests { shown = Scene(world) }
     readings.keep_up_with(world)
 
     graphics.resize_to_display(canvas)

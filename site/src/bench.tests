@@ -155,7 +155,7 @@ test "at 1280 by 720, the Cheat row of the table of fates and every button show 
   set_time_limit(8m)
   tab = open_bench()
   boxes = tab.bounding_boxes(css(".fates tbody tr, .toolbar button"))
-  expect boxes.size == 3 + 12 and boxes.all(box => box.y + box.height <= 720)
+  expect boxes.size == 3 + 13 and boxes.all(box => box.y + box.height <= 720)
 }
 
 test "on a phone, the keyboard alone can start an experiment, see its record and run it again" {

@@ -22,7 +22,12 @@ pub var this_run = Run {}
 // Everyone gets the same dishes from New dish, in the same order.
 var opening_dishes = 1
 
+// A press of Harvest waits here for the next frame.
+var wants_harvest = false
+
 pub live speed = if @is_paused { 0.0 } else if @is_fast { 3.0 } else { 1.0 }
+
+pub fn take_harvest() -> Bool { replace(edit @wants_harvest, false) }
 
 pub fn set_refills(is_on: Bool) { @refills = is_on }
 
@@ -45,7 +50,7 @@ fn begin_run(next: Setup) {
   @this_run = Run { number: @this_run.number + 1, setup: next, refills: @refills }
 }
 
-pub type Action = pick(Tool) | pause | hurry | start_over | run_again | set_up | guide
+pub type Action = pick(Tool) | pause | hurry | harvest | start_over | run_again | set_up | guide
 
 pub const commands: List<Command<Action>> = [
   Command { id: :pick(:feed), label: "Feed", keys: "1" },
@@ -63,6 +68,7 @@ pub fn perform(wanted: Action) {
     :pick(tool) => hand.pick(tool)
     :pause => @is_paused = not @is_paused
     :hurry => @is_fast = not @is_fast
+    :harvest => @wants_harvest = true
     :start_over => {
       @opening_dishes += 1
       begin_run(:opening(@opening_dishes))

@@ -19,6 +19,7 @@ pub var fates = Ledger()
 pub var generations = Record()
 pub var past = History()
 pub var log = Logbook()
+pub var can_harvest = false
 pub var pointed_at: Specimen? = none
 
 pub live is_finished = @generations.ending() is not none
@@ -43,5 +44,6 @@ pub fn keep_up_with(source: World) {
     source.record.number() != @generations.number() or source.is_finished() != @is_finished
   if has_ended { @log.keep(@shown_run, source.record) }
   if is_due or has_ended or controls.is_paused { read_from(source) }
+  @can_harvest = source.can_harvest()
   @pointed_at = if hand.place is some(place) { specimen.at(source, place) } else { none }
 }

@@ -36,6 +36,13 @@ pub view Toolbar() {
       <button class="ghost" aria-pressed={controls.is_fast} on.click={controls.perform(:hurry)}>
         <Icon name={icons.fast_forward}/>"Faster"
       </button>
+      <button
+        class="ghost"
+        disabled={not readings.can_harvest}
+        on.click={controls.perform(:harvest)}
+      >
+        <Icon name={icons.wheat}/>"Harvest"
+      </button>
       <button class="ghost" on.click={controls.perform(:start_over)}>
         <Icon name={icons.rotate_ccw}/>"New dish"
       </button>
