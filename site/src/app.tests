@@ -170,6 +170,7 @@ test "keys pick a tool and open the guide" {
   tab.press("?")
   expect tab.is_visible("Things to try") and tab.is_visible("Experiments to run")
   expect tab.has_text(css(".guide"), "15 wild spores of each strain")
+  expect tab.has_text(css(".guide"), "harvesting too early can lose everything")
   tab.click("Back to the dish")
   expect not tab.is_visible("Things to try")
 }

@@ -34,6 +34,17 @@ pub view Guide() {
         "Does living among kin help? Compare 5 Generous and 5 Cheats, which grow into separate patches, with 1,000 of each."
       </li>
     </ul>
+    <h3>"Harvesting"</h3>
+    <p>
+      "A dish that you keep feeding never ends its generation, and its spores die waiting. "
+      "Harvest ends it now, and marks it as touched. It collects the spores that are lying in the dish, "
+      "in the air or on a stalk that can stand, washes the dish clean, and scatters them afresh. "
+      "Those that haven't landed may dry out, as usual."
+    </p>
+    <p>
+      "Amoebas, mounds and slugs are washed away, so harvesting too early can lose everything. "
+      "You can't harvest while a lawn is growing, while fresh food is off, or in a finished dish."
+    </p>
     <h3>"Things to try"</h3>
     <ul>
       <li>"Sow nothing but cheats on a patch of food, and see what their slug builds."</li>

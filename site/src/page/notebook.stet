@@ -39,7 +39,7 @@ pub view Notebook() {
       <RecordTable/>
       <p class="footnote">
         "Founders are the living cells at a generation's start, and survivors are the spores alive at its end. "
-        "It's touched if Feed, Starve, Lamp, Sow, a slider or the food switch was used in it."
+        "It's touched if Feed, Starve, Lamp, Sow, Harvest, a slider or the food switch was used in it."
       </p>
     </section>
   </aside>
@@ -139,6 +139,9 @@ view FateTable() {
         }
       }
     </data_table.Table>
-    <p class="footnote">"Rotted is the part of Spores whose stalks buckled, so they never left."</p>
+    <p class="footnote">
+      "Rotted is the part of Spores whose stalks buckled, so they never left. "
+      "The cells of a mound or a slug that a harvest washed away count as Trail."
+    </p>
   </section>
 }
