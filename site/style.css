@@ -82,14 +82,16 @@ canvas:not(:focus-visible) ~ .hint .by-keys { display: none; }
 .notebook .footnote { font-size: 0.8rem; }
 
 /* The record has nine, so their names stand on end. */
-.record { margin-top: 0.5rem; outline: none; scroll-margin-top: 0.6rem; }
+.record { --names-height: 4.25rem; margin-top: 0.5rem; outline: none; scroll-margin-top: 0.6rem; }
 .record .legend { justify-content: start; gap: 1rem; }
 .record .legend li::before { content: ""; display: inline-block; width: 0.7em; height: 0.7em; margin-right: 0.3em; background: currentColor; }
 .record h3 { margin: 0.4rem 0 0.2rem; font-size: 0.8rem; }
 .record .data-table { max-height: max(15rem, 100dvh - 19rem); margin-top: 0.6rem; }
 .record table :is(th, td) { padding-inline: 0.15rem; font-size: 0.7rem; }
-.record table th { background: var(--ink); }
+.record table th { height: var(--names-height); background: var(--ink); }
 .record th:not(:first-child) > * { display: inline-block; writing-mode: vertical-rl; rotate: 180deg; }
+/* A generation's heading stays just below the names, until the next one covers it. */
+.record .generation { position: sticky; top: var(--names-height); background: var(--ink); }
 .record .generation td { padding-top: 0.6rem; white-space: normal; color: #aebbd0; }
 .record .generation strong { color: #f5ecd7; }
 .record .unfinished strong { color: #6fb1ff; }

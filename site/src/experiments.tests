@@ -132,6 +132,10 @@ test "a run that's repeated at another speed and frame rate, with a pause and a 
   cheats = [0, 3, 6].map(k => survivors[k + 2] / (survivors[k] + survivors[k + 2]))
   expect 0.1 < cheats[0] < cheats[1] < cheats[2] and cheats[2] > 0.5
 
+  tab.click("See the record")
+  wait(1s)
+  expect student.generations_without_heading(tab) == []
+
   finished = tab.texts(css(".notebook"))
   tab.click("Feed")
   tab.click(css("canvas"))

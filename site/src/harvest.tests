@@ -162,3 +162,29 @@ test "on a phone, the keyboard alone can harvest, and the keys still work afterw
   tab.press("tab")
   expect tab.attribute("Pause", "aria-pressed") == "true" and tab.is_focused("New dish")
 }
+
+test "wherever a long record is scrolled to, the rows in sight have their generation's heading" {
+  set_time_limit(8m)
+  tab = open_bench()
+  for _ in 0..7 {
+    harvest(tab)
+    wait(2500ms)
+  }
+
+  tab.click("Pause")
+  for (width, height) in [(1280, 720), (360, 740)] {
+    tab.resize(width, height)
+    tab.click("See the record")
+    tab.scroll_by(css(".record .data-table"), 0, 1000)
+    wait(1s)
+    first_row = css(".record tbody tr:nth-child(2)")
+    expect tab.bounding_box(first_row).y < tab.bounding_box(css(".record .data-table")).y
+    for _ in 0..12 {
+      expect student.generations_without_heading(tab) == []
+      tab.scroll_by(css(".record .data-table"), 0, -37)
+    }
+
+    expect not tab.bounding_box(first_row)
+      .overlaps(tab.bounding_boxes(css(".generation strong"))[0])
+  }
+}

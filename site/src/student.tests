@@ -42,6 +42,20 @@ pub fn wait_for(tab: BrowserTab, words: Str) {
 pub fn headings(tab: BrowserTab) -> List<Text> { tab.texts(css(".record .generation")) }
 pub fn rows(tab: BrowserTab) -> List<Text> { tab.texts(css(".record tbody tr:not(.generation)")) }
 
+// The generations that have a row in sight, but their heading beneath the column names or above
+// the window.
+pub fn generations_without_heading(tab: BrowserTab) -> List<Int> {
+  names = tab.bounding_box(css(".record th:first-child"))
+  top = max(names.y + names.height, 0.0)
+  last_rows = tab.bounding_boxes(css(".record tbody tr:has(.strain-cheat)"))
+  var found = List<Int>()
+  for k, heading in tab.bounding_boxes(css(".record .generation strong")) {
+    if heading.y < top < last_rows[k].y + last_rows[k].height { found.push(k + 1) }
+  }
+
+  found
+}
+
 pub fn counts_in(row: Text) -> List<Int> {
   row
     .replace("%", "")
