@@ -127,6 +127,13 @@ test "a harvest that's still waiting for a frame doesn't reach the next dish" {
   expect headings(tab) == ["Generation 1, unfinished: 2 stood, 0 buckled, untouched"]
 }
 
+test "a generation that's too short for its number on the charts still has its line" {
+  set_time_limit(8m)
+  tab = open_bench()
+  harvest(tab)
+  expect tab.texts(css(".beginning text")) == ["2", "2"] and tab.count(css(".beginning")) == 4
+}
+
 test "a harvest washes the lawn, the waves, the stalks and the trails from a paused picture" {
   set_time_limit(8m)
   (tab, first) = (looking.open_dish(), opening.new(1))

@@ -83,11 +83,17 @@ pub view Plot(label: Str, children: view(), top: F64 = 0.0) {
   </svg>
 }
 
+// A harvested generation can be too short for its number, which would run into the next one's.
+const number_width = 14.0
+
 view Beginnings() {
-  for (number, x) in beginnings(readings.generations, span_of(readings.past)) key number {
+  live marks = beginnings(readings.generations, span_of(readings.past))
+
+  for (number, x) in @marks key number {
+    has_room = not @marks.any(((later, at)) => later > number and at - x < number_width)
     <g class="beginning">
       <line x1={x} x2={x} y1="0" y2={height + 4.0}/>
-      <text x={x} y={numbers_at}>"{number}"</text>
+      if has_room { <text x={x} y={numbers_at}>"{number}"</text> }
     </g>
   }
 }
