@@ -34,6 +34,14 @@ pub fn Ledger.record(edit self, outcome: Outcome) {
   @totals = by_strain(strain => @of(strain).plus(outcome, strain))
 }
 
+// Whether no strain's stalk cells or spores have changed since then.
+pub spec fn Ledger.has_only_trail_since(self, earlier: Ledger) -> Bool {
+  every strain: Strain {
+    (before, now) = (earlier.of(strain), @of(strain))
+    now.stalk == before.stalk and now.spores == before.spores and now.rotted == before.rotted
+  }
+}
+
 // Counts cells that joined, and whose mound or slug will never fruit.
 pub fn Ledger.leave_on_trail(edit self, cells: [Cell]) {
   @totals = by_strain(strain => @of(strain).plus_stragglers(tally(cells, strain)))

@@ -68,6 +68,11 @@ pub fn Record.new(plan: Plan = Plan {}) -> Record { Record { plan } }
 pub fn Record.number(self) -> Int { @earlier.size + 1 }
 pub fn Record.generations(self) -> List<Generation> { @earlier + [@latest] }
 
+// The last generation to have ended, or the first if none has.
+pub spec fn Record.last_ended(self) -> Generation {
+  if @latest.survivors is none and @earlier.last() is some(last) { last } else { @latest }
+}
+
 // Why the dish has finished, if it has.
 pub fn Record.ending(self) -> Ending? {
   claim (result is none) == (@latest.survivors is none)
