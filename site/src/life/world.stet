@@ -565,6 +565,10 @@ fn World.cut_stalks(edit self) {
     blow_on(edit body, edit @spores, edit @rng)
   }
 
+  spec blown = @spores[old @spores.size..]
+  prove identical(@spores, old @spores + blown)
+  prove every strain: Strain { sound(blown, strain) <= spore_count(blown, [], strain) }
+
   @clear_withered()
 }
 
