@@ -17,7 +17,7 @@ Three colored strains differ in their willingness to serve in the stalk. Cheats 
 To run it:
 
     stet run      # serves it at http://127.0.0.1:8080
-    stet test     # takes about twenty minutes, since the page's tests draw in software. Add --scripts for test/
+    stet test     # takes about twenty-five minutes, since the page's tests draw in software. Add --scripts for test/
     stet prove
 
 ## The rules
@@ -30,7 +30,7 @@ These are proved:
 
 - When a slug fruits, each cell that joined it has exactly one of those three fates, and nothing is made from a cell that didn't join. The stalk has only cells that were willing, and the spores only those that weren't. (rules/fates.stet)
 - At every point in any run, each strain's cells that have ever joined are all counted by a mound, a slug or the ledger of fates. So a slug can't vanish. (the claims on `World`, in life/world.stet)
-- The ledger has the fates from every slug that has fruited, whether its stalk stood or buckled, and no others. Each strain's cells that joined are its stalk cells, spores and stragglers added up. (life/world.stet, rules/ledger.stet)
+- The ledger has the fates from every slug that has fruited, whether its stalk stood or buckled, and the cells that harvests washed from mounds and slugs, as Trail, and no others. Each strain's cells that joined are its stalk cells, spores and stragglers added up. (life/world.stet, rules/ledger.stet)
 - Each strain's Rotted is exactly its spores from the stalks that have buckled, and so is never more than its Spores. (life/world.stet, rules/ledger.stet)
 - No strain gains or loses a cell in the steps that pass cells from the agar to a mound, to a slug, and on to the trail or a fruiting body. A cell joins with its own strain's willingness. (life/world.stet, life/mound.stet)
 - A stalk stands just when at least a quarter of its cells serve. One that stands releases each of its spores once, in its own strain, before it's gone. One that can't stand releases none. (rules/fates.stet, life/stalk.stet, life/world.stet)
@@ -52,13 +52,13 @@ These proofs are about one tick of one cell. It's only tested that the world giv
 
 ### A generation ends once all is still, and an experiment runs for a set number of them
 
-A generation ends when its lawn has grown, no amoeba, mound or slug is left, every stalk is spent, and no spore is in the air or on enough food to hatch. The next begins at once, with its lawn. While fresh food is switched off, none ends.
+Unless it's harvested, a generation ends when its lawn has grown, no amoeba, mound or slug is left, every stalk is spent, and no spore is in the air or on enough food to hatch. The next begins at once, with its lawn. While fresh food is switched off, none ends.
 
 An experiment starts from a clean dish with a growing lawn and exactly its founders, as scattered spores: 0 to 1,000 of each strain, and at least one in all. Its dish number, from 1 to 9,999, fixes the luck. It finishes when the last of its 1 to 30 generations ends, or sooner if one ends with no survivor and wild spores are off. Then no lawn comes, the dish stands still, and tools do nothing. The opening dish and New dish keep their wild spores, and never finish.
 
 These are proved:
 
-- The step that ends generations never does so while fresh food is off, a lawn is growing, an amoeba, a mound or a slug is left, or a spore is in the air or on enough food. A lawn comes with the next generation, and none comes if the dish has finished. (life/world.stet)
+- The step of a tick that ends generations never does so while fresh food is off, a lawn is growing, an amoeba, a mound or a slug is left, or a spore is in the air or on enough food. A lawn comes with the next generation, and none comes if the dish has finished. (life/world.stet)
 - A dish that's founded has just the given number of each strain alive, all as spores, and its record says so. (life/world.stet)
 - A dish finishes for those two reasons alone, never goes on past either, and gives the right one. (rules/record.stet)
 - No tick or tool changes a finished dish. (life/world.stet, page/tools.stet)
@@ -71,6 +71,15 @@ Harvest marks the generation as touched. Its survivors are the spores that lie i
 
 It works in a paused dish, which stays paused. It's disabled while a lawn is growing, while fresh food is off, and in a finished dish. A run in which it's never pressed has the same record as it had before there was a Harvest.
 
+These are proved: (life/world.stet)
+
+- A harvest changes nothing while a lawn is growing, while fresh food is off, or in a finished dish. At any other time it ends the generation as touched, and a lawn comes unless the dish finishes.
+- It leaves no amoeba, mound, slug or stalk. Each strain's living cells are then just its survivors and any 15 wild spores, and that's the number of the next generation's founders.
+- Each strain's survivors are no fewer than its loose spores that weren't going to dry out, and no more than those plus its spores on stalks that can stand.
+- It adds nothing to Stalk, Spores or Rotted, and the claims on the ledger and the record hold through it.
+
+It's only tested that a stalk's spores do survive at their usual rate, that the agar is washed and the survivors scattered, and that the button is disabled when it should be and works in a paused dish. That a run without a harvest is unchanged is tested against counts that were taken before there was one.
+
 ### The record adds up
 
 For each generation and strain, the record has the willingness and the founders at the start, the fates from the slugs that fruited or were washed away, and the survivors, which are its spores alive at the end. It also has how many stalks stood and buckled, and whether Feed, Starve, Lamp, Sow, Harvest, a slider or the food switch touched the generation. Any of its rows that are in sight have their generation's heading above them.
@@ -79,7 +88,7 @@ These are proved:
 
 - At every point in any run, a dish's generations, with the unfinished one, sum to its ledger of fates, for each strain and each of the five counts. (the claims on `World`, in life/world.stet)
 - Each generation's founders are the last one's survivors plus its wild spores, which are 15 of each strain or none. (rules/record.stet)
-- The survivors are the spores that lie in the dish as a generation ends, and the next one's founders are the loose cells and spores that it then has. (life/world.stet)
+- The survivors are the spores that lie in the dish as a generation ends by itself, and the next one's founders are the loose cells and spores that it then has. (life/world.stet)
 - A fruiting adds one to the stalks that stood or to those that buckled, whichever it did. Nothing that's done to a record changes a generation once the next has begun. (rules/record.stet)
 - Until the dish has finished, a dab of any tool but Move marks the generation as touched, and Move doesn't. (page/tools.stet)
 
@@ -93,7 +102,7 @@ That's only tested: the page plays four generations twice, the second time with 
 
 ### With wild spores off, a strain with no living cell never appears unless it's sown
 
-It's proved for a whole tick, and that no tool adds a cell of any strain but the one that's sown. (life/world.stet, page/tools.stet)
+It's proved for a whole tick and for a harvest, and that no tool adds a cell of any strain but the one that's sown. (life/world.stet, page/tools.stet)
 
 ### Strains differ in nothing but their willingness to serve, and how the dish starts or is sown
 
@@ -138,6 +147,7 @@ No rule rests on a check at run time. But the page isn't proved never to panic: 
 - Any dab of Feed, Starve, Lamp or Sow touches a generation, even one that misses the dish. To point with a finger and leave no mark, pick Move.
 - The ticket for Harvest doesn't say what the record makes of a mound or a slug that's washed away. The brief gives every cell that joins one of three fates, so they're counted under Joined and Trail in the harvested generation, and as no stalk.
 - A harvest washes away the food, the signal and the dew too, but leaves the lamp as it is. Its survivors start their five minutes of sleep afresh.
+- A harvested generation can be too short for its number on the two charts over time. It then has just its line.
 - The saved file's lines end in a line feed. The records last only until the page is closed or reloaded.
 - The numbers are chosen to tell the story in minutes, and aren't measurements.
 
