@@ -22,6 +22,8 @@ To run it:
 
 ## The rules
 
+The dish moves on in ticks, 20 to the second. The proofs are about the dish and its counts. That the page shows and saves those counts rightly is only tested. The proofs also take some numbers from the code, so only tests fix them: the five minutes that a spore can sleep, the signal's threshold, the lengths of a rest and a pulse, and how rare an unprompted pulse is.
+
 ### Every cell that joins a slug becomes exactly one stalk cell or one spore, unless it's left on the trail
 
 A stalk buckles if under a quarter of its cells serve. The rest are still its spores, but they rot where they fall. So the table has Joined = Stalk + Spores + Trail, and Rotted is a part of Spores. It's counted with the slug's other fates, and a spore that dries out or sleeps too long isn't in it. A mound or a slug that a harvest washes away never fruits, so all of its cells count as left on the trail.
@@ -29,10 +31,11 @@ A stalk buckles if under a quarter of its cells serve. The rest are still its sp
 These are proved:
 
 - When a slug fruits, each cell that joined it has exactly one of those three fates, and nothing is made from a cell that didn't join. The stalk has only cells that were willing, and the spores only those that weren't. (rules/fates.stet)
-- At every point in any run, each strain's cells that have ever joined are all counted by a mound, a slug or the ledger of fates. So a slug can't vanish. (the claims on `World`, in life/world.stet)
-- The ledger has the fates from every slug that has fruited, whether its stalk stood or buckled, and the cells that harvests washed from mounds and slugs, as Trail, and no others. Each strain's cells that joined are its stalk cells, spores and stragglers added up. (life/world.stet, rules/ledger.stet)
+- At every point in any run, each strain's cells that have ever joined are all counted in a mound, in a slug or in the table of fates. So a slug can't vanish. (the claims on `World`, in life/world.stet)
+- The table counts every slug that has fruited, whether its stalk stood or buckled. It counts the cells of any mound or slug that a harvest washed away as Trail, and it counts nothing else. For each strain, Joined = Stalk + Spores + Trail. (life/world.stet, rules/ledger.stet)
 - Each strain's Rotted is exactly its spores from the stalks that have buckled, and so is never more than its Spores. (life/world.stet, rules/ledger.stet)
-- No strain gains or loses a cell in the steps that pass cells from the agar to a mound, to a slug, and on to the trail or a fruiting body. A cell joins with its own strain's willingness. (life/world.stet, life/mound.stet)
+- No strain gains or loses a cell in the steps that pass cells from the agar to a mound, to a slug, and on to the trail or a fruiting body. (life/world.stet, life/mound.stet)
+- As a cell joins, it's willing to serve just if a number that it draws is below its own strain's willingness. That the draw is fair, so that about 65% serve at a willingness of 65, is only tested. (life/mound.stet, rules/fates.stet)
 - A stalk stands just when at least a quarter of its cells serve. One that stands releases each of its spores once, in its own strain, before it's gone. One that can't stand releases none. (rules/fates.stet, life/stalk.stet, life/world.stet)
 - A loose cell keeps its strain as it crawls, is towed and divides, and so does its daughter. (life/amoeba.stet)
 - A loose spore stays one, or hatches as one amoeba of its own strain, unless it dries out in the air or sleeps for five minutes. (life/world.stet)
@@ -44,11 +47,11 @@ The proofs follow loose amoebas and spores through those steps one at a time, an
 These are proved:
 
 - In its tick, a rested amoeba begins a pulse for just two reasons. Either it's starving, and the signal under it is rising and has reached the threshold. Or it's very hungry, and makes a rare random draw in which the signal has no say. (life/amoeba.stet)
-- A pulse begins a full rest. Nothing that the cell hears or eats shortens that, and nor does dividing or being towed. A daughter is born silent, and more than her mother's rest away from starving. A slug sheds no straggler until it's more than a full rest old. (rules/relay.stet, life/amoeba.stet, life/slug.stet)
+- A pulse begins a full rest. Nothing that the cell hears or eats shortens that, and nor does dividing or being towed. A daughter is born silent, and too well fed to pulse before her mother's rest has ended. A slug leaves no cell on its trail until a full rest has passed since it formed. (rules/relay.stet, life/amoeba.stet, life/slug.stet)
 - An amoeba or a mound adds signal where it stands in each tick of its pulse, and at no other time or place. (life/amoeba.stet, life/mound.stet)
-- The compiler checks that nothing else on the page pours signal, or has a relay hear or call. (app.stet, life/agar.stet)
+- The compiler checks that cells listen, call and add signal only in an amoeba's or a mound's own tick. (app.stet, life/agar.stet)
 
-These proofs are about one tick of one cell. It's only tested that the world gives each cell one tick at a time, never swaps its relay for a fresh one, and spreads and wipes the signal as it should. The claims share the code's numbers, so tests fix the threshold, the lengths of a rest and a pulse, and how rare an unprompted call is.
+These proofs are about one tick of one cell. It's only tested that the world gives each cell one tick at a time, never resets its rest between ticks, and spreads and wipes the signal as it should.
 
 ### A generation ends once all is still, and an experiment runs for a set number of them
 
@@ -58,12 +61,12 @@ An experiment starts from a clean dish with a growing lawn and exactly its found
 
 These are proved:
 
-- The step of a tick that ends generations never does so while fresh food is off, a lawn is growing, an amoeba, a mound or a slug is left, or a spore is in the air or on enough food. A lawn comes with the next generation, and none comes if the dish has finished. (life/world.stet)
-- A dish that's founded has just the given number of each strain alive, all as spores, and its record says so. (life/world.stet)
-- A dish finishes for those two reasons alone, never goes on past either, and gives the right one. (rules/record.stet)
+- The step of a tick that ends generations never does so while fresh food is off, a lawn is growing, an amoeba, a mound or a slug is left, or a spore is in the air or on enough food. A lawn is started for the next generation, and none is if the dish has finished. (life/world.stet)
+- An experiment starts with exactly its founders alive, all as spores, and its record says so. (life/world.stet)
+- A dish finishes just when its last generation ends, or when one ends with no survivor and wild spores are off. It gives the right reason. (rules/record.stet)
 - No tick or tool changes a finished dish. (life/world.stet, page/tools.stet)
 
-It's only tested that generations do end, that they wait for their stalks, and that the form refuses bad numbers and passes good ones on to the dish.
+It's only tested that generations do end, that they wait for their stalks, that a lawn grows once it's started, and that the form refuses bad numbers and passes good ones on to the dish.
 
 ### A harvest ends a generation at once
 
@@ -73,10 +76,10 @@ It works in a paused dish, which stays paused. It's disabled while a lawn is gro
 
 These are proved: (life/world.stet)
 
-- A harvest changes nothing while a lawn is growing, while fresh food is off, or in a finished dish. At any other time it ends the generation as touched, and a lawn comes unless the dish finishes.
-- It leaves no amoeba, mound, slug or stalk. Each strain's living cells are then just its survivors and any 15 wild spores, and that's the number of the next generation's founders.
-- Each strain's survivors are no fewer than its loose spores that weren't going to dry out, and no more than those plus its spores on stalks that can stand.
-- It adds nothing to Stalk, Spores or Rotted, and the claims on the ledger and the record hold through it.
+- A harvest changes nothing while a lawn is growing, while fresh food is off, or in a finished dish. At any other time it ends the generation as touched, and starts a lawn unless the dish finishes.
+- It leaves no amoeba, mound, slug or stalk. Each strain's living cells are then just its survivors, and its 15 wild spores if they come. Those are the next generation's founders.
+- Each strain's survivors are its loose spores that weren't going to dry out, plus at most its spores on stalks that can stand.
+- It adds nothing to Stalk, Spores or Rotted, and the table of fates and the record still add up.
 
 It's only tested that a stalk's spores do survive at their usual rate, that the agar is washed and the survivors scattered, and that the button is disabled when it should be and works in a paused dish. That a run without a harvest is unchanged is tested against counts that were taken before there was one.
 
@@ -86,13 +89,17 @@ For each generation and strain, the record has the willingness and the founders 
 
 These are proved:
 
-- At every point in any run, a dish's generations, with the unfinished one, sum to its ledger of fates, for each strain and each of the five counts. (the claims on `World`, in life/world.stet)
+- At every point in any run, a dish's generations, with the unfinished one, sum to its table of fates, for each strain and each of the five counts. (the claims on `World`, in life/world.stet)
 - Each generation's founders are the last one's survivors plus its wild spores, which are 15 of each strain or none. (rules/record.stet)
 - The survivors are the spores that lie in the dish as a generation ends by itself, and the next one's founders are the loose cells and spores that it then has. (life/world.stet)
-- A fruiting adds one to the stalks that stood or to those that buckled, whichever it did. Nothing that's done to a record changes a generation once the next has begun. (rules/record.stet)
+- A generation's record never changes once the next has begun. (rules/record.stet)
 - Until the dish has finished, a dab of any tool but Move marks the generation as touched, and Move doesn't. (page/tools.stet)
 
-It's only tested that the opening dish's founders are counted rightly, which generation a slug's fates go to, the willingness that's recorded, and touching by a slider or the switch. So are the record's table and charts, and the saved file.
+These are only tested:
+
+- A generation's totals of stalks that stood and buckled. It's proved just that recording a stalk adds one to the right total, and not that nothing else changes them.
+- That a slider or the food switch touches a generation, that the mark stays until it ends, and that a generation that's left alone is never marked.
+- The opening dish's founders, the willingness that's recorded, and which generation a slug's fates go to.
 
 ### An untouched run can be repeated
 
