@@ -1,6 +1,7 @@
 // Whole generations, played through the page.
-import shading { vec2 }
-import test_tabs { BrowserTab, css, wait }
+import math { tau }
+import shading { direction, vec2 }
+import test_tabs { BrowserTab, becomes_true, css, wait }
 import ./looking
 import ./rules/strains { Strain }
 import ./student { counts_in, headings, open_bench, progress, rows, saved_lines, start, wait_for }
@@ -121,6 +122,27 @@ test "cheats alone die out, and then the dish stands still and only zooming chan
   tab.click("Zoom in")
   looking.skip(tab, 1)
   expect looking.color_at(tab, places[3]) != picture[3]
+}
+
+test "cheats still die out after Sow is dragged around the wall" {
+  set_time_limit(40m)
+  tab = open_bench()
+  start(tab, ["0", "0", "300"], "10")
+  tab.click("Pause")
+  tab.click("Sow")
+
+  // The circle is 326 pixels from the picture's middle.
+  for k in 0..=36 {
+    looking.point_at(tab, direction(F32(k) * tau / 36) * 95.08)
+    if k == 0 { tab.pointer_down() }
+  }
+
+  tab.pointer_up()
+  wait(300ms)
+  tab.click("Pause")
+  expect becomes_true(10m, () => tab.is_visible(css(".ending strong")))
+  expect tab.is_visible("The dish has died out") and headings(tab).size <= 4
+  expect headings(tab)[0].ends_with(" touched")
 }
 
 test "a run that's repeated at another speed and frame rate, with a pause and a zoom, saves the same" {

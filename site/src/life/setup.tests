@@ -1,4 +1,5 @@
-import shading { Vec2 }
+import math { tau }
+import shading { Vec2, direction }
 import ../page/tools { Dab, Tool }
 import ../rules/ledger { Fates }
 import ../rules/record { Ending, Generation }
@@ -94,6 +95,25 @@ test "cheats alone build no stalk and die out, and then nothing changes the dish
   later.set_controls(by_strain(_ => 50), false)
   expect later.record == last.record and later.ticks == last.ticks and later.lamp == last.lamp
   expect later.agar == last.agar and later.spores.is_empty()
+}
+
+test "cheats that are sown all around the wall hatch, and die out too" {
+  set_time_limit(5m)
+  var now = started([0, 0, 300], 10, number: each(1..=6))
+  for k in 0..150 {
+    Dab { tool: :sow, strain: :cheat, at: direction(F32(k) * tau / 150) * 95 }.apply(edit now)
+  }
+
+  expect now.spores.count(flier => flier.at.length() > 89) > 150
+  last = finished(now)
+  expect last.record.ending() == :died_out and last.record.number() <= 4
+}
+
+test "founders that never hatched are survivors, and found the next generation" {
+  set_time_limit(5m)
+  last = finished(started([0, 0, 1000], 10))
+  expect last.record.generations().map(one => survivors_of(one).values) == [[0, 0, 5], [0, 0, 0]]
+  expect last.record.earlier[0].stood == 0 and last.record.ending() == :died_out
 }
 
 test "wild spores come with each lawn after the first, so cheats alone don't die out" {
