@@ -21,6 +21,12 @@ pub fn square_at(at: Vec2) -> Square { line_of(at.y) * side + line_of(at.x) }
 
 fn line_of(coordinate: F32) -> Int { (coordinate + half).to_int_clamped(1, side - 2) }
 
+fn middle_of(column: Int, row: Int) -> Vec2 { vec2(F32(column), F32(row)) + (0.5 - half) }
+
+// A place that's just inside the wall can be in a square whose middle isn't, and no brush changes
+// that square.
+pub fn can_be_brushed(at: Vec2) -> Bool { dish.has(middle_of(line_of(at.x), line_of(at.y))) }
+
 pub fn Field.at(self, square: Square) -> F32 { @amounts[square] }
 
 pub fn Field.is_rising(self, square: Square) -> Bool { @amounts[square] > @before[square] }
@@ -71,7 +77,7 @@ pub fn Field.fade(edit self, loss: F32) {
 pub fn Field.brush(edit self, center: Vec2, reach: F32, change: fn(F32, F32) -> F32) {
   for row in line_of(center.y - reach)..=line_of(center.y + reach) {
     for column in line_of(center.x - reach)..=line_of(center.x + reach) {
-      middle = vec2(F32(column), F32(row)) + (0.5 - half)
+      middle = middle_of(column, row)
       nearness = 1 - (middle - center).length() / reach
       square = row * side + column
       if nearness > 0 and dish.has(middle) { @amounts[square] = change(@amounts[square], nearness) }

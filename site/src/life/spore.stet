@@ -10,6 +10,7 @@ const longest_sleep = 5 * 60 * dish.ticks_per_second
 const hatching_chance = 0.06
 
 // Many spores dry out in the air. `flight_left` is in ticks, and goes on falling while it sleeps.
+// None ever lies where food can't reach it.
 pub data Spore {
   strain: Strain,
   at: Vec2,
@@ -17,7 +18,7 @@ pub data Spore {
   velocity: Vec2 = Vec2.zero(),
   flight_left: Int = 0,
   will_survive: Bool = true,
-}
+} where flight_left > 0 or field.can_be_brushed(at)
 
 pub fn Spore.is_flying(self) -> Bool { @flight_left > 0 }
 
