@@ -40,7 +40,7 @@ These are proved:
 - A loose cell keeps its strain as it crawls, is towed and divides, and so does its daughter. (life/amoeba.stet)
 - A loose spore stays one, or hatches as one amoeba of its own strain, unless it dries out in the air or sleeps for five minutes. (life/world.stet)
 
-The proofs follow loose amoebas and spores through those steps one at a time, and not through a whole tick. So it's only tested that none is lost between the steps, that a spore lands inside the wall and hatches on food, how many dry out, and that every slug fruits in the end.
+The proofs follow loose amoebas and spores through those steps one at a time, and not through a whole tick. So it's only tested that none is lost between the steps, that a spore hatches on food, how many dry out, and that every slug fruits in the end.
 
 ### A cell relays a pulse only when the signal is strong enough and its own rest has ended
 
@@ -85,7 +85,7 @@ It's only tested that a stalk's spores do survive at their usual rate, that the 
 
 ### The record adds up
 
-For each generation and strain, the record has the willingness and the founders at the start, the fates from the slugs that fruited or were washed away, and the survivors, which are its spores alive at the end. It also has how many stalks stood and buckled, and whether Feed, Starve, Lamp, Sow, Harvest, a slider or the food switch touched the generation. Any of its rows that are in sight have their generation's heading above them.
+For each generation and strain, the record has the willingness and the founders at the start, the fates from the slugs that fruited or were washed away, and the survivors, which are its spores alive at the end. Survivors can include founders that never hatched, so a generation in which every stalk buckled can still have some. The record also has how many stalks stood and buckled, and whether Feed, Starve, Lamp, Sow, Harvest, a slider or the food switch touched the generation. Any of its rows that are in sight have their generation's heading above them.
 
 These are proved:
 
@@ -123,6 +123,14 @@ While there are 14,000 loose amoebas or more, no spore hatches and no cell divid
 
 It's proved that neither hatching nor dividing takes the count past 14,000, and that hatching leaves every amoeba that was there as it was. (life/world.stet) It's only tested that a whole crowded tick keeps to that limit and removes or changes no living cell, and that cells do divide and hatch while there's room.
 
+Sow has a limit of its own, and adds nothing while the dish has 10,000 spores. That's only tested.
+
+### No spore lies where food can't reach it
+
+Food can't be spread on a thin rim just inside the wall. So a spore that's blown or sown there comes to rest a little further in.
+
+That isn't proved. It's checked whenever a spore is made or moves, and tested with spores that are let go anywhere, or sown all along the wall. A fresh lawn can still leave a small gap at the wall, and a spore in it waits for the next.
+
 ### Any stalk can be seen whole
 
 The page opens with the dish filling the picture. Show all, or zooming out by any means, pulls back far enough for the whole dish and the whole of any stalk, in a window of any shape. When it's zoomed in, dragging reaches those heads. That's only tested, with random windows, and random stalks at the wall.
@@ -138,7 +146,7 @@ The page opens with the dish filling the picture. Show all, or zooming out by an
 
 ### Checked at run time
 
-No rule rests on a check at run time. But the page isn't proved never to panic: indexes, such as a cell's seat, and sums are guarded as it runs, and the proofs are about calls that return.
+One rule rests on a check at run time, which is that no spore lies where food can't reach it. Nor is the page proved never to panic: indexes, such as a cell's seat, and sums are guarded as it runs, and the proofs are about calls that return.
 
 ## Where the brief was silent
 

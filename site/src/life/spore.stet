@@ -20,6 +20,9 @@ pub data Spore {
   will_survive: Bool = true,
 } where flight_left > 0 or field.can_be_brushed(at)
 
+// The nearest place that's far enough from the wall for food to reach it.
+pub fn resting_place(at: Vec2) -> Vec2 { dish.keep_inside(at, margin: 2) }
+
 pub fn Spore.is_flying(self) -> Bool { @flight_left > 0 }
 
 pub fn Spore.tick(edit self) {
@@ -32,8 +35,8 @@ pub fn Spore.tick(edit self) {
   @at += @velocity * min(F32(@flight_left) / 20, 1)
   if not dish.has(@at) { @bounce() }
 
-  // One that's over the wall is drawn back as it falls, to where the lawn can reach.
-  @at += (dish.keep_inside(@at, margin: 2) - @at) / F32(@flight_left)
+  // One that's over the wall is drawn back as it falls.
+  @at += (resting_place(@at) - @at) / F32(@flight_left)
 }
 
 fn Spore.bounce(edit self) {

@@ -653,7 +653,10 @@ fn World.is_quiet(self) -> Bool {
 // Scatters spores over a circle. Those that miss the dish are lost.
 pub fn World.sow(edit self, strain: Strain, count: Int, center: Vec2, reach: F32) {
   for _ in 0..count {
-    at = center + dish.random_within(edit @rng, reach)
-    if dish.has(at) and @spores.size < most_spores { @spores.push(Spore { strain, at, was: at }) }
+    aimed = center + dish.random_within(edit @rng, reach)
+    if dish.has(aimed) and @spores.size < most_spores {
+      at = spore.resting_place(aimed)
+      @spores.push(Spore { strain, at, was: at })
+    }
   }
 }
