@@ -1,5 +1,8 @@
 // The sliders under a finger, which may only be scrolling past.
+import random
+import sim { always }
 import test_tabs { BrowserTab, css, wait }
+import ./rules/strains { Strain }
 import ./student { counts_in, headings, open_bench, rows, start, wait_for }
 
 with test_tabs
@@ -62,4 +65,64 @@ test "a swipe leaves the form's slider alone, and a tap or a sideways drag sets 
 
   swipe(tab, css(cheat), 0.5, [(110.0, 0.0)])
   expect tab.value(css(cheat)) == "100" and tab.texts(css(".percent"))[2] == "100%"
+}
+
+// The page's figures for willingness, and what its fields and switches hold.
+fn settings(tab: BrowserTab, panel: Str) -> List<Text> {
+  tab.texts(css(".percent, :checked"))
+    + Strain.all.map(strain => tab.value(css("{panel} .strain-{strain.name} input")))
+}
+
+test "no swipe that's mostly up or down changes any control that it starts on, even for a moment" {
+  set_time_limit(20m)
+  var tab = open_phone(640), rng = random.new(1)
+  start(tab, ["100", "100", "100"], "1")
+  tab.click("Pause")
+  panel = each(".notebook", ".bench")
+  if panel == ".bench" { tab.click("Experiment") }
+  controls = Strain.all.map(strain => css("{panel} .strain-{strain.name} input"))
+    + [css("{panel} [type=checkbox]")]
+  before = settings(tab, panel)
+  for k in 0..24 {
+    // The finger wavers first, and then goes up to 40 degrees off the vertical.
+    down = F64(rng.between(30, 120)) * (if rng.chance(0.5) { 1.0 } else { -1.0 })
+    waver = (F64(rng.between(-8, 8)), 0.0)
+    moves = [waver, (down * (rng.float() - 0.5) * 1.68 - waver.0, down)]
+    along = 0.05 + rng.float() * 0.9
+    always(() => settings(tab, panel) == before, () => swipe(tab, controls[k % 4], along, moves))
+  }
+
+  expect headings(tab)[0].ends_with(" untouched")
+}
+
+test "after a swipe, the keys, the mouse, a tap and a sideways drag each still set a slider" {
+  set_time_limit(8m)
+  tab = open_phone(740)
+  slider = css(each(cheat, planned_cheat))
+  if slider == css(planned_cheat) { tab.click("Experiment") }
+  (width, percent) =
+    (tab.bounding_box(slider).width, css(".strain-cheat:has(input:focus) .percent"))
+  swipe(tab, slider, 0.5, [(0.0, -60.0)])
+  tab.press_in(slider, "right")
+  expect tab.texts(percent) == ["3%"]
+
+  // The mouse sets it as soon as it's pressed, and a drag may stray up or down.
+  swipe(tab, slider, 0.5, [(0.0, 60.0)])
+  tab.point_at(slider, width / 2.0, 12)
+  tab.pointer_down()
+  expect tab.texts(percent) == ["50%"]
+  tab.point_at(slider, width, -150)
+  tab.pointer_up()
+  expect tab.texts(percent) == ["100%"]
+
+  swipe(tab, slider, 0.5, [(3.0, 3.0)])
+  expect tab.texts(percent) == ["50%"] and tab.value(slider) == "50"
+
+  // So may a finger's, and the figure follows it before it's lifted.
+  tab.finger_down(slider, width / 2.0, 12)
+  tab.finger_move(slider, width, 12)
+  expect tab.texts(percent) == ["100%"]
+  tab.finger_move(slider, 0, -150)
+  tab.finger_up()
+  expect tab.texts(percent) == ["0%"] and tab.value(slider) == "0"
 }
