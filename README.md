@@ -107,6 +107,12 @@ The same setup and willingness give the same record, whatever the speed, pauses,
 
 That's only tested: the page plays four generations twice, the second time with Faster, another frame rate, a pause and a zoom, and saves the same lines. It hasn't been compared between browsers.
 
+### Scrolling past a slider doesn't set it
+
+A swipe that goes mostly up or down only scrolls, in the notebook and in the form. It changes no willingness, even for a moment, and touches nothing. A tap, a sideways drag, the mouse and the keys set a slider. A finger's first 16 pixels decide which it is, so a tap counts when it's lifted, and a sideways drag may then stray up or down.
+
+That's only tested, with swipes of many slants from every slider and switch, in Chromium's emulated touch. It hasn't been tried on a real phone.
+
 ### With wild spores off, a strain with no living cell never appears unless it's sown
 
 It's proved for a whole tick and for a harvest, and that no tool adds a cell of any strain but the one that's sown. (life/world.stet, page/tools.stet)

@@ -1,5 +1,5 @@
 // The sliders under a finger, which may only be scrolling past.
-import random
+import random { Rng }
 import sim { always }
 import test_tabs { BrowserTab, css, wait }
 import ./rules/strains { Strain }
@@ -73,6 +73,12 @@ fn settings(tab: BrowserTab, panel: Str) -> List<Text> {
     + Strain.all.map(strain => tab.value(css("{panel} .strain-{strain.name} input")))
 }
 
+// A move of this length from a place, in either direction that stays on a screen of this size.
+fn on_screen(from: F64, size: F64, length: F64, edit rng: Rng) -> F64 {
+  either = if rng.chance(0.5) { length } else { -length }
+  if 0 < from + either < size - 1 { either } else { -either }
+}
+
 test "no swipe that's mostly up or down changes any control that it starts on, even for a moment" {
   set_time_limit(20m)
   var tab = open_phone(640), rng = random.new(1)
@@ -84,12 +90,18 @@ test "no swipe that's mostly up or down changes any control that it starts on, e
     + [css("{panel} [type=checkbox]")]
   before = settings(tab, panel)
   for k in 0..24 {
+    (control, along) = (controls[k % 4], 0.05 + rng.float() * 0.9)
+    tab.hover(control)
+    box = tab.bounding_box(control)
+
     // The finger wavers first, and then goes up to 40 degrees off the vertical.
-    down = F64(rng.between(30, 120)) * (if rng.chance(0.5) { 1.0 } else { -1.0 })
-    waver = (F64(rng.between(-8, 8)), 0.0)
-    moves = [waver, (down * (rng.float() - 0.5) * 1.68 - waver.0, down)]
-    along = 0.05 + rng.float() * 0.9
-    always(() => settings(tab, panel) == before, () => swipe(tab, controls[k % 4], along, moves))
+    waver = F64(rng.between(-8, 8))
+    down = on_screen(box.y + box.height / 2.0, 640, F64(rng.between(30, 120)), edit rng)
+    right = on_screen(box.x + box.width * along, 360, down * rng.float() * 0.84, edit rng)
+    always(
+      () => settings(tab, panel) == before,
+      () => swipe(tab, control, along, [(waver, 0.0), (right - waver, down)]),
+    )
   }
 
   expect headings(tab)[0].ends_with(" untouched")
@@ -102,7 +114,7 @@ test "after a swipe, the keys, the mouse, a tap and a sideways drag each still s
   if slider == css(planned_cheat) { tab.click("Experiment") }
   (width, percent) =
     (tab.bounding_box(slider).width, css(".strain-cheat:has(input:focus) .percent"))
-  swipe(tab, slider, 0.5, [(0.0, -60.0)])
+  swipe(tab, slider, 0.5, [(0.0, -200.0)])
   tab.press_in(slider, "right")
   expect tab.texts(percent) == ["3%"]
 

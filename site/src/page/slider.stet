@@ -1,8 +1,18 @@
 // The slider for one strain's willingness.
+import browser
 import ../rules/strains { Percent, Strain }
+import ./finger { Finger }
 
 pub view Slider(strain: Strain, percent: Percent, on.slide: Percent) {
-  <label class="slider strain-{strain.name}">
+  var touch = Finger.absent
+  var field: HTMLInputElement? = none
+
+  fn put_knob(at: Percent) {
+    if @field is some(field) { field.value = "{at}" }
+  }
+
+  // The label hears the moves, since an input that heard presses too would capture the mouse.
+  <label class="slider strain-{strain.name}" on.pointermove={@touch.move(event)}>
     <span>{strain.label}</span>
     <input
       type="range"
@@ -10,7 +20,15 @@ pub view Slider(strain: Strain, percent: Percent, on.slide: Percent) {
       max="100"
       aria-label="{strain.label} willingness"
       value={percent}
-      on.input={on.slide(value)}
+      on.mount={@field = element}
+      on.input={if @touch.allows(value) { on.slide(value) } else { put_knob(percent) }}
+      on.pointerdown={@touch.press(event)}
+      on.touchstart={@touch.touch()}
+      on.pointerup={if @touch.lift() is some(tapped) { on.slide(tapped) }}
+      on.pointercancel={@touch = :scrolling}
+      on.touchend={@touch = :absent}
+      on.touchcancel={@touch = :absent}
+      on.keydown={@touch = :absent}
     />
     <span class="percent">"{percent}%"</span>
   </label>

@@ -1,0 +1,41 @@
+// Works out whether a finger on a slider is setting it, or only scrolling past. A browser moves a
+// slider as soon as it's touched, before either is known.
+import ../rules/strains { Percent }
+
+// A finger shows which way it's going once it has gone this many pixels. A browser needs up to 15.
+const least_move = 16.0
+
+// While it's `unsure`, `held` is the value that the browser last gave the slider.
+pub type Finger = absent | unsure(x: F64, y: F64, held: Percent?) | sliding | scrolling
+
+pub fn Finger.press(edit self, event: PointerEvent) {
+  self = if event.touch or event.pen {
+    :unsure(event.client_x, event.client_y, none)
+  } else {
+    :absent
+  }
+}
+
+// A touch that comes with no press is one that the browser or the page has already taken.
+pub fn Finger.touch(edit self) {
+  if self == :absent { self = :scrolling }
+}
+
+pub fn Finger.move(edit self, event: PointerEvent) {
+  :unsure(x, y, _) = self else return
+  (across, down) = ((event.client_x - x).abs(), (event.client_y - y).abs())
+  if max(across, down) >= least_move {
+    self = if across > down { :sliding } else { :scrolling }
+  }
+}
+
+// Returns whether the slider may take this value now.
+pub fn Finger.allows(edit self, value: Percent) -> Bool {
+  if self is :unsure(x, y, _) { self = :unsure(x, y, value) }
+  self is :absent | :sliding
+}
+
+// Returns the value to set, if it was a tap.
+pub fn Finger.lift(edit self) -> Percent? {
+  if replace(edit self, :absent) is :unsure(_, _, held) { held } else { none }
+}
