@@ -113,6 +113,12 @@ A swipe that goes mostly up or down only scrolls, in the notebook and in the for
 
 That's only tested, with swipes of many slants from every slider and switch, in Chromium's emulated touch. It hasn't been tried on a real phone.
 
+### A double click doesn't fall through the form or the guide
+
+After a click or a tap that closes the form or the guide, another press within half a second and 30 pixels of it does nothing, whatever lies beneath and however long it's held. That goes for a click outside them too, but not for a key that closes them. Any other press works as usual.
+
+That's only tested, by mouse and by finger, over each kind of control and on both sides of each limit.
+
 ### With wild spores off, a strain with no living cell never appears unless it's sown
 
 It's proved for a whole tick and for a harvest, and that no tool adds a cell of any strain but the one that's sown. (life/world.stet, page/tools.stet)

@@ -12,6 +12,7 @@ import ./life/world { World }
 import ./page/aim
 import ./page/bench
 import ./page/controls
+import ./page/echoes
 import ./page/guide
 import ./page/hand
 import ./page/notebook
@@ -126,6 +127,8 @@ view Page() {
       if event.repeat { return }
       if @keys.press(event, controls.commands) is some(wanted) { controls.perform(wanted) }
     }
+    on.pointerdown={echoes.press(event)}
+    on.pointerup={echoes.lift(event)}
     on.contextmenu={hand.stop_own_menu(event)}
   >
     <toolbar.Toolbar/>
@@ -133,6 +136,7 @@ view Page() {
     <notebook.Notebook/>
     if controls.shows_form { <bench.Form/> }
     if controls.shows_guide { <guide.Guide/> }
+    <echoes.Guard/>
   </main>
 }
 
@@ -145,6 +149,7 @@ view Stage() {
       class.movable={hand.tool == :move}
       on.mount={@screen = element}
       on.pointerdown={
+        if echoes.is_echo(event) { return }
         aim.put_away()
         hand.press(event)
       }

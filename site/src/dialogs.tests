@@ -82,6 +82,7 @@ test "whatever is beneath a press that closes a dialog, a second press there doe
   set_time_limit(20m)
   var tab = open_bench(), rng = random.new(1)
   (is_finger, opener) = (each(false, true), each("Experiment", "Guide"))
+  tab.resize(1920, 900)
   wait(3s)
   tab.click("Pause")
   targets = ["Feed", "Pause", "Harvest", "New dish", "Run again", "Guide", "Zoom in"].map(Text)
@@ -91,7 +92,7 @@ test "whatever is beneath a press that closes a dialog, a second press there doe
     tab.press("escape")
     before = state(tab)
 
-    // Each of these is outside the dialog, where a press closes it too.
+    // In so wide a window, each of these is outside the dialog, where a press closes it too.
     tab.press_in(opener, "enter")
     press_at(tab, x, y, is_finger: is_finger)
     wait(1ms * rng.between(0, 490))

@@ -16,7 +16,7 @@ pub fn Finger.press(edit self, event: PointerEvent) {
   }
 }
 
-// A touch that comes with no press is one that the browser or the page has already taken.
+// A touch that comes with no press is one that the browser has already taken, to scroll or zoom.
 pub fn Finger.touch(edit self) {
   if self == :absent { self = :scrolling }
 }
