@@ -1,4 +1,5 @@
 // Whether the browser asks before the page is left.
+import random
 import test_tabs { BrowserTab, wait }
 import ./student { open_bench, start }
 
@@ -44,4 +45,52 @@ test "a reload asks from an experiment's first harvest until Save, and again aft
   }
 
   expect reload_asks(tab) == [false, false, true, true, false, true][last]
+}
+
+type Step = experiment | new_dish | run_again | end_generation | save | see_record
+
+// Each experiment here has one generation.
+fn take_step(tab: BrowserTab, step: Step) {
+  match step {
+    :experiment => start(tab, ["1", "0", "0"], "1")
+    :new_dish => tab.click("New dish")
+    :run_again => tab.click("Run again")
+    :end_generation => {
+      wait(3s)
+      if tab.is_enabled("Harvest") { tab.click("Harvest") }
+    }
+    :save => if tab.is_enabled("Save") { tab.click("Save") }
+    :see_record => tab.click("See the record")
+  }
+
+  wait(300ms)
+}
+
+test "whatever was done, a reload asks just if it would lose an experiment's ended generation" {
+  set_time_limit(40m)
+  var tab = open_bench(), rng = random.new(1), asked = 0
+  for _ in 0..12 {
+    var is_experiment = false, is_unsaved = false
+    for _ in 0..rng.between(3, 8) {
+      step = if rng.chance(0.3) { Step.end_generation } else { Step.all[rng.below(Step.all.size)] }
+      was_going = not tab.is_visible("The experiment has finished")
+      take_step(tab, step)
+      match step {
+        :experiment => is_experiment = true
+        :new_dish => is_experiment = false
+        :end_generation if is_experiment and was_going => is_unsaved = true
+        :save => is_unsaved = false
+        else => {}
+      }
+    }
+
+    // Nothing within the page has asked.
+    expect tab.browser_messages().size == asked
+    tab.reload()
+    if is_unsaved { asked += 1 }
+    expect tab.browser_messages() == List.filled(asked, Text("Leave site?"))
+    wait(300ms)
+  }
+
+  expect 3 <= asked <= 9
 }
