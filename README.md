@@ -107,6 +107,12 @@ The same setup and willingness give the same record, whatever the speed, pauses,
 
 That's only tested: the page plays four generations twice, the second time with Faster, another frame rate, a pause and a zoom, and saves the same lines. It hasn't been compared between browsers.
 
+### The browser asks before an experiment's record is lost
+
+It asks before the page is reloaded, closed or left, just while an experiment has an ended generation that Save hasn't downloaded. That includes earlier runs. The opening dish and New dish give no reason to ask, even when they're run again, and nothing within the page asks.
+
+That's only tested, by reloading after many sequences of runs, harvests and saves. A phone's browser may close a tab without asking.
+
 ### Scrolling past a slider doesn't set it
 
 A swipe that goes mostly up or down only scrolls, in the notebook and in the form. It changes no willingness, even for a moment, and touches nothing. A tap, a sideways drag, the mouse and the keys set a slider. A finger's first 16 pixels decide which it is, so a tap counts when it's lifted, and a sideways drag may then stray up or down.
@@ -175,11 +181,11 @@ One rule rests on a check at run time, which is that no spore lies where food ca
 - The ticket for Harvest doesn't say what the record makes of a mound or a slug that's washed away. The brief gives every cell that joins one of three fates, so they're counted under Joined and Trail in the harvested generation, and as no stalk.
 - A harvest washes away the food, the signal and the dew too, but leaves the lamp as it is. Its survivors start their five minutes of sleep afresh.
 - A harvested generation can be too short for its number on the two charts over time. It then has just its line.
-- The saved file's lines end in a line feed. The records last only until the page is closed or reloaded.
+- The saved file's lines end in a line feed. The records last only until the page is closed or reloaded. They count as saved once Save is pressed, since a page isn't told if a download is canceled.
 - The numbers are chosen to tell the story in minutes, and aren't measurements.
 
 ## The code
 
 It's all in site/src, but for one script in test/. rules/ has the proved rules, life/ the simulation, picture/ the shaders, and page/ the controls and the panel. Start with life/world.stet, which moves everything on the CPU 20 times a second, and picture/scene.stet, which draws it. app.stet joins the two.
 
-The page uses Stet's look, icons, dialog, form checks, shortcuts, data table and gestures, and extra/zoomable's rules and buttons. It leaves out the `Zoomable` view, since a drag there moves the picture and here it uses a tool, and since the camera has to zoom for cells to stay sharp. It has no tooltips, because each button has a label and the tool's hint always shows. The record is a plain data table with headings of its own, since a `GroupedTable`'s headings keep to the columns, and a generation's stalks belong to none. Stet has no part for charts, so they're plain SVG.
+The page uses Stet's look, icons, dialog, form checks, shortcuts, data table and gestures, and extra/zoomable's rules and buttons. It leaves out the `Zoomable` view, since a drag there moves the picture and here it uses a tool, and since the camera has to zoom for cells to stay sharp. It has no tooltips, because each button has a label and the tool's hint always shows. The record is a plain data table with headings of its own, since a `GroupedTable`'s headings keep to the columns, and a generation's stalks belong to none. It asks before leaving without the router, which would take over the scroll position of a page that has no links. Stet has no part for charts, so they're plain SVG.

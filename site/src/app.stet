@@ -50,6 +50,14 @@ task find_gpu {
   }
 }
 
+// Has the browser ask before the page is reloaded, closed or left.
+task guard_records {
+  run while readings.log.has_unsaved_experiment
+
+  window.on_beforeunload(event => event.prevent_default())
+  await until false
+}
+
 task play {
   run while @gpus_found > 0 and @screen is some(canvas)
   restart on controls.this_run

@@ -6,14 +6,23 @@ import ./run { Run }
 
 const header = "run,dish,wild,generation,strain,willingness,founders,joined,stalk,spores,rotted,trail,survivors,stood,buckled,touched"
 
-// The runs are in the order that they began, by their numbers.
-pub type Logbook { runs: Map<Int, (Run, Record)> = Map() }
+// The runs are in the order that they began, by their numbers. The opening dish and New dish aren't
+// experiments.
+pub type Logbook {
+  runs: Map<Int, (Run, Record)> = Map(),
+  pub readonly has_unsaved_experiment: Bool = false,
+}
 
 pub fn Logbook.new() -> Logbook { Logbook {} }
 pub fn Logbook.is_empty(self) -> Bool { @runs.is_empty() }
 
 // Call this whenever one of a run's generations ends.
-pub fn Logbook.keep(edit self, source: Run, kept: Record) { @runs[source.number] = (source, kept) }
+pub fn Logbook.keep(edit self, source: Run, kept: Record) {
+  @runs[source.number] = (source, kept)
+  if source.setup is :experiment(_) { @has_unsaved_experiment = true }
+}
+
+pub fn Logbook.mark_saved(edit self) { @has_unsaved_experiment = false }
 
 pub fn Logbook.as_csv(self) -> Text {
   var out = csv.Writer.for_people(',', line_ending: :lf)

@@ -29,6 +29,8 @@ pub fn begin(fresh: Run, source: World) {
   read_from(source)
 }
 
+pub fn mark_saved() { @log.mark_saved() }
+
 fn read_from(source: World) {
   @living = Census(source)
   @fates = source.ledger

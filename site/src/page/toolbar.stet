@@ -17,6 +17,7 @@ table icon(tool: Tool) -> Drawing {
 
 fn save() {
   Files.download(File([readings.log.as_csv()], "who-becomes-the-stalk.csv"))
+  readings.mark_saved()
 }
 
 pub view Toolbar() {
