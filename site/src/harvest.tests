@@ -3,6 +3,7 @@ import shading { vec2 }
 import test_tabs { BrowserTab, TestColor, css, wait }
 import ./life/opening
 import ./looking
+import ./page/chart
 import ./student { counts_in, headings, open_bench, progress, rows, saved_lines, start, wait_for }
 
 with test_tabs
@@ -132,6 +133,29 @@ test "a generation that's too short for its number on the charts still has its l
   tab = open_bench()
   harvest(tab)
   expect tab.texts(css(".beginning text")) == ["2", "2"] and tab.count(css(".beginning")) == 4
+}
+
+test "after a harvest among slugs, the table's title is true, and the chart has the new shares" {
+  set_time_limit(20m)
+  tab = open_bench(frames_a_second: 20)
+  start(tab, ["100", "100", "100"], "5")
+  wait(64_700ms)
+  tab.click("Pause")
+  harvest(tab)
+  expect tab.texts(css(".fates td:nth-child(2)")) == ["3355", "3046", "3403"]
+  expect tab.texts(css(".shares li")) == ["Generous 19%", "Fair 32%", "Cheat 49%"]
+
+  // Each band is stacked on those below it, and its last point is its foot.
+  line = tab.attribute(css("section:has(.shares) .beginning:nth-of-type(2) line"), "x1") else ""
+  for (strain, stacked) in [("generous", 100.0), ("fair", 81.0), ("cheat", 49.0)] {
+    outline = tab.attribute(css("polygon.strain-{strain}"), "points") else ""
+    points = student.points_in(outline)
+    right = points[..points.size - 1].filter(((x, _)) => x > (line.to_float() else 0))
+    expect not right.is_empty()
+    expect right.all(((_, y)) => ((1.0 - y / chart.height) * 100.0 - stacked).abs() < 1)
+  }
+
+  expect tab.texts(css(".fates h2")) == ["Fates of the cells that joined"]
 }
 
 test "a harvest washes the lawn, the waves, the stalks and the trails from a paused picture" {

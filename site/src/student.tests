@@ -74,3 +74,11 @@ pub fn saved_lines(tab: BrowserTab) -> List<Text> {
   expect file.name == "who-becomes-the-stalk.csv" and lines[0].starts_with("run,dish,wild,")
   lines[1..]
 }
+
+// The corners of an SVG polygon.
+pub fn points_in(outline: Str) -> List<(F64, F64)> {
+  outline.words().list().map(point => {
+    (x, some(y)) = point.cut(',') else panic("a point has two numbers")
+    (x.to_float() else panic("x is a number"), y.to_float() else panic("y is a number"))
+  })
+}
