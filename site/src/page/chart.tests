@@ -1,5 +1,8 @@
+import random
 import shading { Vec2 }
+import ../life/amoeba { Amoeba }
 import ../life/world { World }
+import ../student
 
 test "the bands are stacked with cheats at the bottom" {
   var sown = World(1), past = History()
@@ -35,4 +38,63 @@ test "a generation is marked where it began, until that's off the left of the ch
 
   expect beginnings(kept, Span { from: 0, to: 4000 }) == [(1, 0), (2, 85), (3, 255)]
   expect beginnings(kept, Span { from: 2000, to: 4000 }) == [(3, 170)]
+}
+
+type Ticks = Int where 0 <= it <= 90
+type Cells = Int where 0 <= it <= 40
+
+// Nothing hatches or divides, and no generation ends.
+fn keep_hungry(edit now: World, ticks: Int) {
+  now.refills_itself = false
+  for _ in 0..ticks {
+    now.tick()
+    now.agar.wipe(Vec2.zero(), 200)
+  }
+
+  now.refills_itself = true
+}
+
+// The share of the chart's height that a strain's band reaches, this far across.
+fn drawn_at(past: History, strain: Strain, x: F64) -> F64? {
+  points = student.points_in(band(past, strain))
+  k = try points.find_where(point => point.0 >= x)
+  ((x0, y0), (x1, y1)) = (points[k - 1], points[k])
+  1.0 - (y0 + (y1 - y0) * (x - x0) / (x1 - x0)) / height
+}
+
+test "however and whenever a generation ends, the chart has the next one's shares past its line" (
+  is_harvest: Bool,
+  before: Ticks,
+  after: Ticks,
+  spores: Cells,
+  amoebas: Cells,
+) {
+  var now = World(1), rng = random.new(1)
+  now.sow(:generous, spores, Vec2.zero(), 50)
+  if is_harvest {
+    for _ in 0..amoebas { now.add(Amoeba(:cheat, Vec2.zero(), edit rng)) }
+  }
+
+  keep_hungry(edit now, before + 1)
+  old_cheats = Census(now).share_of(:cheat)
+  if is_harvest { now.harvest() } else { now.tick() }
+  keep_hungry(edit now, after)
+
+  [_, (2, line)] = beginnings(now.record, span_of(now.history)) else panic("one generation ended")
+  all = F64(spores + 45)
+  for (strain, stacked) in [
+    (Strain.generous, 1.0),
+    (Strain.fair, 30.0 / all),
+    (Strain.cheat, 15.0 / all),
+  ] {
+    for k in 0..100 {
+      drawn = drawn_at(now.history, strain, line + 0.1 + F64(k) * 0.3) else break
+      expect (drawn - stacked).abs() < 0.001
+    }
+  }
+
+  // Nor does a harvest show before its line.
+  if is_harvest {
+    expect ((drawn_at(now.history, :cheat, line - 0.1) else -1.0) - old_cheats).abs() < 0.001
+  }
 }
