@@ -83,6 +83,8 @@ These are proved: (life/world.stet)
 
 It's only tested that a stalk's spores do survive at their usual rate, that the agar is washed and the survivors scattered, and that the button is disabled when it should be and works in a paused dish. That a run without a harvest is unchanged is tested against counts that were taken before there was one.
 
+Whatever "Share of the living" draws past a generation's line is from after that line, even in a paused dish, so a harvest shows as a step. That's only tested.
+
 ### The record adds up
 
 For each generation and strain, the record has the willingness and the founders at the start, the fates from the slugs that fruited or were washed away, and the survivors, which are its spores alive at the end. Survivors can include founders that never hatched, so a generation in which every stalk buckled can still have some. The record also has how many stalks stood and buckled, and whether Feed, Starve, Lamp, Sow, Harvest, a slider or the food switch touched the generation. Any of its rows that are in sight have their generation's heading above them.

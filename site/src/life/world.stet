@@ -156,7 +156,7 @@ pub fn World.tick(edit self) {
   }
 
   if @is_finished() { return }
-  if @ticks % history.ticks_between_counts == 0 { @history.add_count(Census(self)) }
+  if @ticks % history.ticks_between_counts == 0 { @take_count() }
   @ticks += 1
   @tick_amoebas()
   @start_mound()
@@ -169,6 +169,8 @@ pub fn World.tick(edit self) {
   @lamp.tick()
   @agar.tick()
 }
+
+fn World.take_count(edit self) { @history.add_count(Census(self)) }
 
 fn World.tick_amoebas(edit self) {
   claim @amoebas.size <= max(old @amoebas.size, 14_000)
@@ -476,6 +478,9 @@ fn World.end_generation(edit self) {
   survivors = by_strain(strain => @spores.count(flier => flier.strain == strain))
   @record.end_generation(survivors, @ticks, @willingness)
   if not @is_finished() { @lay_lawn(by_strain(_ => @record.plan.wild_spores())) }
+
+  // The chart would otherwise carry the old shares on past the new generation's line.
+  @take_count()
 }
 
 pub fn World.can_harvest(self) -> Bool {
@@ -532,6 +537,9 @@ pub fn World.harvest(edit self) {
 
   if not @can_harvest() { return }
   @touch()
+
+  // With a count on each side of it, a harvest is charted as a step.
+  @take_count()
   @cut_stalks()
 
   // Each spore drew its chance of drying out as it left its stalk.

@@ -92,7 +92,8 @@ view Beginnings() {
   for (number, x) in @marks key number {
     has_room = not @marks.any(((later, at)) => later > number and at - x < number_width)
     <g class="beginning">
-      <line x1={x} x2={x} y1="0" y2={height + 4.0}/>
+      // It's rounded as the bands are, so that a step in them is on the line.
+      <line x1={x.to_fixed(1)} x2={x.to_fixed(1)} y1="0" y2={height + 4.0}/>
       if has_room { <text x={x} y={numbers_at}>"{number}"</text> }
     </g>
   }

@@ -127,7 +127,7 @@ view FateTable() {
   live rows = data_table.table(Strain.all.map(row_for), row => row.strain.name, @columns)
 
   <section class="fates">
-    <h2>"Fates in the slugs that have fruited"</h2>
+    <h2>"Fates of the cells that joined"</h2>
     <data_table.Table table={@rows} label="Fates by strain" cards={false}>
       view cell(row, field) {
         if field == "strain" {
