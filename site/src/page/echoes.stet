@@ -31,7 +31,9 @@ pub fn press(event: PointerEvent) {
 }
 
 pub fn lift(event: PointerEvent) {
-  if @has_dialog { @closing = Click { x: event.client_x, y: event.client_y, time: event.time_stamp } }
+  if @has_dialog {
+    @closing = Click { x: event.client_x, y: event.client_y, time: event.time_stamp }
+  }
 }
 
 fn drop(event: Event) {
