@@ -30,11 +30,14 @@ class Tab:
         target = self.call("Target.createTarget", url="about:blank")
         self.session = self.call("Target.attachToTarget", flatten=True, **target)
 
-    def call(self, method, **params):
+    def send(self, method, **params):
         self.calls += 1
         command = {"id": self.calls, "method": method, "params": params, **self.session}
         self.chromium.stdin.write(json.dumps(command).encode() + b"\0")
         self.chromium.stdin.flush()
+
+    def call(self, method, **params):
+        self.send(method, **params)
         while True:
             message = b""
             while (byte := self.chromium.stdout.read(1)) != b"\0":
@@ -54,13 +57,26 @@ class Tab:
         self.call("Emulation.setDeviceMetricsOverride",
                   width=width, height=height, deviceScaleFactor=1, mobile=width < 900)
         self.call("Page.navigate", url=address)
-        while not self.run("!!document.querySelector('td')"):
-            time.sleep(0.1)
+        self.wait_until("!!document.querySelector('td')")
 
     def right_drag(self, start, end):
         for kind, (x, y), held in [("Pressed", start, 2), ("Moved", end, 2), ("Released", end, 0)]:
             self.call("Input.dispatchMouseEvent",
                       type=f"mouse{kind}", x=x, y=y, button="right", buttons=held, clickCount=1)
+
+    def touch(self, kind, *places):
+        """Like a real finger, this doesn't wait for the page."""
+        self.send("Input.dispatchTouchEvent",
+                  type=f"touch{kind}", touchPoints=[{"x": x, "y": y} for x, y in places])
+        time.sleep(0.02)
+
+    def tap(self, place):
+        self.touch("Start", place)
+        self.touch("End")
+
+    def wait_until(self, script):
+        while not self.run(script):
+            time.sleep(0.1)
 
     def close(self):
         self.chromium.stdin.close()
@@ -109,8 +125,51 @@ def only_the_dish_has_no_menu(tab, address):
         assert not opens_menu(tab, middle, middle) and opens_menu(tab, place, place), place
 
 
+CHEAT = "document.querySelector('.notebook .strain-cheat input')"
+
+
+def double_tap_on_a_busy_page_stops_at_the_guide(tab, address):
+    """Both taps then land on the guide, and their clicks only come afterward."""
+    tab.visit(address, 1280, 720)
+    slider = tab.run(f"(box => [box.x + box.width / 2, box.y + 12])({CHEAT}.getBoundingClientRect())")
+    tab.run("[...document.querySelectorAll('.toolbar button')].at(-1).click()")
+    time.sleep(1)
+    tab.send("Runtime.evaluate", expression="for (const end = Date.now() + 1000; Date.now() < end; );")
+    time.sleep(0.1)
+    tab.tap(slider)
+    tab.tap(slider)
+    tab.wait_until("!document.querySelector('dialog')")
+    time.sleep(0.5)
+    assert tab.run(f"{CHEAT}.value") == "2"
+
+
+def stopping_a_scroll_sets_no_slider(tab, address):
+    """The slider is made very tall, so that the finger can't miss it."""
+    for _ in range(10):
+        tab.visit(address, 360, 740)
+        tab.run(f"""
+            {CHEAT}.style.height = '9000px'
+            scrollTo(0, 2000)
+            addEventListener('touchstart', event => window.wasGliding = !event.cancelable)
+        """)
+        time.sleep(0.5)
+        tab.touch("Start", (200, 700))
+        for y in range(650, 300, -50):
+            tab.touch("Move", (200, y))
+        tab.touch("End")
+        time.sleep(0.1)
+        tab.tap((200, 400))
+        time.sleep(0.5)
+
+        # On a slow machine the page may have come to rest, and then that was just a tap.
+        if tab.run("window.wasGliding"):
+            assert tab.run(f"{CHEAT}.value") == "2"
+            return
+    assert False, "the page never glided on after a swipe"
+
+
 def main():
-    signal.alarm(120)
+    signal.alarm(240)
     site = functools.partial(Site, directory=os.environ["SITE"])
     server = http.server.ThreadingHTTPServer(("127.0.0.1", 0), site)
     threading.Thread(target=server.serve_forever, daemon=True).start()
@@ -123,6 +182,9 @@ def main():
             try:
                 table_fits_after_hours(tab, address)
                 only_the_dish_has_no_menu(tab, address)
+                tab.call("Emulation.setTouchEmulationEnabled", enabled=True)
+                double_tap_on_a_busy_page_stops_at_the_guide(tab, address)
+                stopping_a_scroll_sets_no_slider(tab, address)
             finally:
                 tab.close()
 
