@@ -12,7 +12,7 @@ data Click { x: F64, y: F64, time: F64 }
 // The last click or tap in an open dialog. Once that has gone, it's the one that closed it.
 var closing: Click? = none
 
-// This lasts until the next press, since a dropped one may be held for any time.
+// Whether the last press is to do nothing outside a dialog. It may be held for any time.
 var is_dropping = false
 
 live has_dialog = controls.shows_form or controls.shows_guide
@@ -37,7 +37,7 @@ pub fn lift(event: PointerEvent) {
 }
 
 fn drop(event: Event) {
-  if not @is_dropping { return }
+  if @has_dialog or not @is_dropping { return }
   event.prevent_default()
   event.stop_propagation()
 }
@@ -48,8 +48,9 @@ pub view Guard() {
   task listen {
     run while @has_dialog or @closing is not none
 
-    // The page's own handler doesn't hear a press in a dialog.
-    window.on_pointerdown(_ => @is_dropping = false, capture: true)
+    // The page's own handler doesn't hear a press in a dialog. If the page is busy, both halves of
+    // a double tap can land there before the first one's click has closed it.
+    window.on_pointerdown(_ => @is_dropping = @has_dialog, capture: true)
     window.on_keydown(_ => if @has_dialog { @closing = none }, capture: true)
 
     window.on_mousedown(event => drop(event), capture: true)
