@@ -117,7 +117,7 @@ That's only tested, by reloading after many sequences of runs, harvests and save
 
 ### Scrolling past a slider doesn't set it
 
-A swipe that goes mostly up or down only scrolls, in the notebook and in the form. It changes no willingness, even for a moment, and touches nothing. A tap, a sideways drag, the mouse and the keys set a slider. A finger's first 16 pixels decide which it is, so a tap counts when it's lifted, and a sideways drag may then stray up or down.
+A swipe that goes mostly up or down only scrolls, in the notebook and in the form. It changes no willingness, even for a moment, and touches nothing. The same goes for a finger that stops a page that's still gliding. A tap, a sideways drag, the mouse and the keys set a slider. A finger's first 16 pixels decide which it is, so a tap counts when it's lifted, and a sideways drag may then stray up or down.
 
 That's only tested, with swipes of many slants from every slider and switch, in Chromium's emulated touch. It hasn't been tried on a real phone.
 
@@ -161,7 +161,7 @@ The page opens with the dish filling the picture. Show all, or zooming out by an
 - Waves run one way, and keep turning when they're cut. Cells crawl toward pulses, and slugs toward the lamp.
 - Cheats prosper and then run short of stalks. That's tested on the first six minutes of the first three dishes.
 - The tools, by mouse, finger and keyboard, and in a paused dish. The right button, the zoom buttons, pinching, the wheel, the sliders and the refill switch, and which body the pointer is on.
-- test/browser.py drives the built page in Chromium. It checks where the right button may open a menu, and that the table of fates fits a phone 360 pixels wide, and a window of 1280 by 720, with counts in the millions. The record has to fit with five digits, and scrolls sideways past that.
+- test/browser.py drives the built page in Chromium. It checks where the right button may open a menu, a double tap on a busy page, a finger that stops a scroll, and that the table of fates fits a phone 360 pixels wide, and a window of 1280 by 720, with counts in the millions. The record has to fit with five digits, and scrolls sideways past that.
 - The census, the page's text, charts and table, and the picture. Tests look on the canvas for the wall, food, waves, dew, amoebas, mounds, slugs, trails, standing and fallen stalks, spores, the lamp and the brush. The shaders have run only on a software GPU.
 
 ### Checked at run time

@@ -16,9 +16,10 @@ pub fn Finger.press(edit self, event: PointerEvent) {
   }
 }
 
-// A touch that comes with no press is one that the browser has already taken, to scroll or zoom.
-pub fn Finger.touch(edit self) {
-  if self == :absent { self = :scrolling }
+// The browser has already taken a touch that comes with no press, or that can't be canceled. That
+// one may be a second finger, or may stop a page that's still gliding.
+pub fn Finger.touch(edit self, can_be_canceled: Bool) {
+  if self == :absent or not can_be_canceled { self = :scrolling }
 }
 
 pub fn Finger.move(edit self, event: PointerEvent) {

@@ -7,6 +7,11 @@ pub view Slider(strain: Strain, percent: Percent, on.slide: Percent) {
   var touch = Finger.absent
   var field: HTMLInputElement? = none
 
+  fn watch(input: HTMLInputElement) {
+    @field = input
+    input.on_touchstart(event => @touch.touch(event.cancelable), passive: false)
+  }
+
   fn put_knob(at: Percent) {
     if @field is some(field) { field.value = "{at}" }
   }
@@ -20,10 +25,9 @@ pub view Slider(strain: Strain, percent: Percent, on.slide: Percent) {
       max="100"
       aria-label="{strain.label} willingness"
       value={percent}
-      on.mount={@field = element}
+      on.mount={watch(element)}
       on.input={if @touch.allows(value) { on.slide(value) } else { put_knob(percent) }}
       on.pointerdown={@touch.press(event)}
-      on.touchstart={@touch.touch()}
       on.pointerup={if @touch.lift() is some(tapped) { on.slide(tapped) }}
       on.pointercancel={@touch = :scrolling}
       on.touchend={@touch = :absent}
