@@ -199,3 +199,57 @@ test "no generation ends while fresh food is off, and the switch touches the one
   record = rows(tab).map(counts_in)
   for k in 0..3 { expect record[k + 3][1] == record[k][7] > 0 }
 }
+
+test "cheats do worse among kin, and Save has both runs" {
+  set_time_limit(40m)
+  tab = open_bench()
+  for count in ["5", "1,000"] {
+    start(tab, [count, "0", count], "1")
+    wait_for(tab, "The experiment has finished")
+  }
+
+  expect saved_lines(tab) == [
+    "2,1,no,1,Generous,65,5,6114,3776,2090,9,248,1764,19,6,no",
+    "2,1,no,1,Fair,40,0,0,0,0,0,0,0,19,6,no",
+    "2,1,no,1,Cheat,2,5,3067,54,2895,1596,118,311,19,6,no",
+    "3,1,no,1,Generous,65,1000,5785,3654,1918,16,213,303,29,1,no",
+    "3,1,no,1,Fair,40,0,0,0,0,0,0,0,29,1,no",
+    "3,1,no,1,Cheat,2,1000,5894,98,5577,68,219,779,29,1,no",
+  ]
+}
+
+test "a slider that's moved in a finished dish changes the next run, and touches neither" {
+  set_time_limit(40m)
+  tab = open_bench()
+  start(tab, ["100", "100", "100"], "1", dish: "9,999")
+  wait_for(tab, "The experiment has finished")
+  expect rows(tab).map(row => counts_in(row)[7]) == [273, 330, 546]
+  expect headings(tab) == ["Generation 1: 21 stood, 2 buckled, untouched"]
+
+  tab.type("Cheat willingness", "30")
+  wait(300ms)
+  tab.click("Run again")
+  wait(300ms)
+  wait_for(tab, "The experiment has finished")
+  expect rows(tab).map(row => counts_in(row)[7]) == [621, 910, 1053]
+  expect headings(tab) == ["Generation 1: 23 stood, 0 buckled, untouched"]
+
+  lines = saved_lines(tab)
+  expect lines.size == 6 and lines.all(line => line.ends_with(",no"))
+  expect lines[2].starts_with("2,9999,no,1,Cheat,2,")
+  expect lines[5].starts_with("3,9999,no,1,Cheat,30,")
+}
+
+test "if every cell serves, the stalks stand with no spore, and the dish dies out" {
+  set_time_limit(40m)
+  tab = open_bench()
+  for strain in Strain.all { tab.type("{strain.label} willingness", "100") }
+  start(tab, ["100", "100", "100"], "3")
+  wait_for(tab, "The dish has died out")
+  expect headings(tab) == ["Generation 1: 23 stood, 0 buckled, untouched"]
+  expect rows(tab) == [
+    "Generous 100% 100 3355 3223 0 (0) 132 0",
+    "Fair 100% 100 3046 2937 0 (0) 109 0",
+    "Cheat 100% 100 3403 3282 0 (0) 121 0",
+  ]
+}

@@ -219,3 +219,26 @@ test "wherever a long record is scrolled to, the rows in sight have their genera
       .overlaps(tab.bounding_boxes(css(".generation strong"))[0])
   }
 }
+
+test "Sow stops at 10,000 spores, and a harvest keeps them all" {
+  set_time_limit(20m)
+  tab = open_bench()
+  start(tab, ["100", "100", "100"], "2")
+  wait(20s)
+  for label in ["Pause", "Sow", "Sow Generous"] { tab.click(label) }
+
+  // Each drag crosses the middle 400 pixels of the dish.
+  box = tab.bounding_box(css("canvas"))
+  for _ in 0..140 {
+    tab.point_at(css("canvas"), box.width / 2.0 - 200.0, box.height / 2.0)
+    tab.pointer_down()
+    tab.point_at(css("canvas"), box.width / 2.0 + 200.0, box.height / 2.0)
+    tab.pointer_up()
+  }
+
+  wait(300ms)
+  tab.click("Sow Fair")
+  tab.click(css("canvas"))
+  harvest(tab)
+  expect survivors(tab) == [10_000, 0, 0] and founders(tab)[3..] == [10_000, 0, 0]
+}

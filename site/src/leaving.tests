@@ -1,7 +1,7 @@
 // Whether the browser asks before the page is left.
 import random
 import test_tabs { BrowserTab, wait }
-import ./student { open_bench, start }
+import ./student { open_bench, saved_lines, start, wait_for }
 
 with test_tabs
 
@@ -45,6 +45,20 @@ test "a reload asks from an experiment's first harvest until Save, and again aft
   }
 
   expect reload_asks(tab) == [false, false, true, true, false, true][last]
+}
+
+test "a New dish that's run again is saved, but gives no reason to ask" {
+  set_time_limit(20m)
+  (tab, saves) = (open_bench(), each(false, true))
+  for label in ["New dish", "Run again"] { tab.click(label) }
+  wait_for(tab, "Generation 2")
+  if saves {
+    lines = saved_lines(tab)
+    expect lines.size == 3
+    expect lines[0] == "3,2,yes,1,Generous,65,3804,4037,2522,1385,16,130,554,24,1,no"
+  } else {
+    expect not reload_asks(tab)
+  }
 }
 
 type Step = experiment | new_dish | run_again | end_generation | save | see_record

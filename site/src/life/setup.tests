@@ -126,6 +126,13 @@ test "wild spores come with each lawn after the first, so cheats alone don't die
   expect Census(last).strains == survivors_of(last.record.latest)
 }
 
+test "wild spores bring in the strains that an experiment started without" {
+  set_time_limit(5m)
+  generations = finished(started([0, 50, 0], 2, wild: true, number: 7)).record.generations()
+  expect generations.map(one => one.founders.values) == [[0, 50, 0], [15, 1783, 15]]
+  expect generations.map(one => survivors_of(one).values) == [[0, 1768, 0], [8, 2161, 26]]
+}
+
 test "an experiment whose last generation leaves no survivor has still run its course" {
   set_time_limit(5m)
   last = finished(started([0, 0, 300], 1))
