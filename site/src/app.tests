@@ -58,7 +58,7 @@ test "mounds, slugs, trails, stalks and spores are drawn where they are" {
   (slimy, bare) = (places_with(world.agar.slime, 0.25, 1), places_with(world.agar.slime, 0, 0))
   expect typical_blue(tab, slimy) > typical_blue(tab, bare) + 8
   expect tab.texts(css(".fates td:last-child"))
-    == Strain.all.map(strain => "{world.ledger.of(strain).left}")
+    == Strain.all.map(strain => "{world.ledger.of(strain).trail}")
 }
 
 test "feeding spreads a lawn along the whole stroke, and starving wipes it away" {

@@ -142,12 +142,12 @@ test "through a generation, each cell that leaves the agar alive meets one fate"
   for strain in Strain.all {
     stalk = bodies.sum(body => tally(body.outcome.stalk, strain))
     spores = bodies.sum(body => tally(body.outcome.spores, strain))
-    left = stragglers.of(strain)
-    expect left > 0
+    trail = stragglers.of(strain)
+    expect trail > 0
 
     // Whatever the table doesn't call rotted really did leave on the wind.
-    (joined, rotted) = (stalk + spores + left, spores - flown.of(strain))
-    expect last.ledger.of(strain) == Fates { joined, stalk, spores, left, rotted }
+    (joined, rotted) = (stalk + spores + trail, spores - flown.of(strain))
+    expect last.ledger.of(strain) == Fates { joined, stalk, spores, trail, rotted }
     expect flown.of(strain) == standing.sum(body => tally(body.outcome.spores, strain))
   }
 }
@@ -183,7 +183,7 @@ test "in a crowd, only stragglers take the count past 14,000, and no cell is rem
       if later is some(next) { expect next.strain == cell.strain } else { expect is_dying(cell) }
     }
 
-    stragglers = now.slugs[0].crew.left.size - before.slugs[0].crew.left.size
+    stragglers = now.slugs[0].crew.trail.size - before.slugs[0].crew.trail.size
     if new.size > stragglers { expect now.amoebas.size - stragglers <= 14_000 }
   }
 }

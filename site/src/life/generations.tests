@@ -36,7 +36,7 @@ fn gain(now: Fates, before: Fates) -> Fates {
     joined: now.joined - before.joined,
     stalk: now.stalk - before.stalk,
     spores: now.spores - before.spores,
-    left: now.left - before.left,
+    trail: now.trail - before.trail,
     rotted: now.rotted - before.rotted,
   }
 }

@@ -100,17 +100,17 @@ test "no spore comes from a stalk that's about to buckle" {
 test "the cells of a mound or a slug that's washed away are left on the trail" {
   var now = opening.new(1)
   while not now.mounds.any(heap => heap.crew.joined.size > 0) { now.tick() }
-  expect now.slugs.any(crawler => crawler.crew.left.size > 0) and not now.dewdrops.is_empty()
+  expect now.slugs.any(crawler => crawler.crew.trail.size > 0) and not now.dewdrops.is_empty()
 
   before = copy now
   now.harvest()
   ended = now.record.earlier[0]
   for strain in Strain.all {
     crews = before.mounds.map(heap => heap.crew) + before.slugs.map(crawler => crawler.crew)
-    washed = crews.sum(crew => (crew.aboard + crew.left).count(cell => cell.strain == strain))
+    washed = crews.sum(crew => (crew.aboard + crew.trail).count(cell => cell.strain == strain))
     was = before.ledger.of(strain)
     expect ended.fates.of(strain)
-      == Fates { ..was, joined: was.joined + washed, left: was.left + washed }
+      == Fates { ..was, joined: was.joined + washed, trail: was.trail + washed }
     expect first_survivors(now)[Int(strain)] <= was.spores
   }
 

@@ -25,7 +25,7 @@ pub type Mound {
   capacity: Int,
   age: Int = 0,
 }
-  claim @crew.left.is_empty()
+  claim @crew.trail.is_empty()
 
 // The middle of the throng around a cell, if that's large enough to start a mound. The hungrier the
 // cell is, the fewer it waits for, so that even the scraps of a broken stream get their chance.

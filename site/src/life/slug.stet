@@ -120,7 +120,7 @@ fn beside(spine: [Vec2], along: F32, aside: F32) -> Vec2 {
 // Now and then a cell falls off. It's nearly spent, and won't last unless it finds food.
 pub fn Slug.shed(edit self, edit rng: Rng) -> Amoeba? {
   claim @crew.joined == old @crew.joined
-  claim @crew.left.size == old @crew.left.size + (if result is none { 0 } else { 1 })
+  claim @crew.trail.size == old @crew.trail.size + (if result is none { 0 } else { 1 })
   claim every strain: Strain {
     number_of(strain, old @crew.aboard) - number_of(strain, @crew.aboard)
       == (if result?.strain == strain { 1 } else { 0 })

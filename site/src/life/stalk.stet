@@ -46,7 +46,7 @@ pub type Stalk {
   claim @released == 0 or @outcome.can_stand()
 
 pub fn Stalk.new(take crawler: Slug, edit rng: Rng) -> Stalk {
-  claim result.outcome.joined == crawler.crew.joined and result.outcome.left == crawler.crew.left
+  claim result.outcome.joined == crawler.crew.joined and result.outcome.trail == crawler.crew.trail
   claim every strain: Strain {
     number_of(strain, result.outcome.stalk) + number_of(strain, result.outcome.spores)
       == number_of(strain, crawler.crew.aboard)
@@ -66,7 +66,7 @@ fn Stalk.progress(self, from: F32, to: F32) -> F32 { smoothstep(from, to, F32(@a
 
 // Each of these goes from 0 to 1 as that happens.
 pub fn Stalk.risen(self) -> F32 { @progress(rises_at, rises_at + 85) }
-pub fn Stalk.withered(self) -> F32 { @progress(bare_at, gone_at) }
+pub fn Stalk.faded(self) -> F32 { @progress(bare_at, gone_at) }
 
 pub fn Stalk.fallen(self) -> F32 {
   if @outcome.can_stand() { 0 } else { @progress(buckles_at, buckles_at + 35).powi(2) }
@@ -93,7 +93,7 @@ pub fn Stalk.stem(self) -> Stem {
   Stem {
     foot: @foot,
     length: min(height, 32) * @risen(),
-    bend: mix(upright, if @lean < 0 { -1.6 } else { 1.6 }, @fallen() + @withered() * 0.2),
+    bend: mix(upright, if @lean < 0 { -1.6 } else { 1.6 }, @fallen() + @faded() * 0.2),
   }
 }
 

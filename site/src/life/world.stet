@@ -29,8 +29,8 @@ const most_spores = 10_000
 const mound_spacing: F32 = 22
 
 // Only the proofs remember `joined`, which is every cell that has joined a mound or come in a
-// ready-made slug or stalk, `withered`, which is every stalk that has gone, and `washed`, which is
-// every cell that had joined a mound or a slug that a harvest washed away.
+// ready-made slug or stalk, `gone_stalks`, which is every stalk that has gone, and `washed`, which
+// is every cell that had joined a mound or a slug that a harvest washed away.
 pub type World {
   pub agar: Agar = Agar(),
   pub lamp: Lamp = Lamp {},
@@ -49,7 +49,7 @@ pub type World {
   refill: Refill? = none,
   rng: Rng,
   joined: ProofOnly<List<Cell>> = proof_only([]),
-  withered: ProofOnly<List<Stalk>> = proof_only([]),
+  gone_stalks: ProofOnly<List<Stalk>> = proof_only([]),
   washed: ProofOnly<List<Cell>> = proof_only([]),
 }
   // Every cell that has ever joined is in the ledger, unless its mound or slug has yet to fruit.
@@ -64,19 +64,19 @@ pub type World {
   claim every strain: Strain {
     every fate: Fate {
       @ledger.total(strain, fate)
-        == fated(@withered, strain, fate)
+        == fated(@gone_stalks, strain, fate)
           + fated(@stalks, strain, fate)
           + (if fate == :trail { number_of(strain, @washed) } else { 0 })
     }
   }
   // A strain's rotted spores are exactly its spores from the stalks that have buckled.
   claim every strain: Strain {
-    @ledger.of(strain).rotted == doomed(@withered, strain) + doomed(@stalks, strain)
+    @ledger.of(strain).rotted == doomed(@gone_stalks, strain) + doomed(@stalks, strain)
   }
   // The generations, with the unfinished one, sum to the ledger.
   claim every strain: Strain { @record.sums_to(@ledger.of(strain), strain) }
   // No stalk goes before its life has ended, or while it stands and still has a spore.
-  claim every body in @withered { body.is_gone() and body.spores_to_come().is_empty() }
+  claim every body in @gone_stalks { body.is_gone() and body.spores_to_come().is_empty() }
 
 // The number of a strain's cells that met this fate, in the slugs that made these bodies.
 spec fn fated(bodies: [Stalk], strain: Strain, fate: Fate) -> Int {
@@ -279,7 +279,7 @@ fn plant(
   tick: Int,
   edit stalks: List<Stalk>,
   edit book: Ledger,
-  edit generations: Record,
+  edit record: Record,
   edit past: History,
 ) {
   claim every strain: Strain {
@@ -301,8 +301,8 @@ fn plant(
   }
 
   claim every strain: Strain {
-    if (old generations).sums_to((old book).of(strain), strain) {
-      generations.sums_to(book.of(strain), strain)
+    if (old record).sums_to((old book).of(strain), strain) {
+      record.sums_to(book.of(strain), strain)
     }
   }
 
@@ -311,8 +311,8 @@ fn plant(
       <= spore_count([], old stalks, strain) + body.outcome.total(strain, :spore)
   }
 
-  book.record(body.outcome)
-  generations.add_fruiting(body.outcome)
+  book.add_fruiting(body.outcome)
+  record.add_fruiting(body.outcome)
   past.add_fruiting(tick, body.outcome)
   prove every strain: Strain {
     number_of(strain, body.spores_to_come()) <= body.outcome.total(strain, :spore)
@@ -347,7 +347,7 @@ fn World.tick_stalks(edit self) {
     blow_on(edit body, edit @spores, edit @rng)
   }
 
-  @clear_withered()
+  @clear_gone_stalks()
 }
 
 fn blow_on(edit body: Stalk, edit fliers: List<Spore>, edit rng: Rng) {
@@ -368,7 +368,7 @@ fn blow_on(edit body: Stalk, edit fliers: List<Spore>, edit rng: Rng) {
   }
 }
 
-fn World.clear_withered(edit self) {
+fn World.clear_gone_stalks(edit self) {
   proved require every body in @stalks { not body.is_gone() or body.spores_to_come().is_empty() }
   claim every strain: Strain {
     spore_count(@spores, @stalks, strain) == spore_count(old @spores, old @stalks, strain)
@@ -384,7 +384,7 @@ fn World.clear_withered(edit self) {
     filter_sum(@stalks, body => body.is_gone(), body => body.outcome.total(strain, fate))
   }
 
-  @withered = proof_only(@withered + @stalks.filter(body => body.is_gone()))
+  @gone_stalks = proof_only(@gone_stalks + @stalks.filter(body => body.is_gone()))
   @stalks.retain(body => not body.is_gone())
 }
 
@@ -577,7 +577,7 @@ fn World.cut_stalks(edit self) {
   prove identical(@spores, old @spores + blown)
   prove every strain: Strain { sound(blown, strain) <= spore_count(blown, [], strain) }
 
-  @clear_withered()
+  @clear_gone_stalks()
 }
 
 // Every cell that has joined must have a fate. A mound or a slug that's washed away makes no stalk
@@ -597,8 +597,8 @@ fn World.wash(edit self) {
     count_by_parts(strain, @slugs, crawler => crawler.crew.joined)
   }
 
-  @ledger.leave_on_trail(stranded)
-  @record.leave_on_trail(stranded)
+  @ledger.add_washed(stranded)
+  @record.add_washed(stranded)
   @washed = proof_only(@washed + stranded)
   (@amoebas, @mounds, @slugs, @spores, @dewdrops) = ([], [], [], [], [])
   @agar = Agar()

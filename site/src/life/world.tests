@@ -169,9 +169,9 @@ test "a stalk's spores are counted as rotted as it fruits, if it buckles, and ne
     (
       24,
       Fates { joined: 30, stalk: 24, spores: 6, rotted: 6 },
-      Fates { joined: 76, spores: 70, left: 6, rotted: 70 },
+      Fates { joined: 76, spores: 70, trail: 6, rotted: 70 },
     ),
-    (25, Fates { joined: 30, stalk: 25, spores: 5 }, Fates { joined: 76, spores: 70, left: 6 }),
+    (25, Fates { joined: 30, stalk: 25, spores: 5 }, Fates { joined: 76, spores: 70, trail: 6 }),
   )
   var world = untended()
   world.let_loose(slug.with_volunteers(volunteers))
@@ -302,11 +302,11 @@ test "spores stay asleep in a crowded dish, and hatch once there's room" {
 test "a slug leaves its stragglers in a crowded dish, and nothing is removed to make room" {
   var world = crowded(14_000)
   world.let_loose(samples.slug_with(40, edit world.rng))
-  while world.slugs[0].crew.left.is_empty() { run_on_food(edit world, 1) }
+  while world.slugs[0].crew.trail.is_empty() { run_on_food(edit world, 1) }
   expect world.amoebas.size == 14_001
 
   run_on_food(edit world, 50)
-  expect world.amoebas.size == 14_000 + world.slugs[0].crew.left.size and world.spores.size == 100
+  expect world.amoebas.size == 14_000 + world.slugs[0].crew.trail.size and world.spores.size == 100
 }
 
 test "a spore that waits for room still lasts just five minutes" {

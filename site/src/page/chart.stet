@@ -87,7 +87,7 @@ pub view Plot(label: Str, children: view(), top: F64 = 0.0) {
 const number_width = 14.0
 
 view Beginnings() {
-  live marks = beginnings(readings.generations, span_of(readings.past))
+  live marks = beginnings(readings.record, span_of(readings.past))
 
   for (number, x) in @marks key number {
     has_room = not @marks.any(((later, at)) => later > number and at - x < number_width)

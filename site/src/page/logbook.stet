@@ -44,7 +44,7 @@ pub fn Logbook.as_csv(self) -> Text {
           "{fates.stalk}",
           "{fates.spores}",
           "{fates.rotted}",
-          "{fates.left}",
+          "{fates.trail}",
           "{survivors.of(strain)}",
           "{one.stood}",
           "{one.buckled}",

@@ -100,7 +100,7 @@ view Willingness() {
   </section>
 }
 
-data FateRow { strain: Strain, joined: Int, stalk: Int, spores: Int, rotted: Int, left: Int }
+data FateRow { strain: Strain, joined: Int, stalk: Int, spores: Int, rotted: Int, trail: Int }
 FateRow is fields.Fields
 
 fn row_for(strain: Strain) -> FateRow {
@@ -111,7 +111,7 @@ fn row_for(strain: Strain) -> FateRow {
     stalk: totals.stalk,
     spores: totals.spores,
     rotted: totals.rotted,
-    left: totals.left,
+    trail: totals.trail,
   }
 }
 
@@ -122,7 +122,7 @@ view FateTable() {
     data_table.column("stalk", "= Stalk", sortable: false, numeric: true),
     data_table.column("spores", "+ Spores", sortable: false, numeric: true),
     data_table.column("rotted", "(of which Rotted)", sortable: false, numeric: true),
-    data_table.column("left", "+ Trail", sortable: false, numeric: true),
+    data_table.column("trail", "+ Trail", sortable: false, numeric: true),
   ]
   live rows = data_table.table(Strain.all.map(row_for), row => row.strain.name, @columns)
 

@@ -9,8 +9,8 @@ fn show_record() {
 pub view Progress() {
   <div class="progress">
     <strong role="status">
-      "Generation {readings.generations.number()}"
-      if readings.generations.plan.generations is some(last) { " of {last}" }
+      "Generation {readings.record.number()}"
+      if readings.record.plan.generations is some(last) { " of {last}" }
     </strong>
     <span>"Run {readings.shown_run.number}, dish {readings.shown_run.setup.dish()}"</span>
     <button class="link" on.click={show_record()}>"See the record"</button>
@@ -18,10 +18,10 @@ pub view Progress() {
 }
 
 pub view Ending() {
-  live number = readings.generations.number()
+  live number = readings.record.number()
 
   <div class="ending" role="status">
-    match readings.generations.ending() {
+    match readings.record.ending() {
       some(:completed) => {
         <strong>"The experiment has finished"</strong>
         <span>"It ran for {@number.with_noun("generation", "generations")}."</span>

@@ -16,13 +16,13 @@ const ticks_between_readings = 10
 pub var shown_run = Run {}
 pub var living = Census.empty()
 pub var fates = Ledger()
-pub var generations = Record()
+pub var record = Record()
 pub var past = History()
 pub var log = Logbook()
 pub var can_harvest = false
 pub var pointed_at: Specimen? = none
 
-pub live is_finished = @generations.ending() is not none
+pub live is_finished = @record.ending() is not none
 
 pub fn begin(fresh: Run, source: World) {
   @shown_run = fresh
@@ -34,7 +34,7 @@ pub fn mark_saved() { @log.mark_saved() }
 fn read_from(source: World) {
   @living = Census(source)
   @fates = source.ledger
-  @generations = source.record
+  @record = source.record
   @past = source.history
 }
 
@@ -42,8 +42,7 @@ fn read_from(source: World) {
 // generation is read at once, since the dish may stop or be replaced before the next reading.
 pub fn keep_up_with(source: World) {
   is_due = source.ticks >= @living.tick + ticks_between_readings
-  has_ended =
-    source.record.number() != @generations.number() or source.is_finished() != @is_finished
+  has_ended = source.record.number() != @record.number() or source.is_finished() != @is_finished
   if has_ended { @log.keep(@shown_run, source.record) }
   if is_due or has_ended or controls.is_paused { read_from(source) }
   @can_harvest = source.can_harvest()

@@ -29,7 +29,7 @@ fn blocks_of(counts: ByStrain<Int>) -> List<Block> {
 }
 
 pub view RecordCharts() {
-  live generations = readings.generations.generations()
+  live generations = readings.record.generations()
 
   <ul class="legend">
     for strain in Strain.all { <li class="strain-{strain.name}">{strain.label}</li> }
@@ -40,7 +40,7 @@ pub view RecordCharts() {
 
 // `counts` has none for a generation that has yet to be counted.
 view Bars(of: Literal, counts: List<ByStrain<Int>?>) {
-  live slots = max(counts.size, readings.generations.plan.generations else fewest_slots)
+  live slots = max(counts.size, readings.record.plan.generations else fewest_slots)
   live slot = width / F64(@slots)
 
   <div class={of}>

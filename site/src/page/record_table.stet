@@ -17,7 +17,7 @@ data Row {
   stalk: Int,
   spores: Int,
   rotted: Int,
-  left: Int,
+  trail: Int,
   survivors: Int?,
 }
 
@@ -37,7 +37,7 @@ fn rows_of(kept: Record) -> List<Row> {
         stalk: fates.stalk,
         spores: fates.spores,
         rotted: fates.rotted,
-        left: fates.left,
+        trail: fates.trail,
         survivors: one.survivors.map(counts => counts.of(strain)),
       })
     }
@@ -59,12 +59,12 @@ pub view RecordTable() {
     count_column("stalk", "Stalk"),
     count_column("spores", "Spores"),
     count_column("rotted", "(Rotted)"),
-    count_column("left", "Trail"),
+    count_column("trail", "Trail"),
     count_column("survivors", "Survivors"),
   ]
-  live generations = readings.generations.generations()
+  live generations = readings.record.generations()
   live rows = data_table.table(
-    rows_of(readings.generations),
+    rows_of(readings.record),
     row => "{row.generation} {row.strain.name}",
     @columns,
     query: one_page,

@@ -63,6 +63,6 @@ fn of_stalk(body: Stalk) -> Specimen {
 
   Specimen {
     title: "{kind} in which {outcome.service()}% served",
-    detail: "{outcome.joined.size} joined: {outcome.stalk.size} in the stalk, {outcome.spores.size} as spores, {outcome.left.size} on the trail.{ending}",
+    detail: "{outcome.joined.size} joined: {outcome.stalk.size} in the stalk, {outcome.spores.size} as spores, {outcome.trail.size} on the trail.{ending}",
   }
 }

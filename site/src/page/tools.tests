@@ -87,7 +87,7 @@ test "sowing and feeding flat out for 80 seconds leaves 14,000 amoebas, and some
     most = max(most, target.amoebas.size)
   }
 
-  stragglers = Strain.all.sum(strain => target.ledger.of(strain).left)
-    + target.slugs.sum(crawler => crawler.crew.left.size)
+  stragglers = Strain.all.sum(strain => target.ledger.of(strain).trail)
+    + target.slugs.sum(crawler => crawler.crew.trail.size)
   expect 14_000 <= most <= 14_000 + stragglers
 }

@@ -17,7 +17,7 @@ pub fn of(body: Stalk) -> Fruit {
     stem: body.stem(),
     head: body.head_size(),
     head_color: average_color(body.spores_held()).mix(palette.rot, body.rotted()),
-    opacity: body.risen().sqrt() * (1 - body.withered()),
+    opacity: body.risen().sqrt() * (1 - body.faded()),
   }
 }
 

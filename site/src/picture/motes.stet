@@ -56,7 +56,7 @@ pub fn of_member(cell: Cell, seats: [Seat]) -> Mote {
 
 // The cells of the stem wither with it, and spores that have fallen rot.
 pub fn of_stalk(body: Stalk) -> List<Mote> {
-  (opacity, rotted) = (0.6 * (1 - body.withered()), body.rotted())
+  (opacity, rotted) = (0.6 * (1 - body.faded()), body.rotted())
   (body.outcome.stalk + body.spores_held()).map(cell => {
     mote = of_member(cell, body.seats)
     Mote { ..mote, color: mote.color.mix(palette.rot, rotted), opacity }

@@ -16,10 +16,10 @@ pub spec fn number_of(strain: Strain, cells: [Cell]) -> Int {
 pub type Crew {
   pub readonly joined: List<Cell> = [],
   pub readonly aboard: List<Cell> = [],
-  pub readonly left: List<Cell> = [],
+  pub readonly trail: List<Cell> = [],
 }
   claim every cell in @joined { cell.number < @joined.size and @joined.count_of(cell) == 1 }
-  claim is_permutation(@joined, @aboard + @left)
+  claim is_permutation(@joined, @aboard + @trail)
 
 pub fn Crew.new() -> Crew { Crew {} }
 
@@ -36,10 +36,10 @@ pub fn Crew.join(edit self, strain: Strain, willingness: Percent, reluctance: Re
 pub fn Crew.leave(edit self, position: Size) -> Cell {
   require position < @aboard.size
   claim result == (old @aboard)[position]
-  claim @joined == old @joined and @left == old @left + [result]
+  claim @joined == old @joined and @trail == old @trail + [result]
 
   cell = @aboard.remove(position)
-  @left.push(cell)
+  @trail.push(cell)
   cell
 }
 
@@ -47,14 +47,14 @@ pub fn Crew.leave(edit self, position: Size) -> Cell {
 // And there are no others, so nothing is made from a cell that never joined.
 pub type Outcome {
   pub readonly joined: List<Cell>,
-  pub readonly left: List<Cell>,
+  pub readonly trail: List<Cell>,
   pub readonly stalk: List<Cell>,
   pub readonly spores: List<Cell>,
 }
   claim every cell in @joined {
-    @stalk.count_of(cell) + @spores.count_of(cell) + @left.count_of(cell) == 1
+    @stalk.count_of(cell) + @spores.count_of(cell) + @trail.count_of(cell) == 1
   }
-  claim is_permutation(@joined, @stalk + @spores + @left)
+  claim is_permutation(@joined, @stalk + @spores + @trail)
 
 pub spec type Fate = stalk | spore | trail
 
@@ -62,26 +62,26 @@ pub spec fn Outcome.total(self, strain: Strain, fate: Fate) -> Int {
   match fate {
     :stalk => number_of(strain, @stalk)
     :spore => number_of(strain, @spores)
-    :trail => number_of(strain, @left)
+    :trail => number_of(strain, @trail)
   }
 }
 
 // Settles the fate of each cell that's still aboard.
 pub fn Crew.fruit(take self) -> Outcome {
-  claim result.joined == @joined and result.left == @left
+  claim result.joined == @joined and result.trail == @trail
   claim every cell in result.stalk { cell.will_serve }
   claim every cell in result.spores { not cell.will_serve }
 
   stalk = @aboard.filter(cell => cell.will_serve)
   spores = @aboard.filter(cell => not cell.will_serve)
-  Outcome { joined: @joined, left: @left, stalk, spores }
+  Outcome { joined: @joined, trail: @trail, stalk, spores }
 }
 
 // A stalk buckles unless at least this percent of the cells that fruited serve in it.
 pub const least_service = 25
 
 pub fn Outcome.can_stand(self) -> Bool {
-  claim result == (@stalk.size > 0 and @stalk.size * 100 >= (@joined.size - @left.size) * 25)
+  claim result == (@stalk.size > 0 and @stalk.size * 100 >= (@joined.size - @trail.size) * 25)
 
   // Spores never get to leave at nobody's cost.
   claim if result { @spores.size <= 3 * @stalk.size }

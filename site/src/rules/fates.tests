@@ -12,7 +12,7 @@ test "the willing become the stalk, the rest become spores, and a straggler is n
   outcome = crew.fruit()
   expect outcome.stalk.map(cell => cell.number) == [0, 1]
   expect outcome.spores.map(cell => cell.number) == [2, 4]
-  expect outcome.left.map(cell => cell.number) == [3]
+  expect outcome.trail.map(cell => cell.number) == [3]
   expect outcome.service() == 50
 }
 

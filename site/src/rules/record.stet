@@ -91,7 +91,7 @@ pub spec fn Record.sums_to(self, all: Fates, strain: Strain) -> Bool {
     and all.stalk == @total(strain, row => row.stalk)
     and all.spores == @total(strain, row => row.spores)
     and all.rotted == @total(strain, row => row.rotted)
-    and all.left == @total(strain, row => row.left)
+    and all.trail == @total(strain, row => row.trail)
 }
 
 spec fn Record.total(self, strain: Strain, count: fn(Fates) -> Int) -> Int {
@@ -114,11 +114,11 @@ pub fn Record.add_fruiting(edit self, outcome: Outcome) {
   claim @latest.stood == old @latest.stood + (if outcome.can_stand() { 1 } else { 0 })
   claim @latest.buckled == old @latest.buckled + (if outcome.can_stand() { 0 } else { 1 })
 
-  @latest.fates.record(outcome)
+  @latest.fates.add_fruiting(outcome)
   if outcome.can_stand() { @latest.stood += 1 } else { @latest.buckled += 1 }
 }
 
-pub fn Record.leave_on_trail(edit self, cells: [Cell]) { @latest.fates.leave_on_trail(cells) }
+pub fn Record.add_washed(edit self, cells: [Cell]) { @latest.fates.add_washed(cells) }
 
 // Ends the latest generation. Unless that finishes the dish, the next begins at this tick and with
 // this willingness.
