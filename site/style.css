@@ -102,8 +102,8 @@ canvas:not(:focus-visible) ~ .hint .by-keys { display: none; }
 .guide h2 { outline: none; }
 .guide dl.shortcuts { display: block; columns: 2; column-gap: 2rem; }
 
-.bench { width: 28rem; background: #0e1522; }
-.bench .fields { display: grid; grid-auto-flow: column; grid-auto-columns: minmax(0, 1fr); align-items: start; gap: 0.75rem; }
+.experiment-form { width: 28rem; background: #0e1522; }
+.experiment-form .fields { display: grid; grid-auto-flow: column; grid-auto-columns: minmax(0, 1fr); align-items: start; gap: 0.75rem; }
 
 @media (max-width: 900px) {
   main { display: flex; flex-direction: column; height: auto; }

@@ -10,9 +10,9 @@ import ./life/dish
 import ./life/mound { Mound }
 import ./life/world { World }
 import ./page/aim
-import ./page/bench
 import ./page/controls
 import ./page/echoes
+import ./page/experiment_form
 import ./page/guide
 import ./page/hand
 import ./page/notebook
@@ -142,7 +142,7 @@ view Page() {
     <toolbar.Toolbar/>
     <Stage/>
     <notebook.Notebook/>
-    if controls.shows_form { <bench.Form/> }
+    if controls.shows_form { <experiment_form.Form/> }
     if controls.shows_guide { <guide.Guide/> }
     <echoes.Guard/>
   </main>

@@ -1,5 +1,5 @@
 import test_tabs { BrowserTab, css, open_tab, wait }
-import ./student { counts_in, field, headings, open_bench, progress, rows, start }
+import ./student { counts_in, field, headings, open_page, progress, rows, start }
 
 with test_tabs
 
@@ -14,15 +14,15 @@ test "the form opens with its usual values, and remembers others whether or not 
   tab = open_tab("/")
   tab.click("Experiment")
   expect entries(tab) == ["100", "100", "100", "1", "5"] and not tab.is_checked(wild)
-  expect tab.texts(css(".bench .percent")) == ["65%", "40%", "2%"]
+  expect tab.texts(css(".experiment-form .percent")) == ["65%", "40%", "2%"]
 
   tab.type(field("fair"), "2.5")
-  tab.type(css(".bench .strain-cheat input"), "9")
+  tab.type(css(".experiment-form .strain-cheat input"), "9")
   tab.click(wild)
   tab.click("Cancel")
   tab.click("Experiment")
   expect entries(tab) == ["100", "2.5", "100", "1", "5"] and tab.is_checked(wild)
-  expect tab.texts(css(".bench .percent")) == ["65%", "40%", "9%"]
+  expect tab.texts(css(".experiment-form .percent")) == ["65%", "40%", "9%"]
 
   tab.click("Cancel")
   start(tab, ["7", "8", "9"], "30", dish: "9999")
@@ -34,8 +34,8 @@ test "the form's sliders follow the notebook's, and only reach the dish at Start
   tab = open_tab("/")
   tab.type("Fair willingness", "50")
   tab.click("Experiment")
-  tab.type(css(".bench .strain-cheat input"), "9")
-  expect tab.texts(css(".bench .percent")) == ["65%", "50%", "9%"]
+  tab.type(css(".experiment-form .strain-cheat input"), "9")
+  expect tab.texts(css(".experiment-form .percent")) == ["65%", "50%", "9%"]
 
   tab.press("escape")
   expect tab.texts(css(".percent")) == ["65%", "50%", "2%"]
@@ -45,7 +45,7 @@ test "the form's sliders follow the notebook's, and only reach the dish at Start
 
 test "a bad number is explained beside its field, and the dish that was running goes on" {
   set_time_limit(8m)
-  tab = open_bench()
+  tab = open_page()
   tab.click("Experiment")
   for (name, typed, why) in [
     ("cheat", "1,001", "Enter a whole number from 0 to 1,000."),
@@ -64,7 +64,7 @@ test "a bad number is explained beside its field, and the dish that was running 
     tab.type(field(name), "1")
   }
 
-  tab.type(css(".bench .strain-cheat input"), "9")
+  tab.type(css(".experiment-form .strain-cheat input"), "9")
   for name in ["generous", "fair", "cheat"] { tab.type(field(name), "0") }
   tab.click("Start")
   expect tab.texts(css("[name=founders] .field-error"))
@@ -78,7 +78,7 @@ test "a bad number is explained beside its field, and the dish that was running 
 
 test "Start gives a clean dish, unpaused and with fresh food on, and New dish counts its own" {
   set_time_limit(8m)
-  tab = open_bench()
+  tab = open_page()
   tab.click("Pause")
   tab.click(food)
   start(tab, ["1,000", "1000", "1000"], "4", dish: "57")
@@ -99,7 +99,7 @@ test "Start gives a clean dish, unpaused and with fresh food on, and New dish co
 
 test "Run again restarts either kind of dish as it began, with the sliders as they now stand" {
   set_time_limit(8m)
-  tab = open_bench()
+  tab = open_page()
   opened = rows(tab)
   tab.click("Pause")
   tab.click(food)
@@ -128,7 +128,7 @@ test "Run again restarts either kind of dish as it began, with the sliders as th
 
 test "New dish leaves the food switch as it is, and Run again puts it back that way" {
   set_time_limit(8m)
-  tab = open_bench()
+  tab = open_page()
   tab.click(food)
   tab.click("New dish")
   expect not tab.is_checked(food)
@@ -142,7 +142,7 @@ test "New dish leaves the food switch as it is, and Run again puts it back that 
 
 test "the charts' percent scales are level with what they measure" {
   set_time_limit(8m)
-  tab = open_bench()
+  tab = open_page()
   expect tab.texts(css(".chart .scale text"))[..5] == ["0%", "25%", "50%", "75%", "100%"]
   lines = tab.bounding_boxes(css(".chart .scale line")).map(box => box.y + box.height / 2.0)
   (all, too_few) =
@@ -153,14 +153,14 @@ test "the charts' percent scales are level with what they measure" {
 
 test "at 1280 by 720, the Cheat row of the table of fates and every button show whole" {
   set_time_limit(8m)
-  tab = open_bench()
+  tab = open_page()
   boxes = tab.bounding_boxes(css(".fates tbody tr, .toolbar button"))
   expect boxes.size == 3 + 13 and boxes.all(box => box.y + box.height <= 720)
 }
 
 test "on a phone, the keyboard alone can start an experiment, see its record and run it again" {
   set_time_limit(8m)
-  tab = open_bench()
+  tab = open_page()
   tab.resize(360, 740)
   tab.press_in("Experiment", "enter")
   expect tab.is_focused(field("generous"))

@@ -1,7 +1,7 @@
 // Presses that come just after the form or the guide has closed.
 import random
 import test_tabs { BrowserTab, css, wait }
-import ./student { counts_in, field, headings, open_bench, progress, rows, wait_for }
+import ./student { counts_in, field, headings, open_page, progress, rows, wait_for }
 
 with test_tabs
 
@@ -47,7 +47,7 @@ fn double_click(tab: BrowserTab, target: Str) {
 
 test "a double click on Start, Cancel or Back to the dish leaves the run as if left alone" {
   set_time_limit(20m)
-  tab = open_bench()
+  tab = open_page()
   tab.click("Experiment")
   tab.type(field("generations"), "1")
   double_click(tab, "Start")
@@ -80,7 +80,7 @@ fn state(tab: BrowserTab) -> List<Text> {
 
 test "whatever is beneath a press that closes a dialog, a second press there does nothing" {
   set_time_limit(20m)
-  var tab = open_bench(), rng = random.new(1)
+  var tab = open_page(), rng = random.new(1)
   (is_finger, opener) = (each(false, true), each("Experiment", "Guide"))
   tab.resize(1920, 900)
   wait(3s)
@@ -104,7 +104,7 @@ test "whatever is beneath a press that closes a dialog, a second press there doe
 
 test "a press is dropped just if it's within half a second and 30 pixels of the closing one" {
   set_time_limit(20m)
-  tab = open_bench()
+  tab = open_page()
   is_finger = each(false, true)
   for (later, right, down, is_dropped) in [
     (490ms, 0.0, 0.0, true),
@@ -126,7 +126,7 @@ test "a press is dropped just if it's within half a second and 30 pixels of the 
 
 test "a dropped press doesn't start the half second again, and the keys work all through it" {
   set_time_limit(8m)
-  tab = open_bench()
+  tab = open_page()
   for label in ["Pause", "Experiment"] { tab.click(label) }
   (x, y) = middle_of(tab, "Cancel")
   press_at(tab, x, y)
@@ -142,12 +142,12 @@ test "a dropped press doesn't start the half second again, and the keys work all
 
 test "no press is dropped after a click that leaves the form open, or a key that closes it" {
   set_time_limit(8m)
-  tab = open_bench()
+  tab = open_page()
   tab.click("Experiment")
-  (x, y) = middle_of(tab, css(".bench [type=checkbox]"))
+  (x, y) = middle_of(tab, css(".experiment-form [type=checkbox]"))
   for is_checked in [true, false] {
     press_at(tab, x, y)
-    expect tab.is_checked(css(".bench [type=checkbox]")) == is_checked
+    expect tab.is_checked(css(".experiment-form [type=checkbox]")) == is_checked
   }
 
   tab.press("escape")

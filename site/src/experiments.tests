@@ -4,7 +4,7 @@ import shading { direction, vec2 }
 import test_tabs { BrowserTab, becomes_true, css, wait }
 import ./looking
 import ./rules/strains { Strain }
-import ./student { counts_in, headings, open_bench, progress, rows, saved_lines, start, wait_for }
+import ./student { counts_in, headings, open_page, progress, rows, saved_lines, start, wait_for }
 
 with test_tabs
 
@@ -20,7 +20,7 @@ fn bars(tab: BrowserTab, chart: Str) -> List<(Int, Int, Int)> {
 
 test "the page opens on generation 1, whose survivors and 15 wild spores found the next" {
   set_time_limit(20m)
-  tab = open_bench()
+  tab = open_page()
   expect headings(tab) == ["Generation 1, unfinished: 2 stood, 0 buckled, untouched"]
   expect tab.texts(css(".record thead tr"))
     == ["Strain Willingness Founders Joined Stalk Spores (Rotted) Trail Survivors"]
@@ -63,7 +63,7 @@ test "the page opens on generation 1, whose survivors and 15 wild spores found t
 
 test "a dab and a slider touch just their own generation, and the record sums to the fates" {
   set_time_limit(40m)
-  tab = open_bench()
+  tab = open_page()
   start(tab, ["100", "100", "100"], "3")
   wait_for(tab, "Generation 2 of 3")
   tab.click("Pause")
@@ -88,7 +88,7 @@ test "a dab and a slider touch just their own generation, and the record sums to
 
 test "cheats alone die out, and then the dish stands still and only zooming changes the picture" {
   set_time_limit(40m)
-  tab = open_bench()
+  tab = open_page()
   start(tab, ["0", "0", "300"], "10")
   wait_for(tab, "The dish has died out")
   expect tab.is_visible("Generation 1 left no survivor, so the experiment has finished early.")
@@ -126,7 +126,7 @@ test "cheats alone die out, and then the dish stands still and only zooming chan
 
 test "cheats still die out after Sow is dragged around the wall" {
   set_time_limit(40m)
-  tab = open_bench()
+  tab = open_page()
   start(tab, ["0", "0", "300"], "10")
   tab.click("Pause")
   tab.click("Sow")
@@ -147,7 +147,7 @@ test "cheats still die out after Sow is dragged around the wall" {
 
 test "a run that's repeated at another speed and frame rate, with a pause and a zoom, saves the same" {
   set_time_limit(80m)
-  tab = open_bench()
+  tab = open_page()
   start(tab, ["270", "0", "30"], "4")
   wait_for(tab, "The experiment has finished")
   survivors = rows(tab).map(row => F64(counts_in(row)[7]))
@@ -185,7 +185,7 @@ test "a run that's repeated at another speed and frame rate, with a pause and a 
 
 test "no generation ends while fresh food is off, and the switch touches the one that waited" {
   set_time_limit(40m)
-  (tab, switch) = (open_bench(), "Add fresh food after each generation")
+  (tab, switch) = (open_page(), "Add fresh food after each generation")
   start(tab, ["100", "100", "100"], "2")
   tab.click(switch)
   wait(3m)
@@ -202,7 +202,7 @@ test "no generation ends while fresh food is off, and the switch touches the one
 
 test "cheats do worse among kin, and Save has both runs" {
   set_time_limit(40m)
-  tab = open_bench()
+  tab = open_page()
   for count in ["5", "1,000"] {
     start(tab, [count, "0", count], "1")
     wait_for(tab, "The experiment has finished")
@@ -220,7 +220,7 @@ test "cheats do worse among kin, and Save has both runs" {
 
 test "a slider that's moved in a finished dish changes the next run, and touches neither" {
   set_time_limit(40m)
-  tab = open_bench()
+  tab = open_page()
   start(tab, ["100", "100", "100"], "1", dish: "9,999")
   wait_for(tab, "The experiment has finished")
   expect rows(tab).map(row => counts_in(row)[7]) == [273, 330, 546]
@@ -242,7 +242,7 @@ test "a slider that's moved in a finished dish changes the next run, and touches
 
 test "if every cell serves, the stalks stand with no spore, and the dish dies out" {
   set_time_limit(40m)
-  tab = open_bench()
+  tab = open_page()
   for strain in Strain.all { tab.type("{strain.label} willingness", "100") }
   start(tab, ["100", "100", "100"], "3")
   wait_for(tab, "The dish has died out")

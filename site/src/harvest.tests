@@ -4,7 +4,7 @@ import test_tabs { BrowserTab, TestColor, css, wait }
 import ./life/opening
 import ./looking
 import ./page/chart
-import ./student { counts_in, headings, open_bench, progress, rows, saved_lines, start, wait_for }
+import ./student { counts_in, headings, open_page, progress, rows, saved_lines, start, wait_for }
 
 with test_tabs
 
@@ -24,7 +24,7 @@ fn is_bare(color: TestColor) -> Bool { max(color.r, color.g) < 40 and color.b < 
 
 test "a paused dish shows its harvest at once, stays paused, and then goes on untouched" {
   set_time_limit(40m)
-  tab = open_bench()
+  tab = open_page()
   tab.click("Experiment")
   tab.click("Wild spores come with each lawn after the first")
   tab.click("Cancel")
@@ -57,7 +57,7 @@ test "a paused dish shows its harvest at once, stays paused, and then goes on un
 
 test "spores that were just sown survive a harvest, and without them the dish dies out" {
   set_time_limit(20m)
-  tab = open_bench()
+  tab = open_page()
   start(tab, ["100", "100", "100"], "3")
   wait(20s)
   tab.click("Pause")
@@ -85,7 +85,7 @@ test "spores that were just sown survive a harvest, and without them the dish di
 
 test "a harvest finishes an experiment's last generation, and leaves no mark on the next run" {
   set_time_limit(40m)
-  tab = open_bench()
+  tab = open_page()
   start(tab, ["270", "0", "30"], "1")
   wait(85s)
   harvest(tab)
@@ -106,7 +106,7 @@ test "a harvest finishes an experiment's last generation, and leaves no mark on 
 
 test "Harvest is disabled while the lawn grows, and while fresh food is off" {
   set_time_limit(8m)
-  tab = open_bench()
+  tab = open_page()
   start(tab, ["100", "100", "100"], "3")
   expect tab.is_disabled("Harvest")
   wait(5s)
@@ -121,7 +121,7 @@ test "Harvest is disabled while the lawn grows, and while fresh food is off" {
 
 test "a harvest that's still waiting for a frame doesn't reach the next dish" {
   set_time_limit(8m)
-  tab = open_bench()
+  tab = open_page()
   tab.click("Harvest")
   tab.click("Run again")
   wait(1s)
@@ -130,14 +130,14 @@ test "a harvest that's still waiting for a frame doesn't reach the next dish" {
 
 test "a generation that's too short for its number on the charts still has its line" {
   set_time_limit(8m)
-  tab = open_bench()
+  tab = open_page()
   harvest(tab)
   expect tab.texts(css(".beginning text")) == ["2", "2"] and tab.count(css(".beginning")) == 4
 }
 
 test "after a harvest among slugs, the table's title is true, and the chart has the new shares" {
   set_time_limit(20m)
-  tab = open_bench(frames_a_second: 20)
+  tab = open_page(frames_a_second: 20)
   start(tab, ["100", "100", "100"], "5")
   wait(64_700ms)
   tab.click("Pause")
@@ -177,7 +177,7 @@ test "a harvest washes the lawn, the waves, the stalks and the trails from a pau
 
 test "on a phone, the keyboard alone can harvest, and the keys still work afterward" {
   set_time_limit(8m)
-  (tab, key) = (open_bench(), each("enter", "space"))
+  (tab, key) = (open_page(), each("enter", "space"))
   tab.resize(360, 740)
   box = tab.bounding_box("Harvest")
   expect box.x >= 0 and box.x + box.width <= 360 and box.y + box.height <= 740
@@ -196,7 +196,7 @@ test "on a phone, the keyboard alone can harvest, and the keys still work afterw
 
 test "wherever a long record is scrolled to, the rows in sight have their generation's heading" {
   set_time_limit(8m)
-  tab = open_bench()
+  tab = open_page()
   for _ in 0..7 {
     harvest(tab)
     wait(2500ms)
@@ -222,7 +222,7 @@ test "wherever a long record is scrolled to, the rows in sight have their genera
 
 test "Sow stops at 10,000 spores, and a harvest keeps them all" {
   set_time_limit(20m)
-  tab = open_bench()
+  tab = open_page()
   start(tab, ["100", "100", "100"], "2")
   wait(20s)
   for label in ["Pause", "Sow", "Sow Generous"] { tab.click(label) }

@@ -1,7 +1,7 @@
 // Whether the browser asks before the page is left.
 import random
 import test_tabs { BrowserTab, wait }
-import ./student { open_bench, saved_lines, start, wait_for }
+import ./student { open_page, saved_lines, start, wait_for }
 
 with test_tabs
 
@@ -21,7 +21,7 @@ fn harvest_after(tab: BrowserTab, time: Duration) {
 
 test "a reload asks from an experiment's first harvest until Save, and again after the next" {
   set_time_limit(20m)
-  (tab, last) = (open_bench(), each(0..=5))
+  (tab, last) = (open_page(), each(0..=5))
   for step in 0..=last {
     match step {
       0 => harvest_after(tab, 0s)
@@ -49,7 +49,7 @@ test "a reload asks from an experiment's first harvest until Save, and again aft
 
 test "a New dish that's run again is saved, but gives no reason to ask" {
   set_time_limit(20m)
-  (tab, saves) = (open_bench(), each(false, true))
+  (tab, saves) = (open_page(), each(false, true))
   for label in ["New dish", "Run again"] { tab.click(label) }
   wait_for(tab, "Generation 2")
   if saves {
@@ -82,7 +82,7 @@ fn take_step(tab: BrowserTab, step: Step) {
 
 test "whatever was done, a reload asks just if it would lose an experiment's ended generation" {
   set_time_limit(40m)
-  var tab = open_bench(), rng = random.new(1), asked = 0
+  var tab = open_page(), rng = random.new(1), asked = 0
   for _ in 0..12 {
     var is_experiment = false, is_unsaved = false
     for _ in 0..rng.between(3, 8) {

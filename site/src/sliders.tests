@@ -3,15 +3,15 @@ import random { Rng }
 import sim { always }
 import test_tabs { BrowserTab, css, wait }
 import ./rules/strains { Strain }
-import ./student { counts_in, headings, open_bench, rows, start, wait_for }
+import ./student { counts_in, headings, open_page, rows, start, wait_for }
 
 with test_tabs
 
 const cheat = ".notebook .strain-cheat input"
-const planned_cheat = ".bench .strain-cheat input"
+const planned_cheat = ".experiment-form .strain-cheat input"
 
 fn open_phone(height: Int) -> BrowserTab {
-  tab = open_bench()
+  tab = open_page()
   tab.resize(360, height)
   tab
 }
@@ -84,8 +84,8 @@ test "no swipe that's mostly up or down changes any control that it starts on, e
   var tab = open_phone(640), rng = random.new(1)
   start(tab, ["100", "100", "100"], "1")
   tab.click("Pause")
-  panel = each(".notebook", ".bench")
-  if panel == ".bench" { tab.click("Experiment") }
+  panel = each(".notebook", ".experiment-form")
+  if panel == ".experiment-form" { tab.click("Experiment") }
   controls = Strain.all.map(strain => css("{panel} .strain-{strain.name} input"))
     + [css("{panel} [type=checkbox]")]
   before = settings(tab, panel)

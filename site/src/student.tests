@@ -3,7 +3,7 @@ import test_tabs { BrowserTab, css, open_blank_tab, wait }
 import ./rules/strains { Strain }
 
 // Opens the page with a GPU that draws nothing, since drawing is slow in a test.
-pub fn open_bench(frames_a_second: Int = 7) -> BrowserTab {
+pub fn open_page(frames_a_second: Int = 7) -> BrowserTab {
   tab = open_blank_tab()
   tab.add_gpu()
   tab.set_gpu_drawing(false)

@@ -29,6 +29,9 @@ pub live speed = if @is_paused { 0.0 } else if @is_fast { 3.0 } else { 1.0 }
 
 pub fn take_harvest() -> Bool { replace(edit @wants_harvest, false) }
 
+pub fn close_form() { @shows_form = false }
+pub fn close_guide() { @shows_guide = false }
+
 pub fn set_refills(is_on: Bool) { @refills = is_on }
 
 pub fn set_willingness(strain: Strain, percent: Percent) {
@@ -50,7 +53,7 @@ fn begin_run(next: Setup) {
   @this_run = Run { number: @this_run.number + 1, setup: next, refills: @refills }
 }
 
-pub type Action = pick(Tool) | pause | hurry | harvest | start_over | run_again | set_up | guide
+pub type Action = pick(Tool) | pause | hurry | harvest | new_dish | run_again | open_form | guide
 
 pub const commands: List<Command<Action>> = [
   Command { id: :pick(:feed), label: "Feed", keys: "1" },
@@ -69,7 +72,7 @@ pub fn perform(wanted: Action) {
     :pause => @is_paused = not @is_paused
     :hurry => @is_fast = not @is_fast
     :harvest => @wants_harvest = true
-    :start_over => {
+    :new_dish => {
       @opening_dishes += 1
       begin_run(:opening(@opening_dishes))
     }
@@ -77,7 +80,7 @@ pub fn perform(wanted: Action) {
       (@is_paused, @refills) = (false, @this_run.refills)
       begin_run(@this_run.setup)
     }
-    :set_up => @shows_form = not @shows_form
+    :open_form => @shows_form = true
     :guide => @shows_guide = not @shows_guide
   }
 }

@@ -4,7 +4,7 @@ import widgets/shortcuts
 import ./controls
 
 pub view Guide() {
-  <Dialog class="guide" aria-label="Guide" on.close={controls.perform(:guide)}>
+  <Dialog class="guide" aria-label="Guide" on.close={controls.close_guide()}>
     <h2 tabindex="-1" autofocus>"Why would a cell die for the others?"</h2>
     <p>
       "The social amoeba "<i>"Dictyostelium"</i>" lives alone until its bacteria run out. "
@@ -64,7 +64,7 @@ pub view Guide() {
     <p>"Tab to the dish, aim with the arrow keys, and hold Space to use the tool."</p>
     <shortcuts.Sheet commands={controls.commands}/>
     <footer>
-      <button class="primary" on.click={controls.perform(:guide)}>"Back to the dish"</button>
+      <button class="primary" on.click={controls.close_guide()}>"Back to the dish"</button>
     </footer>
   </Dialog>
 }

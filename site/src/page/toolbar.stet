@@ -44,10 +44,10 @@ pub view Toolbar() {
       >
         <Icon name={icons.wheat}/>"Harvest"
       </button>
-      <button class="ghost" on.click={controls.perform(:start_over)}>
+      <button class="ghost" on.click={controls.perform(:new_dish)}>
         <Icon name={icons.rotate_ccw}/>"New dish"
       </button>
-      <button class="ghost" on.click={controls.perform(:set_up)}>
+      <button class="ghost" on.click={controls.perform(:open_form)}>
         <Icon name={icons.flask_conical}/>"Experiment"
       </button>
       <button class="ghost" on.click={controls.perform(:run_again)}>

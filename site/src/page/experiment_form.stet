@@ -33,7 +33,11 @@ fn start(
 }
 
 pub view Form() {
-  <Dialog class="bench" aria-label="Set up an experiment" on.close={controls.perform(:set_up)}>
+  <Dialog
+    class="experiment-form"
+    aria-label="Set up an experiment"
+    on.close={controls.close_form()}
+  >
     <h2>"Set up an experiment"</h2>
     <form on.submit={start(form)}>
       <fieldset name="founders">
@@ -85,7 +89,7 @@ pub view Form() {
         "Wild spores come with each lawn after the first"
       </label>
       <footer>
-        <button type="button" on.click={controls.perform(:set_up)}>"Cancel"</button>
+        <button type="button" on.click={controls.close_form()}>"Cancel"</button>
         <button class="primary">"Start"</button>
       </footer>
     </form>
