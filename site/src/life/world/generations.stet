@@ -1,0 +1,82 @@
+// How a generation ends, and how the next one's lawn is laid.
+part of world
+
+// When a generation is over, the dish gets a fresh lawn, unless it has finished. A few wild spores
+// of each strain may come with it, so that none is gone for good.
+fn World.tick_refill(edit self) {
+  proved require not @is_finished()
+  spec ends = old @refills_itself and old @refill is none and (old self).is_quiet()
+
+  // A generation ends just when all is still and fresh food is on. The next has its lawn at once.
+  claim if not ends { identical(@record, old @record) }
+  claim if ends {
+    (@refill is none) == @is_finished()
+      and @record.number() == old @record.number() + (if @is_finished() { 0 } else { 1 })
+  }
+
+  // Its survivors are the spores that were lying there, and the next one's founders are what's in
+  // the dish.
+  claim every strain: Strain {
+    if ends {
+      @record.last_ended().survivors?.of(strain)
+          == (old @spores).count(flier => flier.strain == strain)
+        and (@is_finished() or @record.latest.founders.of(strain) == @single_cells(strain))
+    }
+  }
+
+  // No strain is favored, and no lawn goes without, however many spores the dish already has.
+  claim every strain: Strain {
+    is_fresh = old @refill is none and @refill is not none
+    wild = if is_fresh and @record.plan.has_wild_spores { 15 } else { 0 }
+    @single_cells(strain) == (old self).single_cells(strain) + wild
+  }
+
+  if edit @refill is some(lawn) {
+    lawn.tick(edit @agar)
+    if lawn.is_done() { @refill = none }
+  } else if @refills_itself and @is_quiet() {
+    @end_generation()
+  }
+}
+
+fn World.is_quiet(self) -> Bool {
+  // No cell is cut short, and no spore that could still hatch or dry out is taken for a survivor.
+  claim if result { @amoebas.size + @mounds.size + @slugs.size == 0 }
+  claim if result {
+    every flier in @spores {
+      flier.flight_left <= 0 and not (@agar.food.at(field.square_at(flier.at)) > 0.5)
+    }
+  }
+
+  @amoebas.is_empty()
+    and @mounds.is_empty()
+    and @slugs.is_empty()
+    and @stalks.all(body => body.is_spent())
+    and @spores.all(flier => flier.is_settled(@agar))
+}
+
+fn World.end_generation(edit self) {
+  proved require not @is_finished() and @refill is none
+  claim (@refill is none) == @is_finished()
+  claim @record.number() == old @record.number() + (if @is_finished() { 0 } else { 1 })
+  claim @record.last_ended().is_touched == old @record.latest.is_touched
+  claim every strain: Strain {
+    lying = (old @spores).count(flier => flier.strain == strain)
+    wild = if @record.plan.has_wild_spores and not @is_finished() { 15 } else { 0 }
+    @record.last_ended().survivors?.of(strain) == lying
+      and @spores.count(flier => flier.strain == strain) == lying + wild
+      and (@is_finished() or @record.latest.founders.of(strain) == lying + wild)
+  }
+
+  survivors = by_strain(strain => @spores.count(flier => flier.strain == strain))
+  @record.end_generation(survivors, @ticks, @willingness)
+  if not @is_finished() { @lay_lawn(by_strain(_ => @record.plan.wild_spores())) }
+
+  // The chart would otherwise carry the old shares on past the new generation's line.
+  @take_count()
+}
+
+fn World.lay_lawn(edit self, spores: ByStrain<Size>) {
+  @refill = Refill(edit @rng)
+  @scatter(spores)
+}
