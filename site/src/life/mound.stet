@@ -46,7 +46,7 @@ pub fn site_near(founder: Amoeba, loose: [Amoeba]) -> Vec2? {
 pub fn Mound.new(at: Vec2, edit rng: Rng) -> Mound { Mound { at, capacity: rng.between(350, 750) } }
 
 // The number of a strain's cells that are in this mound or still loose.
-spec fn Mound.head_count(self, loose: [Amoeba], strain: Strain) -> Int {
+spec fn Mound.loose_or_aboard(self, loose: [Amoeba], strain: Strain) -> Int {
   loose.count(cell => cell.strain == strain) + number_of(strain, @crew.aboard)
 }
 
@@ -62,7 +62,7 @@ pub fn Mound.gather(
 
   // It keeps its strain, and is as willing to serve as that strain is.
   claim every strain: Strain {
-    @head_count(loose, strain) == (old self).head_count(old loose, strain)
+    @loose_or_aboard(loose, strain) == (old self).loose_or_aboard(old loose, strain)
   }
 
   claim before Crew.join(_, strain, percent, _) { percent == willingness.of(strain) }
@@ -71,7 +71,7 @@ pub fn Mound.gather(
   reach = seat.heap_radius(@seats.size) + 1
   for k in reverse 0..loose.size {
     invariant every strain: Strain {
-      @head_count(loose, strain) == (old self).head_count(old loose, strain)
+      @loose_or_aboard(loose, strain) == (old self).loose_or_aboard(old loose, strain)
     }
 
     distance = (loose[k].at - @at).length()

@@ -48,24 +48,22 @@ pub type World {
 }
   // Every cell that has ever joined is in the ledger, unless its mound or slug has yet to fruit.
   claim every strain: Strain {
-    number_of(strain, @joined)
-      == @mounds.sum(heap => number_of(strain, heap.crew.joined))
-        + @slugs.sum(crawler => number_of(strain, crawler.crew.joined))
-        + @ledger.of(strain).joined
+    number_of(strain, @joined) == joined_cells(@mounds, @slugs, strain) + @ledger.of(strain).joined
   }
   // The ledger has the fates in every stalk that has ever risen or buckled, and the washed cells as
   // left on the trail, and no others.
   claim every strain: Strain {
     every fate: Fate {
       @ledger.total(strain, fate)
-        == fated(@gone_stalks, strain, fate)
-          + fated(@stalks, strain, fate)
+        == cells_with_fate(@gone_stalks, strain, fate)
+          + cells_with_fate(@stalks, strain, fate)
           + (if fate == :trail { number_of(strain, @washed) } else { 0 })
     }
   }
   // A strain's rotted spores are exactly its spores from the stalks that have buckled.
   claim every strain: Strain {
-    @ledger.of(strain).rotted == doomed(@gone_stalks, strain) + doomed(@stalks, strain)
+    @ledger.of(strain).rotted
+      == rotted_spores(@gone_stalks, strain) + rotted_spores(@stalks, strain)
   }
   // The generations, with the unfinished one, sum to the ledger.
   claim every strain: Strain { @record.sums_to(@ledger.of(strain), strain) }
@@ -82,8 +80,8 @@ pub fn World.founded(
   willingness: ByStrain<Percent>,
 ) -> World {
   claim every strain: Strain {
-    result.spores.count(flier => flier.strain == strain) == founders.of(strain)
-      and result.living(strain) == founders.of(strain)
+    loose_spores(result.spores, strain) == founders.of(strain)
+      and result.living_cells(strain) == founders.of(strain)
       and result.record.latest.founders.of(strain) == founders.of(strain)
   }
 

@@ -24,7 +24,9 @@ pub fn Dab.apply(self, edit target: World) {
 
   // No tool adds a living cell of any strain but the one that's sown.
   claim every other: Strain {
-    if @tool != :sow or other != @strain { target.living(other) == (old target).living(other) }
+    if @tool != :sow or other != @strain {
+      target.living_cells(other) == (old target).living_cells(other)
+    }
   }
 
   if target.is_finished() { return }

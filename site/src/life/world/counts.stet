@@ -1,53 +1,76 @@
-// The counts that the claims are stated in. Only the proofs use them.
+// The counts that the claims are stated in, each of one strain's cells. Only the proofs use them,
+// and the code does its own counting.
+//
+// A cell is either loose, as an amoeba or a spore, or in a body: a mound, a slug or a stalk.
 part of world
 
-// The number of a strain's cells that are alive, leaving out the spores of a stalk that can't
-// stand.
-pub spec fn World.living(self, strain: Strain) -> Int {
-  claim result >= 0
-
-  @amoebas.count(cell => cell.strain == strain)
-    + @mounds.sum(heap => number_of(strain, heap.crew.aboard))
-    + @slugs.sum(crawler => number_of(strain, crawler.crew.aboard))
-    + spore_count(@spores, @stalks, strain)
+spec fn loose_amoebas(cells: [Amoeba], strain: Strain) -> Int {
+  cells.count(cell => cell.strain == strain)
 }
 
-// The number of a strain's cells that are loose or in a mound, a slug or a fruiting body.
-spec fn World.head_count(self, strain: Strain) -> Int {
-  @amoebas.count(cell => cell.strain == strain)
-    + @mounds.sum(heap => number_of(strain, heap.crew.aboard))
-    + @slugs.sum(crawler => number_of(strain, crawler.crew.aboard))
-    + fated(@stalks, strain, :stalk)
-    + fated(@stalks, strain, :spore)
-}
-
-spec fn World.single_cells(self, strain: Strain) -> Int {
-  @spores.count(flier => flier.strain == strain) + @amoebas.count(cell => cell.strain == strain)
-}
-
-// The number of a strain's spores that are loose, or on a stalk that can stand.
-spec fn spore_count(fliers: [Spore], bodies: [Stalk], strain: Strain) -> Int {
+// Those that have landed, and those that are in the air.
+spec fn loose_spores(fliers: [Spore], strain: Strain) -> Int {
   fliers.count(flier => flier.strain == strain)
-    + bodies.sum(body => number_of(strain, body.spores_to_come()))
 }
 
-// The number of a strain's loose spores that have landed, or will land without drying out.
-spec fn sound(fliers: [Spore], strain: Strain) -> Int {
+// The loose spores that have landed, or will land without drying out.
+spec fn surviving_spores(fliers: [Spore], strain: Strain) -> Int {
   fliers.count(flier => flier.strain == strain and flier.will_survive)
 }
 
-spec fn dying(fliers: [Spore], strain: Strain) -> Int {
+// The loose spores whose next tick is their last.
+spec fn dying_spores(fliers: [Spore], strain: Strain) -> Int {
   fliers.count(flier => flier.strain == strain and flier.is_about_to_die())
 }
 
-// The number of a strain's cells that met this fate, in the slugs that made these bodies.
-spec fn fated(bodies: [Stalk], strain: Strain, fate: Fate) -> Int {
+// The spores that are still on those of these stalks that can stand.
+spec fn lifted_spores(bodies: [Stalk], strain: Strain) -> Int {
+  bodies.sum(body => number_of(strain, body.spores_to_come()))
+}
+
+// The spores of those of these stalks that can't stand.
+spec fn rotted_spores(bodies: [Stalk], strain: Strain) -> Int {
+  bodies.sum(body => if body.outcome.can_stand() { 0 } else { body.outcome.total(strain, :spore) })
+}
+
+// The cells that met this fate, in the slugs that made these stalks.
+spec fn cells_with_fate(bodies: [Stalk], strain: Strain, fate: Fate) -> Int {
   bodies.sum(body => body.outcome.total(strain, fate))
 }
 
-// The number of a strain's spores in those of these bodies that can't stand.
-spec fn doomed(bodies: [Stalk], strain: Strain) -> Int {
-  bodies.sum(body => if body.outcome.can_stand() { 0 } else { body.outcome.total(strain, :spore) })
+// The cells that have joined these mounds and slugs, whether they're aboard or on the trail.
+spec fn joined_cells(heaps: [Mound], crawlers: [Slug], strain: Strain) -> Int {
+  heaps.sum(heap => number_of(strain, heap.crew.joined))
+    + crawlers.sum(crawler => number_of(strain, crawler.crew.joined))
+}
+
+spec fn loose_and_lifted_spores(fliers: [Spore], bodies: [Stalk], strain: Strain) -> Int {
+  loose_spores(fliers, strain) + lifted_spores(bodies, strain)
+}
+
+spec fn World.loose_cells(self, strain: Strain) -> Int {
+  loose_amoebas(@amoebas, strain) + loose_spores(@spores, strain)
+}
+
+spec fn World.cells_in_mounds_and_slugs(self, strain: Strain) -> Int {
+  @mounds.sum(heap => number_of(strain, heap.crew.aboard))
+    + @slugs.sum(crawler => number_of(strain, crawler.crew.aboard))
+}
+
+// Every cell that could still have offspring, which leaves out stalk cells and rotted spores.
+pub spec fn World.living_cells(self, strain: Strain) -> Int {
+  claim result >= 0
+
+  @loose_cells(strain) + @cells_in_mounds_and_slugs(strain) + lifted_spores(@stalks, strain)
+}
+
+// This counts a stalk as it was when it fruited, with its dead cells and all of its spores. So
+// passing a cell on from the agar to a stalk doesn't change it.
+spec fn World.amoebas_and_cells_in_bodies(self, strain: Strain) -> Int {
+  loose_amoebas(@amoebas, strain)
+    + @cells_in_mounds_and_slugs(strain)
+    + cells_with_fate(@stalks, strain, :stalk)
+    + cells_with_fate(@stalks, strain, :spore)
 }
 
 proof fn count_by_parts<T: Exact>(strain: Strain, parts: [T], cells_of: fn(T) -> List<Cell>) {

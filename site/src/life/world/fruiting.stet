@@ -13,7 +13,7 @@ fn plant(
   claim every strain: Strain {
     every fate: Fate {
       added = body.outcome.total(strain, fate)
-      fated(stalks, strain, fate) == fated(old stalks, strain, fate) + added
+      cells_with_fate(stalks, strain, fate) == cells_with_fate(old stalks, strain, fate) + added
         and book.total(strain, fate) == (old book).total(strain, fate) + added
     }
   }
@@ -23,8 +23,8 @@ fn plant(
   }
 
   claim every strain: Strain {
-    added = doomed([body], strain)
-    doomed(stalks, strain) == doomed(old stalks, strain) + added
+    added = rotted_spores([body], strain)
+    rotted_spores(stalks, strain) == rotted_spores(old stalks, strain) + added
       and book.of(strain).rotted == (old book).of(strain).rotted + added
   }
 
@@ -35,8 +35,8 @@ fn plant(
   }
 
   claim every strain: Strain {
-    spore_count([], stalks, strain)
-      <= spore_count([], old stalks, strain) + body.outcome.total(strain, :spore)
+    lifted_spores(stalks, strain)
+      <= lifted_spores(old stalks, strain) + body.outcome.total(strain, :spore)
   }
 
   book.add_fruiting(body.outcome)
@@ -53,16 +53,18 @@ fn plant(
 }
 
 fn World.tick_stalks(edit self) {
-  claim every strain: Strain { @living(strain) == (old self).living(strain) }
+  claim every strain: Strain { @living_cells(strain) == (old self).living_cells(strain) }
 
   // Each cell that leaves a stalk is one spore on the wind, of its own strain.
   claim every strain: Strain {
-    spore_count(@spores, @stalks, strain) == spore_count(old @spores, old @stalks, strain)
+    loose_and_lifted_spores(@spores, @stalks, strain)
+      == loose_and_lifted_spores(old @spores, old @stalks, strain)
   }
 
   for edit body in @stalks {
     invariant every strain: Strain {
-      spore_count(@spores, @stalks, strain) == spore_count(old @spores, old @stalks, strain)
+      loose_and_lifted_spores(@spores, @stalks, strain)
+        == loose_and_lifted_spores(old @spores, old @stalks, strain)
     }
 
     body.tick()
@@ -76,14 +78,16 @@ fn blow_on(edit body: Stalk, edit fliers: List<Spore>, edit rng: Rng) {
   claim body.outcome == old body.outcome
   claim if body.is_gone() { body.spores_to_come().is_empty() }
   claim every strain: Strain {
-    spore_count(fliers, [body], strain) == spore_count(old fliers, [old body], strain)
+    loose_and_lifted_spores(fliers, [body], strain)
+      == loose_and_lifted_spores(old fliers, [old body], strain)
   }
 
   // The air under the lid circles the dish, and drifts toward its middle.
   wind = (body.foot.perpendicular() - body.foot) / 220
   while body.release(wind, edit rng) is some(flier) {
     invariant every strain: Strain {
-      spore_count(fliers, [body], strain) == spore_count(old fliers, [old body], strain)
+      loose_and_lifted_spores(fliers, [body], strain)
+        == loose_and_lifted_spores(old fliers, [old body], strain)
     }
 
     fliers.push(flier)
@@ -93,14 +97,15 @@ fn blow_on(edit body: Stalk, edit fliers: List<Spore>, edit rng: Rng) {
 fn World.clear_gone_stalks(edit self) {
   proved require every body in @stalks { not body.is_gone() or body.spores_to_come().is_empty() }
   claim every strain: Strain {
-    spore_count(@spores, @stalks, strain) == spore_count(old @spores, old @stalks, strain)
+    loose_and_lifted_spores(@spores, @stalks, strain)
+      == loose_and_lifted_spores(old @spores, old @stalks, strain)
   }
 
   prove every strain: Strain {
     every fate: Fate {
-      fated(@stalks, strain, fate)
-        == fated(@stalks.filter(body => body.is_gone()), strain, fate)
-          + fated(@stalks.filter(body => not body.is_gone()), strain, fate)
+      cells_with_fate(@stalks, strain, fate)
+        == cells_with_fate(@stalks.filter(body => body.is_gone()), strain, fate)
+          + cells_with_fate(@stalks.filter(body => not body.is_gone()), strain, fate)
     }
   } by {
     filter_sum(@stalks, body => body.is_gone(), body => body.outcome.total(strain, fate))

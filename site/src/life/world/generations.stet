@@ -18,9 +18,8 @@ fn World.tick_refill(edit self) {
   // the dish.
   claim every strain: Strain {
     if ends {
-      @record.last_ended().survivors?.of(strain)
-          == (old @spores).count(flier => flier.strain == strain)
-        and (@is_finished() or @record.latest.founders.of(strain) == @single_cells(strain))
+      @record.last_ended().survivors?.of(strain) == loose_spores(old @spores, strain)
+        and (@is_finished() or @record.latest.founders.of(strain) == @loose_cells(strain))
     }
   }
 
@@ -28,7 +27,7 @@ fn World.tick_refill(edit self) {
   claim every strain: Strain {
     is_fresh = old @refill is none and @refill is not none
     wild = if is_fresh and @record.plan.has_wild_spores { 15 } else { 0 }
-    @single_cells(strain) == (old self).single_cells(strain) + wild
+    @loose_cells(strain) == (old self).loose_cells(strain) + wild
   }
 
   if edit @refill is some(lawn) {
@@ -61,10 +60,10 @@ fn World.end_generation(edit self) {
   claim @record.number() == old @record.number() + (if @is_finished() { 0 } else { 1 })
   claim @record.last_ended().is_touched == old @record.latest.is_touched
   claim every strain: Strain {
-    lying = (old @spores).count(flier => flier.strain == strain)
+    lying = loose_spores(old @spores, strain)
     wild = if @record.plan.has_wild_spores and not @is_finished() { 15 } else { 0 }
     @record.last_ended().survivors?.of(strain) == lying
-      and @spores.count(flier => flier.strain == strain) == lying + wild
+      and loose_spores(@spores, strain) == lying + wild
       and (@is_finished() or @record.latest.founders.of(strain) == lying + wild)
   }
 

@@ -26,8 +26,8 @@ pub fn World.harvest(edit self) {
   claim every strain: Strain {
     if ends {
       wild = if @record.plan.has_wild_spores and not @is_finished() { 15 } else { 0 }
-      @record.last_ended().survivors?.of(strain) == @living(strain) - wild
-        and (@is_finished() or @record.latest.founders.of(strain) == @living(strain))
+      @record.last_ended().survivors?.of(strain) == @living_cells(strain) - wild
+        and (@is_finished() or @record.latest.founders.of(strain) == @living_cells(strain))
     }
   }
 
@@ -35,14 +35,17 @@ pub fn World.harvest(edit self) {
   // stalks that can stand.
   claim every strain: Strain {
     if ends {
-      gained = (@record.last_ended().survivors?.of(strain) else -1) - sound(old @spores, strain)
-      0 <= gained <= spore_count([], old @stalks, strain)
+      gained =
+        (@record.last_ended().survivors?.of(strain) else -1) - surviving_spores(old @spores, strain)
+      0 <= gained <= lifted_spores(old @stalks, strain)
     }
   }
 
   // With wild spores off, a strain that has no living cell doesn't appear.
   claim every strain: Strain {
-    if not @record.plan.has_wild_spores and (old self).living(strain) == 0 { @living(strain) == 0 }
+    if not @record.plan.has_wild_spores and (old self).living_cells(strain) == 0 {
+      @living_cells(strain) == 0
+    }
   }
 
   // The cells that are washed away make no stalk and no spore.
@@ -58,7 +61,7 @@ pub fn World.harvest(edit self) {
   // Each spore drew its chance of drying out as it left its stalk.
   survivors =
     by_strain<Size>(strain => @spores.count(flier => flier.strain == strain and flier.will_survive))
-  prove every strain: Strain { survivors.of(strain) <= (old self).living(strain) }
+  prove every strain: Strain { survivors.of(strain) <= (old self).living_cells(strain) }
 
   @wash()
   @scatter(survivors)
@@ -69,17 +72,20 @@ pub fn World.harvest(edit self) {
 fn World.cut_stalks(edit self) {
   claim @stalks.is_empty()
   claim every strain: Strain {
-    spore_count(@spores, [], strain) == spore_count(old @spores, old @stalks, strain)
+    loose_spores(@spores, strain) == loose_and_lifted_spores(old @spores, old @stalks, strain)
   }
 
   claim every strain: Strain {
-    0 <= sound(@spores, strain) - sound(old @spores, strain) <= spore_count([], old @stalks, strain)
+    0
+      <= surviving_spores(@spores, strain) - surviving_spores(old @spores, strain)
+      <= lifted_spores(old @stalks, strain)
   }
 
   for edit body in @stalks {
     invariant (old @spores).is_prefix_of(@spores)
     invariant every strain: Strain {
-      spore_count(@spores, @stalks, strain) == spore_count(old @spores, old @stalks, strain)
+      loose_and_lifted_spores(@spores, @stalks, strain)
+        == loose_and_lifted_spores(old @spores, old @stalks, strain)
     }
 
     body.cut()
@@ -88,7 +94,9 @@ fn World.cut_stalks(edit self) {
 
   spec blown = @spores[old @spores.size..]
   prove identical(@spores, old @spores + blown)
-  prove every strain: Strain { sound(blown, strain) <= spore_count(blown, [], strain) }
+  prove every strain: Strain {
+    surviving_spores(blown, strain) <= loose_spores(blown, strain)
+  }
 
   @clear_gone_stalks()
 }
@@ -102,9 +110,7 @@ fn World.wash(edit self) {
   stranded =
     @mounds.flat_map(heap => heap.crew.joined) + @slugs.flat_map(crawler => crawler.crew.joined)
   prove every strain: Strain {
-    number_of(strain, stranded)
-      == @mounds.sum(heap => number_of(strain, heap.crew.joined))
-        + @slugs.sum(crawler => number_of(strain, crawler.crew.joined))
+    number_of(strain, stranded) == joined_cells(@mounds, @slugs, strain)
   } by {
     count_by_parts(strain, @mounds, heap => heap.crew.joined)
     count_by_parts(strain, @slugs, crawler => crawler.crew.joined)

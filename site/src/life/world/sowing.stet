@@ -17,8 +17,7 @@ pub fn World.sow(edit self, strain: Strain, count: Int, center: Vec2, reach: F32
 
 fn World.scatter(edit self, spores: ByStrain<Size>) {
   claim every strain: Strain {
-    @spores.count(flier => flier.strain == strain)
-      == (old @spores).count(flier => flier.strain == strain) + spores.of(strain)
+    loose_spores(@spores, strain) == loose_spores(old @spores, strain) + spores.of(strain)
   }
 
   for strain in Strain.all {
@@ -29,7 +28,7 @@ fn World.scatter(edit self, spores: ByStrain<Size>) {
 // They aren't sown, since the limit on sowing would leave out the strains that come last.
 fn scattered(strain: Strain, count: Size, edit rng: Rng) -> List<Spore> {
   claim every other: Strain {
-    result.count(flier => flier.strain == other) == (if other == strain { count } else { 0 })
+    loose_spores(result, other) == (if other == strain { count } else { 0 })
   }
 
   var fliers = List<Spore>()

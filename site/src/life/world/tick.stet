@@ -13,7 +13,9 @@ pub fn World.tick(edit self) {
 
   // With wild spores off, a strain that has no living cell never appears.
   claim every strain: Strain {
-    if not @record.plan.has_wild_spores and (old self).living(strain) == 0 { @living(strain) == 0 }
+    if not @record.plan.has_wild_spores and (old self).living_cells(strain) == 0 {
+      @living_cells(strain) == 0
+    }
   }
 
   if @is_finished() { return }
@@ -36,15 +38,15 @@ fn World.take_count(edit self) { @history.add_count(Census(self)) }
 fn World.tick_amoebas(edit self) {
   claim @amoebas.size <= max(old @amoebas.size, 14_000)
   claim every strain: Strain {
-    if (old self).living(strain) == 0 { @living(strain) == 0 }
+    if (old self).living_cells(strain) == 0 { @living_cells(strain) == 0 }
   }
 
   room = most_amoebas - @amoebas.size
   var born = List<Amoeba>()
   for edit cell in @amoebas {
     invariant every strain: Strain {
-      if (old @amoebas).count(one => one.strain == strain) == 0 {
-        @amoebas.count(one => one.strain == strain) + born.count(one => one.strain == strain) == 0
+      if loose_amoebas(old @amoebas, strain) == 0 {
+        loose_amoebas(@amoebas, strain) + loose_amoebas(born, strain) == 0
       }
     }
 
@@ -55,14 +57,12 @@ fn World.tick_amoebas(edit self) {
   @amoebas.retain(cell => cell.reserves() > 0)
   @amoebas.append(born)
   prove every strain: Strain {
-    if (old @amoebas).count(one => one.strain == strain) == 0 {
-      @amoebas.count(one => one.strain == strain) == 0
-    }
+    if loose_amoebas(old @amoebas, strain) == 0 { loose_amoebas(@amoebas, strain) == 0 }
   }
 }
 
 fn World.start_mound(edit self) {
-  claim every strain: Strain { @living(strain) == (old self).living(strain) }
+  claim every strain: Strain { @living_cells(strain) == (old self).living_cells(strain) }
 
   founder = @rng.choice(@amoebas) else return
   if @mounds.any(heap => (heap.at - founder.at).length() < mound_spacing) { return }
@@ -71,11 +71,16 @@ fn World.start_mound(edit self) {
 
 fn World.tick_mounds(edit self) {
   // No cell is lost, copied or changed in strain on its way into a mound, or on into a slug.
-  claim every strain: Strain { @head_count(strain) == (old self).head_count(strain) }
-  claim every strain: Strain { @living(strain) == (old self).living(strain) }
+  claim every strain: Strain {
+    @amoebas_and_cells_in_bodies(strain) == (old self).amoebas_and_cells_in_bodies(strain)
+  }
+
+  claim every strain: Strain { @living_cells(strain) == (old self).living_cells(strain) }
 
   for edit heap in @mounds {
-    invariant every strain: Strain { @head_count(strain) == (old self).head_count(strain) }
+    invariant every strain: Strain {
+      @amoebas_and_cells_in_bodies(strain) == (old self).amoebas_and_cells_in_bodies(strain)
+    }
 
     spec earlier = heap.crew.joined.size
     heap.gather(edit @amoebas, @willingness, edit @rng)
@@ -92,14 +97,20 @@ fn World.tick_mounds(edit self) {
 
 fn World.tick_slugs(edit self) {
   // Nor is one on its way from a slug to the trail, or to a fruiting body.
-  claim every strain: Strain { @head_count(strain) == (old self).head_count(strain) }
-  claim every strain: Strain { @living(strain) <= (old self).living(strain) }
+  claim every strain: Strain {
+    @amoebas_and_cells_in_bodies(strain) == (old self).amoebas_and_cells_in_bodies(strain)
+  }
+
+  claim every strain: Strain { @living_cells(strain) <= (old self).living_cells(strain) }
 
   obstacles = @slugs.map(crawler => crawler.middle())
     + @mounds.map(heap => heap.at)
     + @stalks.map(body => body.foot)
   for edit crawler in @slugs {
-    invariant every strain: Strain { @head_count(strain) == (old self).head_count(strain) }
+    invariant every strain: Strain {
+      @amoebas_and_cells_in_bodies(strain) == (old self).amoebas_and_cells_in_bodies(strain)
+    }
+
     invariant every strain: Strain {
       @slugs.sum(one => number_of(strain, one.crew.joined))
         == (old @slugs).sum(one => number_of(strain, one.crew.joined))
@@ -118,10 +129,10 @@ fn World.tick_slugs(edit self) {
 fn World.tick_spores(edit self) {
   // Unless it dries out or sleeps too long, a spore stays one, or is one amoeba of its own strain.
   claim every strain: Strain {
-    @single_cells(strain) == (old self).single_cells(strain) - dying(old @spores, strain)
+    @loose_cells(strain) == (old self).loose_cells(strain) - dying_spores(old @spores, strain)
   }
 
-  claim every strain: Strain { @living(strain) <= (old self).living(strain) }
+  claim every strain: Strain { @living_cells(strain) <= (old self).living_cells(strain) }
 
   // Hatching never takes the dish past its limit, and no amoeba is touched to make room.
   claim @amoebas.size <= max(old @amoebas.size, 14_000)
@@ -130,7 +141,8 @@ fn World.tick_spores(edit self) {
   for k in reverse 0..@spores.size {
     invariant k <= @spores.size and identical(@spores[..k], (old @spores)[..k])
     invariant every strain: Strain {
-      @single_cells(strain) == (old self).single_cells(strain) - dying((old @spores)[k..], strain)
+      @loose_cells(strain)
+        == (old self).loose_cells(strain) - dying_spores((old @spores)[k..], strain)
     }
 
     @spores[k].tick()
