@@ -1,26 +1,35 @@
 // How a generation ends, and how the next one's lawn is laid.
 part of world
 
-// When a generation is over, the dish gets a fresh lawn, unless it has finished. A few wild spores
-// of each strain may come with it, so that none is gone for good.
-fn World.tick_refill(edit self) {
+// Whether the generation with this number has just ended, by itself or by a harvest. The next one
+// has its lawn at once, unless the dish has finished. The loose spores are the survivors and any
+// wild spores that came with that lawn, and they're the next one's founders.
+spec fn World.has_just_ended(self, number: Int) -> Bool {
+  wild = if @record.plan.has_wild_spores and not @is_finished() { 15 } else { 0 }
+  (@refill is none) == @is_finished()
+    and @record.number() == number + (if @is_finished() { 0 } else { 1 })
+    and (every strain: Strain {
+      @record.last_ended().survivors?.of(strain) == loose_spores(@spores, strain) - wild
+        and (@is_finished() or @record.latest.founders.of(strain) == loose_spores(@spores, strain))
+    })
+}
+
+// Whether the last generation's survivors are just these spores.
+spec fn World.was_survived_by(self, fliers: [Spore]) -> Bool {
+  every strain: Strain {
+    @record.last_ended().survivors?.of(strain) == loose_spores(fliers, strain)
+  }
+}
+
+fn World.grow_lawn_or_end_generation(edit self) {
   proved require not @is_finished()
   spec ends = old @refills_itself and old @refill is none and (old self).is_quiet()
 
-  // A generation ends just when all is still and fresh food is on. The next has its lawn at once.
+  // A generation ends just when all is still and fresh food is on. Its survivors are the spores
+  // that were lying there, and no amoeba is left over to be a founder.
   claim if not ends { identical(@record, old @record) }
   claim if ends {
-    (@refill is none) == @is_finished()
-      and @record.number() == old @record.number() + (if @is_finished() { 0 } else { 1 })
-  }
-
-  // Its survivors are the spores that were lying there, and the next one's founders are what's in
-  // the dish.
-  claim every strain: Strain {
-    if ends {
-      @record.last_ended().survivors?.of(strain) == loose_spores(old @spores, strain)
-        and (@is_finished() or @record.latest.founders.of(strain) == @loose_cells(strain))
-    }
+    @has_just_ended(old @record.number()) and @was_survived_by(old @spores) and @amoebas.is_empty()
   }
 
   // No strain is favored, and no lawn goes without, however many spores the dish already has.
@@ -54,18 +63,12 @@ fn World.is_quiet(self) -> Bool {
     and @spores.all(flier => flier.is_settled(@agar))
 }
 
+// The dish gets a fresh lawn, unless it has finished. A few wild spores of each strain may come
+// with it, so that none is gone for good.
 fn World.end_generation(edit self) {
   proved require not @is_finished() and @refill is none
-  claim (@refill is none) == @is_finished()
-  claim @record.number() == old @record.number() + (if @is_finished() { 0 } else { 1 })
+  claim @has_just_ended(old @record.number()) and @was_survived_by(old @spores)
   claim @record.last_ended().is_touched == old @record.latest.is_touched
-  claim every strain: Strain {
-    lying = loose_spores(old @spores, strain)
-    wild = if @record.plan.has_wild_spores and not @is_finished() { 15 } else { 0 }
-    @record.last_ended().survivors?.of(strain) == lying
-      and loose_spores(@spores, strain) == lying + wild
-      and (@is_finished() or @record.latest.founders.of(strain) == lying + wild)
-  }
 
   survivors = by_strain(strain => @spores.count(flier => flier.strain == strain))
   @record.end_generation(survivors, @ticks, @willingness)

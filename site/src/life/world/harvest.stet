@@ -9,26 +9,15 @@ pub fn World.can_harvest(self) -> Bool {
 pub fn World.harvest(edit self) {
   spec ends = old @refills_itself and old @refill is none and not (old self).is_finished()
 
-  // It does nothing while fresh food is off or a lawn is growing, or in a finished dish. Otherwise
-  // the next generation has its lawn at once, unless the dish finishes.
+  // It does nothing while fresh food is off or a lawn is growing, or in a finished dish.
   claim if not ends { identical(self, old self) }
   claim if ends {
-    (@refill is none) == @is_finished()
-      and @record.number() == old @record.number() + (if @is_finished() { 0 } else { 1 })
-      and @record.last_ended().is_touched
+    @has_just_ended(old @record.number()) and @record.last_ended().is_touched
   }
 
-  // The only living cells are the survivors and any wild spores, and they're the next founders.
+  // The only living cells are the loose spores, which are the survivors and any wild ones.
   claim if ends {
     @amoebas.size + @mounds.size + @slugs.size + @stalks.size == 0
-  }
-
-  claim every strain: Strain {
-    if ends {
-      wild = if @record.plan.has_wild_spores and not @is_finished() { 15 } else { 0 }
-      @record.last_ended().survivors?.of(strain) == @living_cells(strain) - wild
-        and (@is_finished() or @record.latest.founders.of(strain) == @living_cells(strain))
-    }
   }
 
   // No loose spore is lost unless it was going to dry out, and the only other survivors are from

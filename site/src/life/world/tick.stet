@@ -27,7 +27,7 @@ pub fn World.tick(edit self) {
   @tick_slugs()
   @tick_stalks()
   @tick_spores()
-  @tick_refill()
+  @grow_lawn_or_end_generation()
   @tick_dew()
   @lamp.tick()
   @agar.tick()
@@ -143,6 +143,11 @@ fn World.tick_spores(edit self) {
     invariant every strain: Strain {
       @loose_cells(strain)
         == (old self).loose_cells(strain) - dying_spores((old @spores)[k..], strain)
+    }
+
+    prove every strain: Strain {
+      dying_spores((old @spores)[k..], strain)
+        == dying_spores((old @spores)[k + 1..], strain) + dying_spores([@spores[k]], strain)
     }
 
     @spores[k].tick()
