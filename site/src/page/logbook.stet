@@ -1,10 +1,8 @@
 // Every generation that has ended since the page opened, and the file that Save makes of them.
 import csv
 import ../rules/record { Record }
-import ../rules/strains { Strain }
+import ./record_lines { Line, lines_of }
 import ./run { Run }
-
-const header = "run,dish,wild,generation,strain,willingness,founders,joined,stalk,spores,rotted,trail,survivors,stood,buckled,touched"
 
 // The runs are in the order that they began, by their numbers. The opening dish and New dish aren't
 // experiments.
@@ -26,35 +24,55 @@ pub fn Logbook.mark_saved(edit self) { @has_unsaved_experiment = false }
 
 pub fn Logbook.as_csv(self) -> Text {
   var out = csv.Writer.for_people(',', line_ending: :lf)
-  for name in header.split(',') { out.write_cell(name) }
+  out.write_row(Column.all.map(column => column.name))
   for _, (source, kept) in @runs {
-    for k, one in kept.generations() {
-      survivors = one.survivors else continue
-      for strain in Strain.all {
-        fates = one.fates.of(strain)
-        out.write_row([
-          "{source.number}",
-          "{source.setup.dish()}",
-          yes_or_no(kept.plan.has_wild_spores),
-          "{k + 1}",
-          strain.label,
-          "{one.willingness.of(strain)}",
-          "{one.founders.of(strain)}",
-          "{fates.joined}",
-          "{fates.stalk}",
-          "{fates.spores}",
-          "{fates.rotted}",
-          "{fates.trail}",
-          "{survivors.of(strain)}",
-          "{one.stood}",
-          "{one.buckled}",
-          yes_or_no(one.is_touched),
-        ])
-      }
+    for line in lines_of(kept) {
+      if line.survivors is none { continue }
+      out.write_row(Column.all.map(column => cell(column, source, kept, line)))
     }
   }
 
   out.take_text()
+}
+
+// The file's columns, in order. Their names are its header.
+type Column =
+  | run
+  | dish
+  | wild
+  | generation
+  | strain
+  | willingness
+  | founders
+  | joined
+  | stalk
+  | spores
+  | rotted
+  | trail
+  | survivors
+  | stood
+  | buckled
+  | touched
+
+fn cell(column: Column, source: Run, kept: Record, line: Line) -> Text {
+  match column {
+    :run => "{source.number}"
+    :dish => "{source.setup.dish()}"
+    :wild => yes_or_no(kept.plan.has_wild_spores)
+    :generation => "{line.generation}"
+    :strain => line.strain.label
+    :willingness => "{line.willingness}"
+    :founders => "{line.founders}"
+    :joined => "{line.fates.joined}"
+    :stalk => "{line.fates.stalk}"
+    :spores => "{line.fates.spores}"
+    :rotted => "{line.fates.rotted}"
+    :trail => "{line.fates.trail}"
+    :survivors => "{line.survivors else panic("only ended generations are saved")}"
+    :stood => "{line.stood}"
+    :buckled => "{line.buckled}"
+    :touched => yes_or_no(line.is_touched)
+  }
 }
 
 fn yes_or_no(is_so: Bool) -> Text {

@@ -1,6 +1,6 @@
 import ../rules/fates { Crew, Outcome }
 import ../rules/record { Plan }
-import ../rules/strains { ByStrain, by_strain }
+import ../rules/strains { ByStrain, Strain, by_strain }
 
 // A slug of one strain, with this many in the stalk, as spores and on the trail.
 fn fruited(strain: Strain, stalk: Int, spores: Int, trail: Int) -> Outcome {

@@ -1,11 +1,10 @@
 // The panel beside the dish, which says what's going on in it and lets the viewer change the
 // strains.
-import fields
-import extra/data_table
 import ../life/census { Stage }
 import ../rules/strains { Strain }
 import ./chart
 import ./controls
+import ./fate_table { FateTable }
 import ./readings
 import ./record_chart { RecordCharts }
 import ./record_table { RecordTable }
@@ -97,51 +96,5 @@ view Willingness() {
         on.slide={controls.set_willingness(strain, value)}
       />
     }
-  </section>
-}
-
-data FateRow { strain: Strain, joined: Int, stalk: Int, spores: Int, rotted: Int, trail: Int }
-FateRow is fields.Fields
-
-fn row_for(strain: Strain) -> FateRow {
-  totals = readings.fates.of(strain)
-  FateRow {
-    strain,
-    joined: totals.joined,
-    stalk: totals.stalk,
-    spores: totals.spores,
-    rotted: totals.rotted,
-    trail: totals.trail,
-  }
-}
-
-view FateTable() {
-  live columns = [
-    data_table.column("strain", "Strain", sortable: false),
-    data_table.column("joined", "Joined", sortable: false, numeric: true),
-    data_table.column("stalk", "= Stalk", sortable: false, numeric: true),
-    data_table.column("spores", "+ Spores", sortable: false, numeric: true),
-    data_table.column("rotted", "(of which Rotted)", sortable: false, numeric: true),
-    data_table.column("trail", "+ Trail", sortable: false, numeric: true),
-  ]
-  live rows = data_table.table(Strain.all.map(row_for), row => row.strain.name, @columns)
-
-  <section class="fates">
-    <h2>"Fates of the cells that joined"</h2>
-    <data_table.Table table={@rows} label="Fates by strain" cards={false}>
-      view cell(row, field) {
-        if field == "strain" {
-          <span class="strain-{row.strain.name}">{row.strain.label}</span>
-        } else if field == "rotted" {
-          <span class="muted">"({@rows.cell_text(row, field)})"</span>
-        } else {
-          {@rows.cell_text(row, field)}
-        }
-      }
-    </data_table.Table>
-    <p class="footnote">
-      "Rotted is the part of Spores whose stalks buckled, so they never left. "
-      "The cells of a mound or a slug that a harvest washed away count as Trail."
-    </p>
   </section>
 }
