@@ -11,7 +11,7 @@ import ./life/mound { Mound }
 import ./life/world { World }
 import ./page/aim
 import ./page/controls
-import ./page/echoes
+import ./page/double_clicks
 import ./page/experiment_form
 import ./page/guide
 import ./page/hand
@@ -135,17 +135,22 @@ view Page() {
       if event.repeat { return }
       if @keys.press(event, controls.commands) is some(wanted) { controls.perform(wanted) }
     }
-    on.pointerdown={echoes.press(event)}
-    on.pointerup={echoes.lift(event)}
     on.contextmenu={hand.stop_own_menu(event)}
   >
-    <toolbar.Toolbar/>
-    <Stage/>
-    <notebook.Notebook/>
-    if controls.shows_form { <experiment_form.Form/> }
-    if controls.shows_guide { <guide.Guide/> }
-    <echoes.Guard/>
+    <double_clicks.Guard>
+      <toolbar.Toolbar/>
+      <Stage/>
+      <notebook.Notebook/>
+      if controls.shows_form { <experiment_form.Form/> }
+      if controls.shows_guide { <guide.Guide/> }
+    </double_clicks.Guard>
   </main>
+}
+
+// A real pointer takes over from the keyboard's.
+fn press_dish(event: PointerEvent) {
+  aim.put_away()
+  hand.press(event)
 }
 
 view Stage() {
@@ -156,11 +161,7 @@ view Stage() {
       aria-label="A dish of social amoebas, which gather into slugs and rise as stalks"
       class.movable={hand.tool == :move}
       on.mount={@screen = element}
-      on.pointerdown={
-        if echoes.is_echo(event) { return }
-        aim.put_away()
-        hand.press(event)
-      }
+      on.pointerdown={if not double_clicks.is_second_half(event) { press_dish(event) }}
       on.pointermove={hand.drag(event)}
       on.pointerup={hand.lift(event)}
       on.pointercancel={hand.cancel(event)}

@@ -8,7 +8,8 @@ import ./viewport { Viewport }
 // A finger may be the first of a pinch, so its dabs wait this long for a second one.
 const pinch_ms = 200.0
 
-const right_button = 2
+// The browser's number for it.
+pub const right_button = 2
 
 // A menu that's asked for this soon after the right button comes up is that button's.
 const menu_ms = 100.0
