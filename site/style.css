@@ -72,7 +72,7 @@ canvas:not(:focus-visible) ~ .hint .by-keys { display: none; }
 .legend li { margin: 0; }
 
 .slider { display: grid; grid-template-columns: 4.5rem 1fr 2.5rem; align-items: center; gap: 0.5rem; }
-.slider input { --primary: var(--strain); --primary-text: var(--strain); accent-color: var(--strain); grid-column: auto; min-height: 1.5rem; height: 1.5rem; }
+.slider input { grid-column: auto; min-height: 1.5rem; height: 1.5rem; }
 .percent { text-align: right; font-variant-numeric: tabular-nums; }
 
 /* Six columns have to fit a phone, even once the counts are in the millions. */

@@ -36,6 +36,14 @@ pub fn Finger.allows(edit self, value: Percent) -> Bool {
   self is :absent | :sliding
 }
 
+// The browser cancels a finger's pointer when it takes that finger to scroll with. The touch goes
+// on, and may still move the slider.
+pub fn Finger.cancel(edit self) { self = :scrolling }
+
+// Call this when a touch is over, since one that scrolled is never lifted. Call it for a key too,
+// which has to work whatever a finger has done.
+pub fn Finger.forget(edit self) { self = :absent }
+
 // Returns the value to set, if it was a tap.
 pub fn Finger.lift(edit self) -> Percent? {
   if replace(edit self, :absent) is :unsure(_, _, held) { held } else { none }

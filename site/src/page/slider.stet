@@ -29,10 +29,10 @@ pub view Slider(strain: Strain, percent: Percent, on.slide: Percent) {
       on.input={if @touch.allows(value) { on.slide(value) } else { put_knob(percent) }}
       on.pointerdown={@touch.press(event)}
       on.pointerup={if @touch.lift() is some(tapped) { on.slide(tapped) }}
-      on.pointercancel={@touch = :scrolling}
-      on.touchend={@touch = :absent}
-      on.touchcancel={@touch = :absent}
-      on.keydown={@touch = :absent}
+      on.pointercancel={@touch.cancel()}
+      on.touchend={@touch.forget()}
+      on.touchcancel={@touch.forget()}
+      on.keydown={@touch.forget()}
     />
     <span class="percent">"{percent}%"</span>
   </label>
