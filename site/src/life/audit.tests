@@ -2,7 +2,6 @@
 // each cell of the first dish until its generation is over, with and without a viewer's meddling.
 import random
 import shading { Vec2 }
-import ../page/tools { Dab, Tool }
 import ../rules/fates { Cell }
 import ../rules/ledger { Fates }
 import ../rules/relay { Relay }
@@ -28,8 +27,7 @@ fn watch_generation(meddles_until: Int, check: fn(World, World)) -> World {
   while now.amoebas.size + now.mounds.size + now.slugs.size + now.stalks.size > 0 {
     expect now.ticks < 3000
     if now.ticks < meddles_until and rng.chance(0.2) {
-      (tool, strain) = (Tool.all[rng.below(5)], Strain.all[rng.below(3)])
-      Dab { tool, strain, at: dish.random_within(edit rng, 110) }.apply(edit now)
+      samples.random_dab(edit rng, 110).apply(edit now)
     }
 
     before = copy now

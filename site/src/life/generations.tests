@@ -4,17 +4,13 @@ import shading { Vec2 }
 import ../page/tools { Dab, Tool }
 import ../rules/ledger { Fates }
 import ../rules/record { Generation }
-import ../rules/strains { ByStrain, Strain, by_strain }
-import ./dish
+import ../rules/strains { Strain, by_strain }
 import ./opening
+import ./samples { random_dab, spores_by_strain }
 import ./world { World }
 
 fn run_to_generation(edit now: World, number: Int) {
   while now.record.number() < number { now.tick() }
-}
-
-fn spores_in(now: World) -> ByStrain<Int> {
-  by_strain(strain => now.spores.count(flier => flier.strain == strain))
 }
 
 test "the opening dish's ready-made stalks belong to generation 1, and so do all its living cells" {
@@ -49,9 +45,9 @@ test "each generation has the fates, stalks, survivors and founders that were se
     (began, willingness) = (now.record.latest.began, copy now.willingness)
     while now.record.number() == number {
       if now.ticks < began + 300 and rng.chance(0.2) {
-        (tool, strain) = (Tool.all[rng.below(5)], Strain.all[rng.below(3)])
-        Dab { tool, strain, at: dish.random_within(edit rng, 110) }.apply(edit now)
-        now.willingness.of(strain) = rng.between(22, 30)
+        dab = random_dab(edit rng, 110)
+        dab.apply(edit now)
+        now.willingness.of(dab.strain) = rng.between(22, 30)
       }
 
       now.tick()
@@ -62,9 +58,13 @@ test "each generation has the fates, stalks, survivors and founders that were se
     expect ended.willingness == willingness and next.began == now.ticks
     expect ended.stood == fruitings.count(one => one.stood) > 0
     expect ended.buckled == fruitings.count(one => not one.stood) > 0
-    expect ended.survivors == by_strain(strain => spores_in(now).of(strain) - 15)
-    expect next
-      == Generation { began: now.ticks, willingness: now.willingness, founders: spores_in(now) }
+    expect ended.survivors == by_strain(strain => spores_by_strain(now).of(strain) - 15)
+    expect next == Generation {
+      began: now.ticks,
+      willingness: now.willingness,
+      founders: spores_by_strain(now),
+    }
+
     for strain in Strain.all {
       expect ended.fates.of(strain) == gain(now.ledger.of(strain), fates_before.of(strain))
     }

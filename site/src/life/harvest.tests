@@ -2,29 +2,14 @@
 import shading { Vec2 }
 import ../page/tools { Dab }
 import ../rules/ledger { Fates }
-import ../rules/record { Generation, Generations }
+import ../rules/record { Generation }
 import ../rules/strains { ByStrain, Strain }
 import ./agar { Agar }
 import ./census { Census }
 import ./dish
 import ./opening
-import ./setup { Experiment, Founders, Setup }
+import ./samples { finished, run_seconds, started }
 import ./world { World }
-
-fn started(founders: [Founders; 3], generations: Generations, wild: Bool = false) -> World {
-  design = Experiment {
-    founders: ByStrain { values: founders },
-    dish: 1,
-    generations,
-    has_wild_spores: wild,
-  }
-
-  Setup.experiment(design).start(strains.usual_willingness)
-}
-
-fn run(edit now: World, seconds: Int) {
-  for _ in 0..seconds * dish.ticks_per_second { now.tick() }
-}
 
 fn first_survivors(now: World) -> [Int; 3] {
   now.record.generations()[0].survivors?.values else panic("generation 1 has ended")
@@ -44,7 +29,7 @@ test "a harvest before any stalk keeps only what was sown, and the wild spores t
   (wild, dabs, founders) =
     each((true, 0, [15, 15, 15]), (true, 1, [15, 18, 15]), (false, 1, [0, 3, 0]))
   var now = started([100, 100, 100], 3, wild: wild)
-  run(edit now, 20)
+  run_seconds(edit now, 20)
   for _ in 0..dabs {
     Dab { tool: :sow, strain: :fair, at: Vec2.zero() }.apply(edit now)
   }
@@ -78,8 +63,7 @@ test "once the stalks are bare, a harvest has just the survivors that waiting wo
   while now.record.latest.stood < 22 or not now.stalks.all(body => body.is_spent()) { now.tick() }
   expect now.spores.any(flier => flier.is_flying() and not flier.will_survive)
 
-  var waited = copy now
-  while not waited.is_finished() { waited.tick() }
+  waited = finished(now)
   now.harvest()
   expect first_survivors(now) == first_survivors(waited)
   expect now.record.ending() == :completed and has_only_spores(now, first_survivors(now))
@@ -122,7 +106,7 @@ test "the cells of a mound or a slug that's washed away are left on the trail" {
 test "a harvest does nothing while a lawn grows, while fresh food is off, or in a finished dish" {
   (seconds, refills, is_finished) = each((2, true, false), (5, false, false), (5, true, true))
   var now = started([100, 100, 100], 1)
-  run(edit now, seconds)
+  run_seconds(edit now, seconds)
   now.refills_itself = refills
   if is_finished { now.harvest() }
   expect not now.can_harvest() and now.is_finished() == is_finished

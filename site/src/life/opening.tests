@@ -1,4 +1,5 @@
 import ./census { Census }
+import ./samples
 
 test "the first mounds rise at the cores of the spirals" {
   var start = new(1)
@@ -9,7 +10,7 @@ test "the first mounds rise at the cores of the spirals" {
 test "cheats prosper, then run short of stalks, and life goes on" {
   set_time_limit(10m)
   var start = new(each(1..=3))
-  for _ in 0..6 * 60 * dish.ticks_per_second { start.tick() }
+  samples.run_seconds(edit start, 6 * 60)
 
   (counts, fruitings) = (start.history.counts, start.history.fruitings)
   expect counts[0].share_of(:cheat) < 0.3 and counts.any(count => count.share_of(:cheat) > 0.5)

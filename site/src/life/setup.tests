@@ -6,27 +6,7 @@ import ../rules/record { Ending, Generation }
 import ../rules/strains { Strain, by_strain }
 import ./census { Census }
 import ./dish
-
-fn started(
-  founders: [Founders; 3],
-  generations: Generations,
-  wild: Bool = false,
-  number: DishNumber = 1,
-) -> World {
-  design = Experiment {
-    founders: ByStrain { values: founders },
-    dish: number,
-    generations,
-    has_wild_spores: wild,
-  }
-
-  Setup.experiment(design).start(strains.usual_willingness)
-}
-
-fn finished(take now: World) -> World {
-  while not now.is_finished() { now.tick() }
-  now
-}
+import ./samples { finished, run_seconds, run_ticks, started }
 
 fn survivors_of(one: Generation) -> ByStrain<Int> { one.survivors else panic("it has ended") }
 
@@ -43,7 +23,7 @@ test "an experiment starts with a growing lawn, and just its founders, scattered
   }
 
   expect now.agar.food.amounts.all(amount => amount == 0)
-  for _ in 0..20 { now.tick() }
+  run_ticks(edit now, 20)
   expect now.agar.food.amounts.count(amount => amount == 1) > 1000
 }
 
@@ -69,7 +49,7 @@ test "a few cheats invade the generous, and then stalks buckle" {
   expect 0.1 < shares[0] < shares[1] < shares[2] and shares[2] > 0.5
   expect generations[3].buckled > generations[0].buckled
 
-  // These were taken before there was a Harvest, which must not change a run that doesn't use it.
+  // An untouched run always gives just these counts, so that a student can repeat it.
   expect generations.map(one => (one.began, survivors_of(one).values, one.stood, one.buckled)) == [
     (0, [2880, 0, 843], 23, 0),
     (2000, [3202, 0, 2413], 29, 0),
@@ -91,7 +71,7 @@ test "cheats alone build no stalk and die out, and then nothing changes the dish
     Dab { tool, strain: :fair, at: Vec2.zero() }.apply(edit later)
   }
 
-  for _ in 0..60 * dish.ticks_per_second { later.tick() }
+  run_seconds(edit later, 60)
   later.set_controls(by_strain(_ => 50), false)
   expect later.record == last.record and later.ticks == last.ticks and later.lamp == last.lamp
   expect later.agar == last.agar and later.spores.is_empty()

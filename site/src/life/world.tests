@@ -3,7 +3,7 @@ import ../rules/ledger { Fates }
 import ../rules/relay { Relay }
 import ./opening
 import ./pioneers
-import ./samples
+import ./samples { run_seconds, run_ticks, spores_by_strain }
 
 test "a wave runs down a line of cells in order, and doesn't come back" {
   var world = World(1), pulsed = List<Int>()
@@ -24,11 +24,7 @@ test "a wave runs down a line of cells in order, and doesn't come back" {
   expect pulsed == [0, 1, 2, 3, 4, 5, 6, 7, 8, 9]
 }
 
-fn run(edit world: World, ticks: Int) {
-  for _ in 0..ticks { world.tick() }
-}
-
-fn untended() -> World { World { ..World(1), refills_itself: false } }
+fn untended(seed: Int = 1) -> World { World { ..World(seed), refills_itself: false } }
 
 fn lone_cheat_on_food() -> World {
   var world = untended()
@@ -39,7 +35,7 @@ fn lone_cheat_on_food() -> World {
 
 test "a cell breeds true until the food runs out, and its daughters then starve" {
   var world = lone_cheat_on_food()
-  run(edit world, 400)
+  run_ticks(edit world, 400)
   expect 100 < world.amoebas.size < 250
   expect world.amoebas.all(cell => cell.strain == :cheat)
   expect world.amoebas.count(cell => cell.is_starving()) * 10 > world.amoebas.size * 9
@@ -48,20 +44,20 @@ test "a cell breeds true until the food runs out, and its daughters then starve"
 test "a cell whose food is wiped away never divides, and dies alone" {
   var world = lone_cheat_on_food()
   world.agar.wipe(vec2(40, 0), 16)
-  run(edit world, 900)
+  run_ticks(edit world, 900)
   expect world.amoebas.size == 1
-  run(edit world, amoeba.dies_after - 900)
+  run_ticks(edit world, amoeba.dies_after - 900)
   expect world.amoebas.is_empty()
 }
 
 test "a spore sleeps until it's fed, and then hatches as its own strain" {
   var world = untended()
   world.spores.push(Spore { strain: :generous, at: vec2(5, 5), was: vec2(5, 5) })
-  run(edit world, 200)
+  run_ticks(edit world, 200)
   expect world.amoebas.is_empty() and world.spores.size == 1
 
   world.agar.feed(vec2(5, 5), 12)
-  run(edit world, 200)
+  run_ticks(edit world, 200)
   expect world.spores.is_empty()
   expect world.amoebas.count(cell => cell.strain == :generous) == world.amoebas.size > 0
 }
@@ -70,7 +66,7 @@ test "every spore that's fed within five minutes hatches, and none does after th
   (seconds, hatchlings) = each((0, 3), (290, 3), (301, 0))
   var world = untended()
   for strain in Strain.all { world.sow(strain, 3, vec2(0, 0), 5) }
-  run(edit world, seconds * 20)
+  run_seconds(edit world, seconds)
 
   // Only the spores are moved on, so that no hatchling divides.
   world.agar.feed(vec2(0, 0), 12)
@@ -84,11 +80,11 @@ test "every spore that's fed within five minutes hatches, and none does after th
 test "an empty dish gets a new lawn and all three strains, unless refills are turned off" {
   var world = World(1)
   world.refills_itself = false
-  run(edit world, 100)
+  run_ticks(edit world, 100)
   expect world.amoebas.is_empty() and world.agar.food.amounts.all(amount => amount == 0)
 
   world.refills_itself = true
-  run(edit world, 200)
+  run_ticks(edit world, 200)
   expect Strain.all.all(strain => world.amoebas.any(cell => cell.strain == strain))
 }
 
@@ -120,14 +116,14 @@ test "the history forgets what's more than twelve minutes old" {
 test "a mound that nobody joins makes no slug, and isn't charted as a failed stalk" {
   var world = untended()
   world.mounds.push(Mound(vec2(0, 0), edit world.rng))
-  run(edit world, 600)
+  run_ticks(edit world, 600)
   expect world.mounds.is_empty() and world.history.fruitings.is_empty()
 }
 
 test "a cell can't cut its rest short by joining a slug and falling off again" {
-  var world = World { ..World(each(1..=5)), refills_itself: false }
+  var world = untended(seed: each(1..=5))
   world.mounds.push(Mound(vec2(0, 0), edit world.rng))
-  run(edit world, 169)
+  run_ticks(edit world, 169)
 
   // They join in the mound's last tick, with all of their rest ahead of them.
   for _ in 0..100 {
@@ -140,14 +136,14 @@ test "a cell can't cut its rest short by joining a slug and falling off again" {
     world.tick()
   }
 
-  run(edit world, 150)
+  run_ticks(edit world, 150)
   expect world.slugs[0].crew.joined.size == 100 and world.amoebas.size > 0
 }
 
 // The spores that a stalk held, and those that are lying on the agar once it has gone. So many of
 // its cells serve that none dries out.
 fn spores_held_and_landed(lamp_at: Vec2, seed: Int) -> (Int, Int) {
-  var world = World { ..World(seed), refills_itself: false }
+  var world = untended(seed: seed)
   (cells, willingness) = ([Strain.fair; 350], strains.by_strain<Percent>(_ => 70))
   world.let_loose(pioneers.slug_of(cells, willingness, lamp_at * 0.6, edit world.rng))
   while world.stalks.is_empty() {
@@ -155,7 +151,7 @@ fn spores_held_and_landed(lamp_at: Vec2, seed: Int) -> (Int, Int) {
     world.tick()
   }
 
-  run(edit world, 600)
+  run_ticks(edit world, 600)
   (world.ledger.of(:fair).spores, world.spores.count(flier => dish.has(flier.at)))
 }
 
@@ -185,22 +181,18 @@ test "a stalk's spores are counted as rotted as it fruits, if it buckles, and ne
   expect world.stalks.is_empty() and world.spores.is_empty()
 }
 
-fn spores_by_strain(world: World) -> List<Int> {
-  Strain.all.map(strain => world.spores.count(flier => flier.strain == strain))
-}
-
 test "a fresh lawn brings 15 wild spores of each strain, however many the viewer has sown" {
   (sown, lying) = each((0, 0), (9980, 9980), (20_000, 10_000))
   var world = World(1)
   world.sow(:fair, sown, vec2(0, 0), 50)
   world.tick()
-  expect spores_by_strain(world) == [15, lying + 15, 15]
+  expect spores_by_strain(world).values == [15, lying + 15, 15]
 }
 
 test "the next lawn waits for a spore that's in the air" {
   var world = World(1)
   world.spores.push(Spore { strain: :fair, at: vec2(5, 5), was: vec2(5, 5), flight_left: 50 })
-  run(edit world, 49)
+  run_ticks(edit world, 49)
   expect world.refill is none
   world.tick()
   expect world.refill is not none
@@ -222,7 +214,7 @@ test "if none will serve, all spores rot, and each lawn starts again from 15 of 
     had_lawn = world.refill is not none
     world.tick()
     if world.refill is not none and not had_lawn {
-      expect spores_by_strain(world) == [15, 15, 15]
+      expect spores_by_strain(world).values == [15, 15, 15]
       lawns += 1
     }
   }
@@ -255,7 +247,7 @@ fn generation_played_by(places: Int, seed: Int) -> List<(Fates, Int)> {
   while world.refill is none { world.tick() }
 
   cast = Strain.all.map(strain => stand_in(strain, places))
-  cast.map(strain => (world.ledger.of(strain), spores_by_strain(world)[Int(strain)]))
+  cast.map(strain => (world.ledger.of(strain), spores_by_strain(world).of(strain)))
 }
 
 test "strains that swap their willingness and their start swap all that becomes of them" {
@@ -267,7 +259,7 @@ test "strains that swap their willingness and their start swap all that becomes 
 
 // A dish with this many well-fed amoebas, and 100 fresh spores among them.
 fn crowded(amoebas: Int, seed: Int = 1) -> World {
-  var world = World { ..World(seed), refills_itself: false }
+  var world = untended(seed: seed)
   for k in 0..amoebas {
     world.add(Amoeba(Strain.all[k % 3], dish.random_within(edit world.rng, 90), edit world.rng))
   }

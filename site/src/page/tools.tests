@@ -26,11 +26,7 @@ test "after a minute of meddling everywhere, the dish is alive and its cells are
   seed = each(1..=2)
   var target = opening.new(seed), rng = random.new(seed)
   for _ in 0..60 * dish.ticks_per_second {
-    (tool, strain) = (Tool.all[rng.below(5)], Strain.all[rng.below(3)])
-    if rng.chance(0.2) {
-      Dab { tool, strain, at: dish.random_within(edit rng, 140) }.apply(edit target)
-    }
-
+    if rng.chance(0.2) { samples.random_dab(edit rng, 140).apply(edit target) }
     target.tick()
   }
 
