@@ -7,6 +7,7 @@ import ./looking {
 }
 import ./page/tools { Dab, Tool }
 import ./rules/strains { Strain }
+import ./student { fate_rows, food_switch, stage_bar, stage_bars }
 
 with test_tabs
 
@@ -57,8 +58,8 @@ test "mounds, slugs, trails, stalks and spores are drawn where they are" {
 
   (slimy, bare) = (places_with(world.agar.slime, 0.25, 1), places_with(world.agar.slime, 0, 0))
   expect typical_blue(tab, slimy) > typical_blue(tab, bare) + 8
-  expect tab.texts(css(".fates td:last-child"))
-    == Strain.all.map(strain => "{world.ledger.of(strain).trail}")
+  expect fate_rows(tab).map(row => row.trail)
+    == Strain.all.map(strain => world.ledger.of(strain).trail)
 }
 
 test "feeding spreads a lawn along the whole stroke, and starving wipes it away" {
@@ -143,11 +144,11 @@ test "the wheel zooms in to single cells and out again, as far as the limits" {
 
 test "the refill switch holds back the next generation until it's turned on again" {
   set_time_limit(12m)
-  (tab, switch) = (open_dish(), "Add fresh food after each generation")
+  tab = open_dish()
   tab.set_gpu_drawing(false)
-  expect tab.is_checked(switch)
-  tab.click(switch)
-  expect not tab.is_checked(switch)
+  expect tab.is_checked(food_switch)
+  tab.click(food_switch)
+  expect not tab.is_checked(food_switch)
 
   // The page runs for as long as a dish with refills takes to be grazing again.
   var refilled = opening.new(1)
@@ -156,7 +157,7 @@ test "the refill switch holds back the next generation until it's turned on agai
   wait(50ms * (refilled.ticks / 3) + 1s)
   expect tab.texts(css(".cycle [aria-current=true]")) == ["Scatter"]
 
-  tab.click(switch)
+  tab.click(food_switch)
   wait(2s)
   expect tab.texts(css(".cycle [aria-current=true]")) == ["Graze"]
 }
@@ -320,15 +321,6 @@ test "while the dish is paused, one tap of Starve cuts the wave in the picture" 
   expect color_at(tab, crest).b < 90
 }
 
-// The height of each stage's bar, in percent.
-fn stage_bars(tab: test_tabs.BrowserTab) -> List<Text> {
-  List.filled_by(6, k => {
-    style = tab.attribute(css(".cycle li:nth-child({k + 1}) span span"), "style") else ""
-    (_, some(height)) = style.cut('%').0.cut(':') else panic("each bar has a height")
-    (height.trim().to_float() else panic("a height is a number")).to_fixed(2)
-  })
-}
-
 test "whenever it's paused, and after any tool, the page shows the dish as it is" {
   set_time_limit(12m)
   var tab = open_dish(), world = opening.new(1)
@@ -389,16 +381,16 @@ test "a pinch sows nothing, and a finger that taps or rests does" {
 
   // Had the pinch not zoomed in, this would go all the way out.
   tab.click("Zoom out")
-  expect tab.is_enabled("Zoom out") and stage_bars(tab)[5] == "0.00"
+  expect tab.is_enabled("Zoom out") and stage_bar(tab, :dispersing) == "0.00"
 
   // Each dab is three spores, among some ten thousand cells.
   tab.tap(css("canvas"))
   wait(50ms)
-  expect stage_bars(tab)[5] == "0.03"
+  expect stage_bar(tab, :dispersing) == "0.03"
 
   looking.finger_down(tab, 1, vec2(0, 0))
   wait(300ms)
-  expect stage_bars(tab)[5] == "0.06"
+  expect stage_bar(tab, :dispersing) == "0.06"
 }
 
 test "a slug is no longer described once a zoom has moved it from under the pointer" {
@@ -433,7 +425,7 @@ test "the keyboard alone can point at a slug, and sow beside it" {
   wait(1s)
   tab.press("p")
   wait(50ms)
-  expect stage_bars(tab)[5] == "0.06" and tab.count(css(".specimen")) == 0
+  expect stage_bar(tab, :dispersing) == "0.06" and tab.count(css(".specimen")) == 0
 }
 
 // Makes a stroke with each tool in a paused dish, from where the last one ended. Returns what the

@@ -1,10 +1,9 @@
 import test_tabs { BrowserTab, css, open_tab, wait }
-import ./student { counts_in, field, headings, open_page, progress, rows, start }
+import ./student {
+  field, food_switch, headings, open_page, progress, record_rows, rows, start, wild_spores_box,
+}
 
 with test_tabs
-
-const wild = "Wild spores come with each lawn after the first"
-const food = "Add fresh food after each generation"
 
 fn entries(tab: BrowserTab) -> List<Text> {
   ["generous", "fair", "cheat", "dish", "generations"].map(name => tab.value(field(name)))
@@ -13,21 +12,21 @@ fn entries(tab: BrowserTab) -> List<Text> {
 test "the form opens with its usual values, and remembers others whether or not it starts" {
   tab = open_tab("/")
   tab.click("Experiment")
-  expect entries(tab) == ["100", "100", "100", "1", "5"] and not tab.is_checked(wild)
+  expect entries(tab) == ["100", "100", "100", "1", "5"] and not tab.is_checked(wild_spores_box)
   expect tab.texts(css(".experiment-form .percent")) == ["65%", "40%", "2%"]
 
   tab.type(field("fair"), "2.5")
   tab.type(css(".experiment-form .strain-cheat input"), "9")
-  tab.click(wild)
+  tab.click(wild_spores_box)
   tab.click("Cancel")
   tab.click("Experiment")
-  expect entries(tab) == ["100", "2.5", "100", "1", "5"] and tab.is_checked(wild)
+  expect entries(tab) == ["100", "2.5", "100", "1", "5"] and tab.is_checked(wild_spores_box)
   expect tab.texts(css(".experiment-form .percent")) == ["65%", "40%", "9%"]
 
   tab.click("Cancel")
   start(tab, ["7", "8", "9"], "30", dish: "9999")
   tab.click("Experiment")
-  expect entries(tab) == ["7", "8", "9", "9999", "30"] and tab.is_checked(wild)
+  expect entries(tab) == ["7", "8", "9", "9999", "30"] and tab.is_checked(wild_spores_box)
 }
 
 test "the form's sliders follow the notebook's, and only reach the dish at Start" {
@@ -80,10 +79,10 @@ test "Start gives a clean dish, unpaused and with fresh food on, and New dish co
   set_time_limit(8m)
   tab = open_page()
   tab.click("Pause")
-  tab.click(food)
+  tab.click(food_switch)
   start(tab, ["1,000", "1000", "1000"], "4", dish: "57")
   expect progress(tab) == ["Generation 1 of 4", "Run 2, dish 57"]
-  expect tab.attribute("Pause", "aria-pressed") == "false" and tab.is_checked(food)
+  expect tab.attribute("Pause", "aria-pressed") == "false" and tab.is_checked(food_switch)
   expect headings(tab) == ["Generation 1, unfinished: 0 stood, 0 buckled, untouched"]
   expect rows(tab) == [
     "Generous 65% 1000 0 0 0 (0) 0 …",
@@ -102,11 +101,11 @@ test "Run again restarts either kind of dish as it began, with the sliders as th
   tab = open_page()
   opened = rows(tab)
   tab.click("Pause")
-  tab.click(food)
+  tab.click(food_switch)
   tab.click("Run again")
   wait(300ms)
   expect progress(tab) == ["Generation 1", "Run 2, dish 1"] and rows(tab) == opened
-  expect tab.attribute("Pause", "aria-pressed") == "false" and tab.is_checked(food)
+  expect tab.attribute("Pause", "aria-pressed") == "false" and tab.is_checked(food_switch)
 
   // What's typed in the form has no say until Start is pressed.
   start(tab, ["7", "0", "9"], "2", dish: "40")
@@ -123,20 +122,20 @@ test "Run again restarts either kind of dish as it began, with the sliders as th
   wait(1s)
   expect progress(tab) == ["Generation 1 of 2", "Run 4, dish 40"]
   expect headings(tab) == ["Generation 1, unfinished: 0 stood, 0 buckled, untouched"]
-  expect rows(tab).map(row => (counts_in(row)[0], counts_in(row)[1])) == [(65, 7), (40, 0), (10, 9)]
+  expect record_rows(tab).map(row => (row.willingness, row.founders)) == [(65, 7), (40, 0), (10, 9)]
 }
 
 test "New dish leaves the food switch as it is, and Run again puts it back that way" {
   set_time_limit(8m)
   tab = open_page()
-  tab.click(food)
+  tab.click(food_switch)
   tab.click("New dish")
-  expect not tab.is_checked(food)
+  expect not tab.is_checked(food_switch)
 
-  tab.click(food)
+  tab.click(food_switch)
   tab.click("Run again")
   wait(1s)
-  expect not tab.is_checked(food) and progress(tab) == ["Generation 1", "Run 3, dish 2"]
+  expect not tab.is_checked(food_switch) and progress(tab) == ["Generation 1", "Run 3, dish 2"]
   expect headings(tab)[0].ends_with(" untouched")
 }
 

@@ -1,7 +1,7 @@
 // Presses that come just after the form or the guide has closed.
 import random
 import test_tabs { BrowserTab, css, wait }
-import ./student { counts_in, field, headings, open_page, progress, rows, wait_for }
+import ./student { field, headings, open_page, progress, survivors, wait_for }
 
 with test_tabs
 
@@ -61,7 +61,7 @@ test "a double click on Start, Cancel or Back to the dish leaves the run as if l
   }
 
   wait_for(tab, "The experiment has finished")
-  expect not is_touched(tab) and rows(tab).map(row => counts_in(row)[7]) == [263, 458, 677]
+  expect not is_touched(tab) and survivors(tab) == [263, 458, 677]
 
   tab.click("Run again")
   tab.click("Experiment")

@@ -3,8 +3,12 @@ import math { tau }
 import shading { direction, vec2 }
 import test_tabs { BrowserTab, becomes_true, css, wait }
 import ./looking
+import ./rules/ledger { Fates }
 import ./rules/strains { Strain }
-import ./student { counts_in, headings, open_page, progress, rows, saved_lines, start, wait_for }
+import ./student {
+  fate_rows, food_switch, founders, headings, open_page, progress, record_rows, rows, saved_lines,
+  start, survivors, wait_for,
+}
 
 with test_tabs
 
@@ -77,12 +81,17 @@ test "a dab and a slider touch just their own generation, and the record sums to
 
   expect headings(tab).map(line => line.words().list().last() else "")
     == ["untouched", "touched", "untouched"]
-  record = rows(tab).map(counts_in)
-  expect [2, 5, 8].map(k => record[k][0]) == [2, 2, 10]
-  for k, totals in tab.texts(css(".fates tbody tr")).map(counts_in) {
-    expect totals == [2, 3, 4, 5, 6].map(
-      column => record[k][column] + record[k + 3][column] + record[k + 6][column]
-    )
+  record = record_rows(tab)
+  expect [2, 5, 8].map(cheats => record[cheats].willingness) == [2, 2, 10]
+  for k, totals in fate_rows(tab) {
+    parts = [k, k + 3, k + 6].map(row => record[row].fates)
+    expect totals == Fates {
+      joined: parts.sum(part => part.joined),
+      stalk: parts.sum(part => part.stalk),
+      spores: parts.sum(part => part.spores),
+      rotted: parts.sum(part => part.rotted),
+      trail: parts.sum(part => part.trail),
+    }
   }
 }
 
@@ -93,8 +102,8 @@ test "cheats alone die out, and then the dish stands still and only zooming chan
   wait_for(tab, "The dish has died out")
   expect tab.is_visible("Generation 1 left no survivor, so the experiment has finished early.")
   expect headings(tab).size == 1 and headings(tab)[0].starts_with("Generation 1: 0 stood, ")
-  [_, _, _, _, spores, rotted, _, survivors] = counts_in(rows(tab)[2]) else panic("it has ended")
-  expect rotted == spores > 0 and survivors == 0
+  cheats = record_rows(tab)[Int(Strain.cheat)]
+  expect cheats.fates.rotted == cheats.fates.spores > 0 and cheats.survivors == 0
 
   tab.set_frame_rate(20)
   wait(200ms)
@@ -150,8 +159,8 @@ test "a run that's repeated at another speed and frame rate, with a pause and a 
   tab = open_page()
   start(tab, ["270", "0", "30"], "4")
   wait_for(tab, "The experiment has finished")
-  survivors = rows(tab).map(row => F64(counts_in(row)[7]))
-  cheats = [0, 3, 6].map(k => survivors[k + 2] / (survivors[k] + survivors[k + 2]))
+  counts = record_rows(tab).map(row => F64(row.survivors else panic("it has ended")))
+  cheats = [0, 3, 6].map(k => counts[k + 2] / (counts[k] + counts[k + 2]))
   expect 0.1 < cheats[0] < cheats[1] < cheats[2] and cheats[2] > 0.5
 
   tab.click("See the record")
@@ -185,19 +194,18 @@ test "a run that's repeated at another speed and frame rate, with a pause and a 
 
 test "no generation ends while fresh food is off, and the switch touches the one that waited" {
   set_time_limit(40m)
-  (tab, switch) = (open_page(), "Add fresh food after each generation")
+  tab = open_page()
   start(tab, ["100", "100", "100"], "2")
-  tab.click(switch)
+  tab.click(food_switch)
   wait(3m)
   expect headings(tab).size == 1 and headings(tab)[0].starts_with("Generation 1, unfinished")
   expect tab.is_disabled("Save")
 
-  tab.click(switch)
+  tab.click(food_switch)
   wait(300ms)
   expect headings(tab)[0].ends_with(" touched") and headings(tab)[1].ends_with(" untouched")
   expect saved_lines(tab).map(line => line.ends_with(",yes")) == [true, true, true]
-  record = rows(tab).map(counts_in)
-  for k in 0..3 { expect record[k + 3][1] == record[k][7] > 0 }
+  expect founders(tab)[3..] == survivors(tab) and survivors(tab).all(count => count > 0)
 }
 
 test "cheats do worse among kin, and Save has both runs" {
@@ -223,7 +231,7 @@ test "a slider that's moved in a finished dish changes the next run, and touches
   tab = open_page()
   start(tab, ["100", "100", "100"], "1", dish: "9,999")
   wait_for(tab, "The experiment has finished")
-  expect rows(tab).map(row => counts_in(row)[7]) == [273, 330, 546]
+  expect survivors(tab) == [273, 330, 546]
   expect headings(tab) == ["Generation 1: 21 stood, 2 buckled, untouched"]
 
   tab.type("Cheat willingness", "30")
@@ -231,7 +239,7 @@ test "a slider that's moved in a finished dish changes the next run, and touches
   tab.click("Run again")
   wait(300ms)
   wait_for(tab, "The experiment has finished")
-  expect rows(tab).map(row => counts_in(row)[7]) == [621, 910, 1053]
+  expect survivors(tab) == [621, 910, 1053]
   expect headings(tab) == ["Generation 1: 23 stood, 0 buckled, untouched"]
 
   lines = saved_lines(tab)

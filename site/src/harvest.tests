@@ -4,30 +4,24 @@ import test_tabs { BrowserTab, TestColor, css, wait }
 import ./life/opening
 import ./looking
 import ./page/chart
-import ./student { counts_in, headings, open_page, progress, rows, saved_lines, start, wait_for }
+import ./student {
+  allow_wild_spores, fate_rows, food_switch, founders, headings, open_page, progress, saved_lines,
+  start, survivors, wait_for,
+}
 
 with test_tabs
-
-const food = "Add fresh food after each generation"
 
 fn harvest(tab: BrowserTab) {
   tab.click("Harvest")
   wait(300ms)
 }
 
-fn founders(tab: BrowserTab) -> List<Int> { rows(tab).map(row => counts_in(row)[1]) }
-
-// Those of the generations that have ended.
-fn survivors(tab: BrowserTab) -> List<Int> { rows(tab).filter_map(row => counts_in(row).get(7)) }
-
 fn is_bare(color: TestColor) -> Bool { max(color.r, color.g) < 40 and color.b < 60 }
 
 test "a paused dish shows its harvest at once, stays paused, and then goes on untouched" {
   set_time_limit(40m)
   tab = open_page()
-  tab.click("Experiment")
-  tab.click("Wild spores come with each lawn after the first")
-  tab.click("Cancel")
+  allow_wild_spores(tab)
   start(tab, ["100", "100", "100"], "3")
   wait(20s)
   tab.click("Pause")
@@ -113,7 +107,7 @@ test "Harvest is disabled while the lawn grows, and while fresh food is off" {
   expect tab.is_enabled("Harvest")
 
   for is_on in [false, true] {
-    tab.click(food)
+    tab.click(food_switch)
     wait(300ms)
     expect tab.is_enabled("Harvest") == is_on and progress(tab)[0] == "Generation 1 of 3"
   }
@@ -142,7 +136,7 @@ test "after a harvest among slugs, the table's title is true, and the chart has 
   wait(64_700ms)
   tab.click("Pause")
   harvest(tab)
-  expect tab.texts(css(".fates td:nth-child(2)")) == ["3355", "3046", "3403"]
+  expect fate_rows(tab).map(row => row.joined) == [3355, 3046, 3403]
   expect tab.texts(css(".shares li")) == ["Generous 19%", "Fair 32%", "Cheat 49%"]
 
   // Each band is stacked on those below it, and its last point is its foot.

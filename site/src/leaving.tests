@@ -1,7 +1,7 @@
 // Whether the browser asks before the page is left.
 import random
 import test_tabs { BrowserTab, wait }
-import ./student { open_page, saved_lines, start, wait_for }
+import ./student { allow_wild_spores, open_page, saved_lines, start, wait_for }
 
 with test_tabs
 
@@ -26,10 +26,7 @@ test "a reload asks from an experiment's first harvest until Save, and again aft
     match step {
       0 => harvest_after(tab, 0s)
       1 => {
-        for label in ["Experiment", "Wild spores come with each lawn after the first", "Cancel"] {
-          tab.click(label)
-        }
-
+        allow_wild_spores(tab)
         start(tab, ["100", "100", "100"], "3")
       }
       2 => harvest_after(tab, 20s)

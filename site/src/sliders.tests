@@ -3,7 +3,7 @@ import random { Rng }
 import sim { always }
 import test_tabs { BrowserTab, css, wait }
 import ./rules/strains { Strain }
-import ./student { counts_in, headings, open_page, rows, start, wait_for }
+import ./student { headings, open_page, rows, start, survivors, wait_for }
 
 with test_tabs
 
@@ -45,7 +45,7 @@ test "a swipe up from a slider's track or its knob only scrolls, and the run is 
 
   wait_for(tab, "The experiment has finished")
   expect headings(tab).map(line => line.ends_with(" untouched")) == [true, true]
-  expect rows(tab).map(row => counts_in(row)[7]) == [263, 458, 677, 26, 69, 146]
+  expect survivors(tab) == [263, 458, 677, 26, 69, 146]
 }
 
 test "a swipe leaves the form's slider alone, and a tap or a sideways drag sets the notebook's" {
