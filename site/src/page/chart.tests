@@ -2,7 +2,7 @@ import random
 import shading { Vec2 }
 import ../life/amoeba { Amoeba }
 import ../life/world { World }
-import ../student
+import ../page_tests/helpers/student
 
 test "the bands are stacked with cheats at the bottom" {
   var sown = World(1), past = History()

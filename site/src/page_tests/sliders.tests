@@ -2,8 +2,8 @@
 import random { Rng }
 import sim { always }
 import test_tabs { BrowserTab, css, wait }
-import ./rules/strains { Strain }
-import ./student { headings, open_page, rows, start, survivors, wait_for }
+import ../rules/strains { Strain }
+import ./helpers/student { headings, open_page, rows, start, survivors, wait_for }
 
 with test_tabs
 

@@ -2,9 +2,9 @@
 // its own copy of the world, and look on the screen for what's in that.
 import shading { Vec2, vec2 }
 import test_tabs { BrowserTab, TestColor, css, open_blank_tab, wait }
-import ./life/field { Field }
-import ./life/world { World }
-import ./rules/strains { Strain }
+import ../../life/field { Field }
+import ../../life/world { World }
+import ../../rules/strains { Strain }
 
 // Opens the page and lets it draw, which takes one tick.
 pub fn open_dish() -> BrowserTab {

@@ -1,8 +1,8 @@
 // Helpers for tests that run experiments through the page.
 import test_tabs { BrowserTab, css, open_blank_tab, wait }
-import ./life/census { Stage }
-import ./rules/ledger { Fates }
-import ./rules/strains { Strain }
+import ../../life/census { Stage }
+import ../../rules/ledger { Fates }
+import ../../rules/strains { Strain }
 
 pub const food_switch = "Add fresh food after each generation"
 pub const wild_spores_box = "Wild spores come with each lawn after the first"

@@ -1,13 +1,14 @@
 import shading { Vec2, direction, vec2 }
 import test_tabs { css, open_tab, wait }
-import ./life/census { Census }
-import ./life/opening
-import ./looking {
+import ../life/census { Census }
+import ../life/opening
+import ./helpers/looking {
   color_at, is_flesh, is_lawn, open_dish, places_with, strain_of, stroke, typical_blue,
 }
-import ./page/tools { Dab, Tool }
-import ./rules/strains { Strain }
-import ./student { fate_rows, food_switch, stage_bar, stage_bars }
+import ../page/controls
+import ../page/tools { Dab, Tool }
+import ../rules/strains { Strain }
+import ./helpers/student { fate_rows, food_switch, stage_bar, stage_bars }
 
 with test_tabs
 

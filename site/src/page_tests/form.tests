@@ -1,5 +1,5 @@
 import test_tabs { BrowserTab, css, open_tab, wait }
-import ./student {
+import ./helpers/student {
   field, food_switch, headings, open_page, progress, record_rows, rows, start, wild_spores_box,
 }
 

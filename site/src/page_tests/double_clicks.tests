@@ -1,7 +1,7 @@
 // Presses that come just after the form or the guide has closed.
 import random
 import test_tabs { BrowserTab, css, wait }
-import ./student { field, headings, open_page, progress, survivors, wait_for }
+import ./helpers/student { field, headings, open_page, progress, survivors, wait_for }
 
 with test_tabs
 

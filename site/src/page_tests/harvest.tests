@@ -1,10 +1,10 @@
 // The Harvest button.
 import shading { vec2 }
 import test_tabs { BrowserTab, TestColor, css, wait }
-import ./life/opening
-import ./looking
-import ./page/chart
-import ./student {
+import ../life/opening
+import ./helpers/looking
+import ../page/chart
+import ./helpers/student {
   allow_wild_spores, fate_rows, food_switch, founders, headings, open_page, progress, saved_lines,
   start, survivors, wait_for,
 }

@@ -1,7 +1,7 @@
 // Whether the browser asks before the page is left.
 import random
 import test_tabs { BrowserTab, wait }
-import ./student { allow_wild_spores, open_page, saved_lines, start, wait_for }
+import ./helpers/student { allow_wild_spores, open_page, saved_lines, start, wait_for }
 
 with test_tabs
 

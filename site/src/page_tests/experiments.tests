@@ -2,10 +2,10 @@
 import math { tau }
 import shading { direction, vec2 }
 import test_tabs { BrowserTab, becomes_true, css, wait }
-import ./looking
-import ./rules/ledger { Fates }
-import ./rules/strains { Strain }
-import ./student {
+import ./helpers/looking
+import ../rules/ledger { Fates }
+import ../rules/strains { Strain }
+import ./helpers/student {
   fate_rows, food_switch, founders, headings, open_page, progress, record_rows, rows, saved_lines,
   start, survivors, wait_for,
 }
