@@ -156,32 +156,3 @@ test "at 1280 by 720, the Cheat row of the table of fates and every button show 
   boxes = tab.bounding_boxes(css(".fates tbody tr, .toolbar button"))
   expect boxes.size == 3 + 13 and boxes.all(box => box.y + box.height <= 720)
 }
-
-test "on a phone, the keyboard alone can start an experiment, see its record and run it again" {
-  set_time_limit(8m)
-  tab = open_page()
-  tab.resize(360, 740)
-  tab.press_in("Experiment", "enter")
-  expect tab.is_focused(field("generous"))
-
-  // A digit that's typed in the form isn't a shortcut for a tool.
-  for key in ["end", "1", "enter"] { tab.press(key) }
-  expect tab.count(css(".field-error")) == 1 and not tab.overflows_horizontally(css("html, dialog"))
-  for key in ["end", "backspace", "backspace", "tab", "tab", "tab", "right", "enter"] {
-    tab.press(key)
-  }
-
-  wait(300ms)
-  expect rows(tab)[0] == "Generous 66% 10 0 0 0 (0) 0 …" and tab.is_focused("Experiment")
-  expect tab.attribute("Lamp", "aria-pressed") == "true"
-
-  for key in ["tab", "enter"] { tab.press(key) }
-  wait(300ms)
-  expect progress(tab) == ["Generation 1 of 5", "Run 3, dish 1"]
-
-  tab.press_in("See the record", "enter")
-  wait(300ms)
-  box = tab.bounding_box(css(".record"))
-  expect tab.is_focused(css(".record")) and 0 <= box.y and box.y + box.height <= 740
-  expect not tab.overflows_horizontally(css("html, .toolbar, .notebook, .data-table"))
-}

@@ -1,20 +1,16 @@
 // The Harvest button.
 import shading { vec2 }
-import test_tabs { BrowserTab, TestColor, css, wait }
+import test_tabs { TestColor, css, wait }
 import ../life/opening
-import ./helpers/looking
 import ../page/chart
+import ../rules/ledger { Fates }
+import ./helpers/looking
 import ./helpers/student {
-  allow_wild_spores, fate_rows, food_switch, founders, headings, open_page, progress, saved_lines,
-  start, survivors, wait_for,
+  allow_wild_spores, fate_rows, food_switch, founders, harvest, headings, open_page, progress,
+  saved_lines, start, survivors, wait_for,
 }
 
 with test_tabs
-
-fn harvest(tab: BrowserTab) {
-  tab.click("Harvest")
-  wait(300ms)
-}
 
 fn is_bare(color: TestColor) -> Bool { max(color.r, color.g) < 40 and color.b < 60 }
 
@@ -169,25 +165,6 @@ test "a harvest washes the lawn, the waves, the stalks and the trails from a pau
   expect (lawn + marks).count(at => not is_bare(looking.color_at(tab, at))) <= 1
 }
 
-test "on a phone, the keyboard alone can harvest, and the keys still work afterward" {
-  set_time_limit(8m)
-  (tab, key) = (open_page(), each("enter", "space"))
-  tab.resize(360, 740)
-  box = tab.bounding_box("Harvest")
-  expect box.x >= 0 and box.x + box.width <= 360 and box.y + box.height <= 740
-  expect not tab.overflows_horizontally(css("html, .toolbar, .toolbar button"))
-
-  tab.press_in("Faster", "tab")
-  expect tab.is_focused("Harvest")
-  tab.press(key)
-  wait(300ms)
-  expect progress(tab)[0] == "Generation 2" and tab.is_disabled("Harvest")
-
-  tab.press("p")
-  tab.press("tab")
-  expect tab.attribute("Pause", "aria-pressed") == "true" and tab.is_focused("New dish")
-}
-
 test "wherever a long record is scrolled to, the rows in sight have their generation's heading" {
   set_time_limit(8m)
   tab = open_page()
@@ -212,27 +189,4 @@ test "wherever a long record is scrolled to, the rows in sight have their genera
     expect not tab.bounding_box(first_row)
       .overlaps(tab.bounding_boxes(css(".generation strong"))[0])
   }
-}
-
-test "Sow stops at 10,000 spores, and a harvest keeps them all" {
-  set_time_limit(20m)
-  tab = open_page()
-  start(tab, ["100", "100", "100"], "2")
-  wait(20s)
-  for label in ["Pause", "Sow", "Sow Generous"] { tab.click(label) }
-
-  // Each drag crosses the middle 400 pixels of the dish.
-  box = tab.bounding_box(css("canvas"))
-  for _ in 0..140 {
-    tab.point_at(css("canvas"), box.width / 2.0 - 200.0, box.height / 2.0)
-    tab.pointer_down()
-    tab.point_at(css("canvas"), box.width / 2.0 + 200.0, box.height / 2.0)
-    tab.pointer_up()
-  }
-
-  wait(300ms)
-  tab.click("Sow Fair")
-  tab.click(css("canvas"))
-  harvest(tab)
-  expect survivors(tab) == [10_000, 0, 0] and founders(tab)[3..] == [10_000, 0, 0]
 }

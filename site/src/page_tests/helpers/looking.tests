@@ -115,3 +115,6 @@ pub fn finger_move(tab: BrowserTab, finger: Int, to: Vec2) {
 }
 
 pub fn is_lawn(color: TestColor) -> Bool { 120 > color.g > max(color.r, color.b) + 5 }
+
+// Where a place is drawn after one Zoom in, and a drag from (-35, 35) to (35, -35).
+pub fn close_up(at: Vec2) -> Vec2 { at * 2 + vec2(70, -70) }

@@ -36,6 +36,11 @@ pub fn allow_wild_spores(tab: BrowserTab) {
   for label in ["Experiment", wild_spores_box, "Cancel"] { tab.click(label) }
 }
 
+pub fn harvest(tab: BrowserTab) {
+  tab.click("Harvest")
+  wait(300ms)
+}
+
 pub fn progress(tab: BrowserTab) -> List<Text> { tab.texts(css(".progress :is(strong, span)")) }
 
 // Lets the dish run until the words over it are these.
