@@ -45,6 +45,12 @@ fn double_click(tab: BrowserTab, target: Str) {
   press_at(tab, x, y)
 }
 
+// All that the page says and holds, and where the focus is.
+fn state(tab: BrowserTab) -> List<Text> {
+  wait(300ms)
+  [tab.screen()] + tab.texts(css("[aria-pressed=true], label:has(:checked), main :focus"))
+}
+
 test "a double click on Start, Cancel or Back to the dish leaves the run as if left alone" {
   set_time_limit(20m)
   tab = open_page()
@@ -70,12 +76,6 @@ test "a double click on Start, Cancel or Back to the dish leaves the run as if l
   wait(1s)
   press_at(tab, x, y)
   expect is_touched(tab)
-}
-
-// All that the page says and holds, and where the focus is.
-fn state(tab: BrowserTab) -> List<Text> {
-  wait(300ms)
-  [tab.screen()] + tab.texts(css("[aria-pressed=true], label:has(:checked), main :focus"))
 }
 
 test "whatever is beneath a press that closes a dialog, a second press there does nothing" {

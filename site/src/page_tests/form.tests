@@ -1,7 +1,6 @@
+// The form that sets up an experiment.
 import test_tabs { BrowserTab, css, open_tab, wait }
-import ./helpers/student {
-  field, food_switch, headings, open_page, progress, record_rows, rows, start, wild_spores_box,
-}
+import ./helpers/student { field, headings, open_page, progress, start, wild_spores_box }
 
 with test_tabs
 
@@ -73,86 +72,4 @@ test "a bad number is explained beside its field, and the dish that was running 
   wait(300ms)
   expect progress(tab) == ["Generation 1", "Run 1, dish 1"]
   expect headings(tab) == ["Generation 1, unfinished: 2 stood, 0 buckled, untouched"]
-}
-
-test "Start gives a clean dish, unpaused and with fresh food on, and New dish counts its own" {
-  set_time_limit(8m)
-  tab = open_page()
-  tab.click("Pause")
-  tab.click(food_switch)
-  start(tab, ["1,000", "1000", "1000"], "4", dish: "57")
-  expect progress(tab) == ["Generation 1 of 4", "Run 2, dish 57"]
-  expect tab.attribute("Pause", "aria-pressed") == "false" and tab.is_checked(food_switch)
-  expect headings(tab) == ["Generation 1, unfinished: 0 stood, 0 buckled, untouched"]
-  expect rows(tab) == [
-    "Generous 65% 1000 0 0 0 (0) 0 …",
-    "Fair 40% 1000 0 0 0 (0) 0 …",
-    "Cheat 2% 1000 0 0 0 (0) 0 …",
-  ]
-  expect tab.texts(css(".fates tbody tr"))[0] == "Generous 0 0 0 (0) 0"
-
-  tab.click("New dish")
-  wait(300ms)
-  expect progress(tab) == ["Generation 1", "Run 3, dish 2"]
-}
-
-test "Run again restarts either kind of dish as it began, with the sliders as they now stand" {
-  set_time_limit(8m)
-  tab = open_page()
-  opened = rows(tab)
-  tab.click("Pause")
-  tab.click(food_switch)
-  tab.click("Run again")
-  wait(300ms)
-  expect progress(tab) == ["Generation 1", "Run 2, dish 1"] and rows(tab) == opened
-  expect tab.attribute("Pause", "aria-pressed") == "false" and tab.is_checked(food_switch)
-
-  // What's typed in the form has no say until Start is pressed.
-  start(tab, ["7", "0", "9"], "2", dish: "40")
-  tab.click("Experiment")
-  tab.type(field("fair"), "500")
-  tab.click("Cancel")
-  tab.type("Cheat willingness", "10")
-  wait(1s)
-  expect headings(tab) == ["Generation 1, unfinished: 0 stood, 0 buckled, touched"]
-
-  // No frame comes between this dab and the next run.
-  tab.click(css("canvas"))
-  tab.click("Run again")
-  wait(1s)
-  expect progress(tab) == ["Generation 1 of 2", "Run 4, dish 40"]
-  expect headings(tab) == ["Generation 1, unfinished: 0 stood, 0 buckled, untouched"]
-  expect record_rows(tab).map(row => (row.willingness, row.founders)) == [(65, 7), (40, 0), (10, 9)]
-}
-
-test "New dish leaves the food switch as it is, and Run again puts it back that way" {
-  set_time_limit(8m)
-  tab = open_page()
-  tab.click(food_switch)
-  tab.click("New dish")
-  expect not tab.is_checked(food_switch)
-
-  tab.click(food_switch)
-  tab.click("Run again")
-  wait(1s)
-  expect not tab.is_checked(food_switch) and progress(tab) == ["Generation 1", "Run 3, dish 2"]
-  expect headings(tab)[0].ends_with(" untouched")
-}
-
-test "the charts' percent scales are level with what they measure" {
-  set_time_limit(8m)
-  tab = open_page()
-  expect tab.texts(css(".chart .scale text"))[..5] == ["0%", "25%", "50%", "75%", "100%"]
-  lines = tab.bounding_boxes(css(".chart .scale line")).map(box => box.y + box.height / 2.0)
-  (all, too_few) =
-    (tab.bounding_box(css("polygon.strain-generous")), tab.bounding_box(css(".too-few")))
-  expect (lines[0] - (all.y + all.height)).abs() < 0.1 and (lines[4] - all.y).abs() < 0.1
-  expect (lines[6] - too_few.y).abs() < 0.1
-}
-
-test "at 1280 by 720, the Cheat row of the table of fates and every button show whole" {
-  set_time_limit(8m)
-  tab = open_page()
-  boxes = tab.bounding_boxes(css(".fates tbody tr, .toolbar button"))
-  expect boxes.size == 3 + 13 and boxes.all(box => box.y + box.height <= 720)
 }

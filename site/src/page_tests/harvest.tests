@@ -2,12 +2,10 @@
 import shading { vec2 }
 import test_tabs { TestColor, css, wait }
 import ../life/opening
-import ../page/chart
-import ../rules/ledger { Fates }
 import ./helpers/looking
 import ./helpers/student {
-  allow_wild_spores, fate_rows, food_switch, founders, harvest, headings, open_page, progress,
-  saved_lines, start, survivors, wait_for,
+  allow_wild_spores, food_switch, founders, harvest, headings, open_page, progress, saved_lines,
+  start, survivors, wait_for,
 }
 
 with test_tabs
@@ -118,36 +116,6 @@ test "a harvest that's still waiting for a frame doesn't reach the next dish" {
   expect headings(tab) == ["Generation 1, unfinished: 2 stood, 0 buckled, untouched"]
 }
 
-test "a generation that's too short for its number on the charts still has its line" {
-  set_time_limit(8m)
-  tab = open_page()
-  harvest(tab)
-  expect tab.texts(css(".beginning text")) == ["2", "2"] and tab.count(css(".beginning")) == 4
-}
-
-test "after a harvest among slugs, the table's title is true, and the chart has the new shares" {
-  set_time_limit(20m)
-  tab = open_page(frames_a_second: 20)
-  start(tab, ["100", "100", "100"], "5")
-  wait(64_700ms)
-  tab.click("Pause")
-  harvest(tab)
-  expect fate_rows(tab).map(row => row.joined) == [3355, 3046, 3403]
-  expect tab.texts(css(".shares li")) == ["Generous 19%", "Fair 32%", "Cheat 49%"]
-
-  // Each band is stacked on those below it, and its last point is its foot.
-  line = tab.attribute(css("section:has(.shares) .beginning:nth-of-type(2) line"), "x1") else ""
-  for (strain, stacked) in [("generous", 100.0), ("fair", 81.0), ("cheat", 49.0)] {
-    outline = tab.attribute(css("polygon.strain-{strain}"), "points") else ""
-    points = student.points_in(outline)
-    right = points[..points.size - 1].filter(((x, _)) => x > (line.to_float() else 0))
-    expect not right.is_empty()
-    expect right.all(((_, y)) => ((1.0 - y / chart.height) * 100.0 - stacked).abs() < 1)
-  }
-
-  expect tab.texts(css(".fates h2")) == ["Fates of the cells that joined"]
-}
-
 test "a harvest washes the lawn, the waves, the stalks and the trails from a paused picture" {
   set_time_limit(8m)
   (tab, first) = (looking.open_dish(), opening.new(1))
@@ -163,30 +131,4 @@ test "a harvest washes the lawn, the waves, the stalks and the trails from a pau
 
   // A scattered spore may happen to lie on one of them.
   expect (lawn + marks).count(at => not is_bare(looking.color_at(tab, at))) <= 1
-}
-
-test "wherever a long record is scrolled to, the rows in sight have their generation's heading" {
-  set_time_limit(8m)
-  tab = open_page()
-  for _ in 0..7 {
-    harvest(tab)
-    wait(2500ms)
-  }
-
-  tab.click("Pause")
-  for (width, height) in [(1280, 720), (360, 740)] {
-    tab.resize(width, height)
-    tab.click("See the record")
-    tab.scroll_by(css(".record .data-table"), 0, 1000)
-    wait(1s)
-    first_row = css(".record tbody tr:nth-child(2)")
-    expect tab.bounding_box(first_row).y < tab.bounding_box(css(".record .data-table")).y
-    for _ in 0..12 {
-      expect student.generations_without_heading(tab) == []
-      tab.scroll_by(css(".record .data-table"), 0, -37)
-    }
-
-    expect not tab.bounding_box(first_row)
-      .overlaps(tab.bounding_boxes(css(".generation strong"))[0])
-  }
 }

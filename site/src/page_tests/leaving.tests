@@ -19,6 +19,25 @@ fn harvest_after(tab: BrowserTab, time: Duration) {
   tab.click("Harvest")
 }
 
+type Step = experiment | new_dish | run_again | end_generation | save | see_record
+
+// Each experiment here has one generation.
+fn take_step(tab: BrowserTab, step: Step) {
+  match step {
+    :experiment => start(tab, ["1", "0", "0"], "1")
+    :new_dish => tab.click("New dish")
+    :run_again => tab.click("Run again")
+    :end_generation => {
+      wait(3s)
+      if tab.is_enabled("Harvest") { tab.click("Harvest") }
+    }
+    :save => if tab.is_enabled("Save") { tab.click("Save") }
+    :see_record => tab.click("See the record")
+  }
+
+  wait(300ms)
+}
+
 test "a reload asks from an experiment's first harvest until Save, and again after the next" {
   set_time_limit(20m)
   (tab, last) = (open_page(), each(0..=5))
@@ -56,25 +75,6 @@ test "a New dish that's run again is saved, but gives no reason to ask" {
   } else {
     expect not reload_asks(tab)
   }
-}
-
-type Step = experiment | new_dish | run_again | end_generation | save | see_record
-
-// Each experiment here has one generation.
-fn take_step(tab: BrowserTab, step: Step) {
-  match step {
-    :experiment => start(tab, ["1", "0", "0"], "1")
-    :new_dish => tab.click("New dish")
-    :run_again => tab.click("Run again")
-    :end_generation => {
-      wait(3s)
-      if tab.is_enabled("Harvest") { tab.click("Harvest") }
-    }
-    :save => if tab.is_enabled("Save") { tab.click("Save") }
-    :see_record => tab.click("See the record")
-  }
-
-  wait(300ms)
 }
 
 test "whatever was done, a reload asks just if it would lose an experiment's ended generation" {

@@ -1,9 +1,11 @@
-// The sliders under a finger, which may only be scrolling past.
+// What the sliders for willingness reach, and what a finger that only scrolls does to them.
 import random { Rng }
 import sim { always }
 import test_tabs { BrowserTab, css, wait }
+import ../life/opening
 import ../rules/strains { Strain }
-import ./helpers/student { headings, open_page, rows, start, survivors, wait_for }
+import ./helpers/looking { open_dish }
+import ./helpers/student { headings, open_page, rows, saved_lines, start, survivors, wait_for }
 
 with test_tabs
 
@@ -29,6 +31,18 @@ fn swipe(tab: BrowserTab, slider: Text, along: F64, moves: [(F64, F64)]) {
 
   tab.finger_up()
   wait(300ms)
+}
+
+// The page's figures for willingness, and what its fields and switches hold.
+fn settings(tab: BrowserTab, panel: Str) -> List<Text> {
+  tab.texts(css(".percent, :checked"))
+    + Strain.all.map(strain => tab.value(css("{panel} .strain-{strain.name} input")))
+}
+
+// A move of this length from a place, in either direction that stays on a screen of this size.
+fn on_screen(from: F64, size: F64, length: F64, edit rng: Rng) -> F64 {
+  either = if rng.chance(0.5) { length } else { -length }
+  if 0 < from + either < size - 1 { either } else { -either }
 }
 
 test "a swipe up from a slider's track or its knob only scrolls, and the run is as if left alone" {
@@ -65,18 +79,6 @@ test "a swipe leaves the form's slider alone, and a tap or a sideways drag sets 
 
   swipe(tab, css(cheat), 0.5, [(110.0, 0.0)])
   expect tab.value(css(cheat)) == "100" and tab.texts(css(".percent"))[2] == "100%"
-}
-
-// The page's figures for willingness, and what its fields and switches hold.
-fn settings(tab: BrowserTab, panel: Str) -> List<Text> {
-  tab.texts(css(".percent, :checked"))
-    + Strain.all.map(strain => tab.value(css("{panel} .strain-{strain.name} input")))
-}
-
-// A move of this length from a place, in either direction that stays on a screen of this size.
-fn on_screen(from: F64, size: F64, length: F64, edit rng: Rng) -> F64 {
-  either = if rng.chance(0.5) { length } else { -length }
-  if 0 < from + either < size - 1 { either } else { -either }
 }
 
 test "no swipe that's mostly up or down changes any control that it starts on, even for a moment" {
@@ -137,4 +139,40 @@ test "after a swipe, the keys, the mouse, a tap and a sideways drag each still s
   tab.finger_move(slider, 0, -150)
   tab.finger_up()
   expect tab.texts(percent) == ["0%"] and tab.value(slider) == "0"
+}
+
+test "the sliders reach the dish that's running, and its next mound has their willingness" {
+  set_time_limit(12m)
+  var tab = open_dish(), world = opening.new(1)
+  tab.set_gpu_drawing(false)
+  for strain in Strain.all { tab.type("{strain.label} willingness", "100") }
+  while not world.mounds.any(heap => heap.seats.size > 50) { world.tick() }
+
+  tab.click("Faster")
+  looking.point_at(tab, world.mounds[0].at)
+  wait(50ms * (world.ticks / 3))
+  expect tab.has_text(css(".specimen"), "A mound")
+    and tab.has_text(css(".specimen"), "100% will serve")
+}
+
+test "a slider that's moved in a finished dish changes the next run, and touches neither" {
+  set_time_limit(40m)
+  tab = open_page()
+  start(tab, ["100", "100", "100"], "1", dish: "9,999")
+  wait_for(tab, "The experiment has finished")
+  expect survivors(tab) == [273, 330, 546]
+  expect headings(tab) == ["Generation 1: 21 stood, 2 buckled, untouched"]
+
+  tab.type("Cheat willingness", "30")
+  wait(300ms)
+  tab.click("Run again")
+  wait(300ms)
+  wait_for(tab, "The experiment has finished")
+  expect survivors(tab) == [621, 910, 1053]
+  expect headings(tab) == ["Generation 1: 23 stood, 0 buckled, untouched"]
+
+  lines = saved_lines(tab)
+  expect lines.size == 6 and lines.all(line => line.ends_with(",no"))
+  expect lines[2].starts_with("2,9999,no,1,Cheat,2,")
+  expect lines[5].starts_with("3,9999,no,1,Cheat,30,")
 }
