@@ -112,8 +112,8 @@ Each line is about one strain in one generation. The notebook's record shows the
 - Dragging with the right button looks around, whatever the tool. It opens no menu on the dish, and elsewhere the browser's menu is left alone.
 - With no mouse, you can tab to the dish, aim with the arrow keys, and hold Space to press.
 - A finger's tool waits a fifth of a second, or until it's lifted, in case it's the start of a pinch. A second finger that comes later still zooms, but the first has left a dab.
-- A tap, a sideways drag, the mouse and the keys set a slider. A swipe that goes mostly up or down only scrolls, as does a finger that stops a gliding page, and neither changes a willingness even for a moment. A finger's first 16 pixels decide which it is, so a tap counts when it's lifted, and a drag may then stray up or down.
-- After a click or a tap that closes the form or the guide, even one outside them, another press within half a second and 30 pixels does nothing, however long it's held. No press is dropped after a key that closes them.
+- A tap, a sideways drag, the mouse and the keys set a slider. A swipe that goes mostly up or down only scrolls, as does a finger that stops a gliding page, and neither touches the generation or changes a willingness, even for a moment. A finger's first 16 pixels decide which it is, so a tap counts when it's lifted, and a drag may then stray up or down.
+- After a click or a tap that closes the form or the guide, even one outside them, another press within half a second and 30 pixels does nothing, whatever lies beneath and however long it's held. No press is dropped after a key that closes them.
 - The table of fates fits a phone 360 pixels wide and a window of 1280 by 720, even with counts in the millions. The record fits with five digits, and scrolls sideways past that.
 
 ## What's proved, and what's only tested
@@ -128,8 +128,8 @@ The proofs are about the dish and its counts. **All that the page shows, saves o
 | Strains | Dividing and hatching keep a strain. Each lawn after the first brings exactly 15 of each, or none. With wild spores off, no tick, harvest or tool brings back a lost strain, except by sowing it. | Nothing else favors a strain, and cheats prosper and then run short of stalks. |
 | Crowding | Neither hatching nor dividing takes the count past 14,000, and hatching changes no other amoeba. | Cells do divide and hatch while there's room, a crowded tick removes no living cell, and Sow keeps to its limit. |
 | Generations | The step that ends one never does so while food is off, a lawn is growing, an amoeba, a mound or a slug is left, or a spore is in the air or on food. Its survivors are the spores in the dish. With any wild ones they're the next founders, and a lawn is started unless the dish finishes. | Generations do end, they wait for their stalks, and a lawn grows once it's started. |
-| Harvest | It acts just when it's allowed, ends the generation as touched, and leaves only the survivors and wild spores alive. It keeps the loose spores that weren't going to dry out, and at most those on stalks that can stand. It adds nothing to Stalk, Spores or Rotted. | A stalk's spores survive at their usual rate, the agar is washed, and the survivors are scattered. |
-| Experiments | One starts with exactly its founders, and finishes just when and why the rules say. No tick or tool changes it after that. | An untouched run repeats exactly. |
+| Harvest | It acts just when it's allowed, ends the generation as touched, and leaves only the survivors and wild spores alive. It keeps the loose spores that weren't going to dry out, and gains at most those on stalks that can stand. It adds nothing to Stalk, Spores or Rotted. | A stalk's spores survive at their usual rate, the agar is washed, and the survivors are scattered. |
+| Experiments | One starts with exactly its founders, and finishes just when and why the rules say. No tick or tool changes it after that. | An untouched run repeats exactly, and the example above saves the lines that are shown. |
 | The record | At every point, each cell that has joined is in a mound, a slug or the table of fates. The table counts just what fruited or was washed away, Rotted is exact, and the generations sum to it. Earlier generations never change. Every tool but Move touches a generation, and Move doesn't. | The totals of stalks, the recorded willingness, the opening dish's founders and the generation that a slug counts in are right. A slider or the switch touches a generation, the mark stays, and nothing else makes one. |
 
 - The proofs take some numbers from the code, so only tests fix a spore's five minutes, the signal's threshold, the lengths of a rest and a pulse, and how rare an unprompted pulse is.
