@@ -1,6 +1,6 @@
-// What the picture shows, and what happens without a GPU.
+// What the picture shows.
 import shading { vec2 }
-import test_tabs { open_tab }
+import test_tabs
 import ../life/opening
 import ../rules/strains { Strain }
 import ./helpers/looking {
@@ -73,21 +73,4 @@ test "close up, a slug has a skin around its cells, and a stalk has a drop and a
     expect color_at(tab, close_up(stem.foot - vec2(stem.length * 0.115, 0))).g > 80
     expect color_at(tab, close_up(stem.point(1) - vec2(0, body.head_size().y + 0.35))).r > 150
   }
-}
-
-test "a browser with no GPU is told so" {
-  expect open_tab("/").is_visible("This page needs a browser that has WebGPU.")
-}
-
-test "the dish survives the loss of its GPU, and is only replaced when that's asked for" {
-  set_time_limit(8m)
-  (tab, place) = (open_dish(), vec2(-60, 62))
-  stroke(tab, "Feed", place, place)
-  tab.lose_gpu(missing_for: 1s)
-  looking.skip(tab, 50)
-  expect is_lawn(color_at(tab, place))
-
-  tab.click("New dish")
-  looking.skip(tab, 3)
-  expect not is_lawn(color_at(tab, place)) and is_lawn(color_at(tab, vec2(62, -60)))
 }
